@@ -1,0 +1,14 @@
+# Notes
+
+## Open questions
+- **How long may a search take?** SPEC.md asks for the fit with the least error, but the work to rule out every other fit grows with two to the width, and can take years. So a search has a fixed amount of work. If that runs out, it returns the best fit that it found, says that it may not be the best, and gives an error that no fit can get below.
+- **What becomes of a fit when more samples arrive?** SPEC.md says that a fit holds any stored sample. So an upload withdraws the field's fits, and they're searched for again.
+- **What kind of number is a scale?** "Fixed-point" is taken to describe the encoded integer. A scale is any positive decimal, and not only a power of two.
+
+## Rules that must always hold
+1. With the scale and offset that I'm given, every stored sample encodes to an integer from 0 to 2^width - 1, without clamping. The width is from 1 to 32.
+2. The worst-case error that I'm told is the largest difference between a stored sample and the decoded value of its encoding. It's never more than half a step.
+3. If I'm told that a fit is the best, no other scale and offset has a smaller error.
+4. My samples are stored exactly as I wrote them. An upload is kept whole, or not at all.
+5. A fit that I asked for gets done, even if the server restarts, and another team's backlog doesn't block it.
+6. Only my team can see or change its samples and fits.
