@@ -1,0 +1,80 @@
+// The stored data, and the rules that it follows. Rows are kept in memory, and each change is
+// synced to a log on disk before its response is sent.
+import server/private_rows { Private }
+import server/saved_state { Tx }
+import server/store
+
+pub type TeamName = Text where 1 <= it.size <= 200
+
+// `creator` and `members` are account ids. The creator only matters to the limit on teams.
+pub data Team { name: TeamName, creator: Text, members: List<Text> }
+
+pub data TeamIndexes { creator: store.Index<Text>, member: store.Index<Text> }
+
+pub TeamIndexes is store.Indexes<Text, Private<Team>> {
+  fn add_keys(edit self, _id: Text, stored: Private<Team>) {
+    @creator.add(stored.read_for_index(@creator).creator)
+    for member in stored.read_for_index(@member).members { @member.add(member) }
+  }
+}
+
+// Every row is private to its team, whose id begins its key. To look inside one, use access.stet.
+pub type State {
+  pub teams: store.Table<Text, Private<Team>, store.InMemory, TeamIndexes> = store.Table(),
+}
+
+pub State is store.Tables
+
+pub const database = saved_state.Database<State>.new()
+
+pub fn State.is_member(self, team_id: Str, user_id: Str) -> Bool {
+  stored = @teams.get(team_id) else return false
+  stored.read(private_rows.read_as(team_id)) is some(team) and team.members.has(user_id)
+}
+
+pub fn State.remove_team(edit self, team_id: Str) {
+  State { teams: _ } = self  // A new table won't compile until it's listed here.
+  @teams.remove(team_id)
+}
+
+// Takes a removed account out of its teams, and deletes any team that has nobody else. The library
+// calls it as that member.
+pub fn State.remove_member(edit self, edit tx: Tx, _member_id: Str) {
+  for (team_id, stored) in @teams.all_with_key(it => it.member, tx.user_id).to_list() {
+    team = stored.read(private_rows.read_as(team_id)) else panic("a team owns its own row")
+    members = team.members.filter(member => member != tx.user_id)
+    if members.is_empty() {
+      @remove_team(team_id)
+    } else {
+      @teams.put(team_id, Private(team_id, Team { ..team, members }))
+    }
+  }
+}
+
+pub State is saved_state.Stored {
+  keeps_members = true
+
+  // This runs after every change, whichever route or job made it. If a rule is broken, nothing is
+  // saved. A rule with a message is one that a request may break, and gets 409 with that text.
+  fn rules(before: State, after: State, edit tx: Tx) {
+    State { teams } = after  // A new table won't compile until it's listed here.
+
+    by_members = teams.all_changes(before.teams, (id, old_team, _) => {
+      if old_team is none {
+        after.is_member(id, tx.user_id)
+      } else {
+        before.is_member(id, tx.user_id)
+      }
+    })
+
+    tx.guard_rule("only its members can change a team", by_members)
+
+    // Each team has its own quotas and its own turns with the workers.
+    created = teams.count_by(it => it.creator, tx.user_id)
+    tx.guard_rule(
+      "an account has made at most 10 teams",
+      created <= 10,
+      message: "You can make at most 10 teams.",
+    )
+  }
+}

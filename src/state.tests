@@ -1,0 +1,33 @@
+// These tests break each rule in `State.rules` on purpose. The routes never do, so nothing else
+// would notice if a rule were weakened or removed.
+
+fn put_team(edit state: State, id: Str, members: [Text]) {
+  state.teams.put(id, Private(id, Team { name: id, creator: members[0], members }))
+}
+
+// Returns whether the rules let `user_id` make this edit, starting from a State in which Ann is
+// alone in the team "red".
+fn is_allowed(user_id: Str, make_edit: fn(edit State)) -> Bool {
+  var before = State {}
+  put_team(edit before, "red", ["ann"])
+  var after = copy before, tx = saved_state.fake_tx(user_id, Moment.epoch())
+  make_edit(edit after)
+  saved_state.run_rules(before, after, edit tx)
+  tx.broken_rule is none
+}
+
+test "only its members can change a team" {
+  expect is_allowed("ann", state => state.remove_team("red"))
+  expect not is_allowed("bo", state => state.remove_team("red"))
+  expect not is_allowed("bo", state => put_team(edit state, "red", ["ann", "bo"]))
+  expect not is_allowed("bo", state => put_team(edit state, "blue", ["ann"]))
+}
+
+test "a removed account leaves its teams, and a team with nobody else is deleted" {
+  var state = State {}, tx = saved_state.fake_tx("ann", Moment.epoch())
+  put_team(edit state, "red", ["ann"])
+  put_team(edit state, "blue", ["ann", "bo"])
+  state.remove_member(edit tx, "ann")
+  expect state.teams.all().keys() == ["blue"]
+  expect state.is_member("blue", "bo") and not state.is_member("blue", "ann")
+}

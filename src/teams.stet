@@ -1,0 +1,20 @@
+// The routes for teams and their members.
+import json { Json }
+import server/http { Created, Reply, Request, Response, SignedIn }
+import server/private_rows { Private }
+import server/verbs { Verbs }
+import ./state { database, Team, TeamName }
+
+pub fn add_routes(edit router: http.Router<Text>) { router.write("POST /teams", create) }
+
+data NewTeam is Json { name: TeamName }
+data TeamView is Json { id: Text, name: Text }
+
+fn create(caller: SignedIn<Text>, request: Request, new: NewTeam) -> Response {
+  database.write(request, caller, (state, tx) => {
+    id = tx.new_id()
+    team = Team { name: new.name, creator: tx.user_id, members: [tx.user_id] }
+    state.teams.insert(id, Private(id, team))
+    Created(TeamView { id, name: new.name }).respond()
+  })
+}
