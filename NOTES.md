@@ -12,3 +12,9 @@
 4. My samples are stored exactly as I wrote them. An upload is kept whole, or not at all.
 5. A fit that I asked for gets done, even if the server restarts, and another team's backlog doesn't block it.
 6. Only my team can see or change its samples and fits.
+
+## Other rules
+- Any member of a team may do anything with it, including inviting and removing members.
+- An invitation's code works once, for seven days. When anyone leaves a team, all of its open invitations are withdrawn.
+- The last member can't leave a team, but can delete it. Deleting an account deletes the teams that have nobody else.
+- A team that you aren't in gets 404, as if it didn't exist.

@@ -10,12 +10,20 @@ import server/http
 import server/members
 import server/private_rows
 import server/saved_state
+import ./access
 import ./accounts
 import ./state { database }
 import ./teams
 
 // Only these functions can open a team's rows.
-claim never uses private_rows.read_as except [state.State.is_member, state.State.remove_member]
+claim never uses private_rows.read_as except [
+  access.viewer_for,
+  access.writer_for,
+  state.State.admit,
+  state.State.is_member,
+  state.State.rules,
+  state.State.remove_member,
+]
 
 fn add_routes(edit router: http.Router<Text>) {
   accounts.add_routes(edit router)
@@ -33,7 +41,7 @@ fn main() {
   host = settings.host("HOST") else "127.0.0.1"
   port = settings.port("PORT") else 8080
 
-  http_config = http.Config { max_body: 65_536, logged_params: ["team"] }
+  http_config = http.Config { max_body: 65_536, logged_params: ["team", "member"] }
 
   // Check the settings first, since opening the data may upgrade it, and that can't be undone.
   http_config.validate(host)

@@ -7,7 +7,19 @@ import server/store
 pub type TeamName = Text where 1 <= it.size <= 200
 
 // `creator` and `members` are account ids. The creator only matters to the limit on teams.
-pub data Team { name: TeamName, creator: Text, members: List<Text> }
+pub data Team {
+  name: TeamName,
+  creator: Text,
+  members: List<Text>,
+  invitations: List<Invitation> = [],
+}
+
+pub data Invitation { code_hash: Text, expires: Moment }
+
+// This also withdraws every invitation, since whoever leaves may know their codes.
+pub fn Team.without(self, member: Str) -> Team {
+  Team { ..self, members: @members.filter(id => id != member), invitations: [] }
+}
 
 pub data TeamIndexes { creator: store.Index<Text>, member: store.Index<Text> }
 
@@ -32,6 +44,20 @@ pub fn State.is_member(self, team_id: Str, user_id: Str) -> Bool {
   stored.read(private_rows.read_as(team_id)) is some(team) and team.members.has(user_id)
 }
 
+// Adds a member to a team, and uses up their invitation. Returns false if there's no such
+// invitation, or it has expired.
+pub fn State.admit(edit self, team_id: Str, code_hash: Str, tx: Tx) -> Bool {
+  stored = @teams.get(team_id) else return false
+  var team: Team = stored.read(private_rows.read_as(team_id)) else panic("a team owns its own row")
+  at = team.invitations.find_where(it => it.code_hash == code_hash and tx.now < it.expires)
+    else return false
+
+  _ = team.invitations.remove(at)
+  team.members.push(tx.user_id)
+  @teams.put(team_id, Private(team_id, team))
+  true
+}
+
 pub fn State.remove_team(edit self, team_id: Str) {
   State { teams: _ } = self  // A new table won't compile until it's listed here.
   @teams.remove(team_id)
@@ -42,13 +68,19 @@ pub fn State.remove_team(edit self, team_id: Str) {
 pub fn State.remove_member(edit self, edit tx: Tx, _member_id: Str) {
   for (team_id, stored) in @teams.all_with_key(it => it.member, tx.user_id).to_list() {
     team = stored.read(private_rows.read_as(team_id)) else panic("a team owns its own row")
-    members = team.members.filter(member => member != tx.user_id)
-    if members.is_empty() {
+    if team.members.size == 1 {
       @remove_team(team_id)
     } else {
-      @teams.put(team_id, Private(team_id, Team { ..team, members }))
+      @teams.put(team_id, Private(team_id, team.without(tx.user_id)))
     }
   }
+}
+
+// Whether all that has changed is that `user_id` has become a member, for one invitation.
+fn is_joining(before: Team, after: Team, user_id: Text) -> Bool {
+  after == Team { ..before, members: before.members + [user_id], invitations: after.invitations }
+    and after.invitations.size == before.invitations.size - 1
+    and after.invitations.all(invitation => before.invitations.has(invitation))
 }
 
 pub State is saved_state.Stored {
@@ -59,15 +91,14 @@ pub State is saved_state.Stored {
   fn rules(before: State, after: State, edit tx: Tx) {
     State { teams } = after  // A new table won't compile until it's listed here.
 
-    by_members = teams.all_changes(before.teams, (id, old_team, _) => {
-      if old_team is none {
-        after.is_member(id, tx.user_id)
-      } else {
-        before.is_member(id, tx.user_id)
-      }
+    by_members = teams.all_changes(before.teams, (id, old_row, new_row) => {
+      reader = private_rows.read_as(id)
+      old_team = old_row?.read(reader) else return after.is_member(id, tx.user_id)
+      old_team.members.has(tx.user_id)
+        or (new_row?.read(reader) is some(new_team) and is_joining(old_team, new_team, tx.user_id))
     })
 
-    tx.guard_rule("only its members can change a team", by_members)
+    tx.guard_rule("only its members can change a team, or someone who's invited", by_members)
 
     // Each team has its own quotas and its own turns with the workers.
     created = teams.count_by(it => it.creator, tx.user_id)

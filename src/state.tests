@@ -23,6 +23,16 @@ test "only its members can change a team" {
   expect not is_allowed("bo", state => put_team(edit state, "blue", ["ann"]))
 }
 
+test "an outsider can only join, and only by using up an invitation" {
+  invitation = Invitation { code_hash: "", expires: Moment.epoch() }
+  team = Team { name: "red", creator: "ann", members: ["ann"], invitations: [invitation] }
+  joined = Team { ..team, members: ["ann", "bo"], invitations: [] }
+  expect is_joining(team, joined, "bo")
+  expect not is_joining(team, joined, "cy")
+  expect not is_joining(team, Team { ..joined, invitations: [invitation] }, "bo")
+  expect not is_joining(team, Team { ..joined, name: "mine" }, "bo")
+}
+
 test "a removed account leaves its teams, and a team with nobody else is deleted" {
   var state = State {}, tx = saved_state.fake_tx("ann", Moment.epoch())
   put_team(edit state, "red", ["ann"])

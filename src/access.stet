@@ -1,0 +1,36 @@
+// Who may do what. Every member of a team may do anything with its rows, and to anyone else the
+// team doesn't exist. Handlers look inside rows only through these functions.
+import error
+import server/http
+import server/private_rows { Private, Reader }
+import server/saved_state { Tx }
+import ./state { State, Team }
+
+// The right to read one team's rows. It can't be saved, so each read or change makes its own.
+pub check Viewer { reader: Reader }
+
+pub fn viewer_for(state: State, caller: http.SignedIn<Text>, team_id: Str) -> Viewer {
+  claim succeeds == state.is_member(team_id, caller.id)
+  claim if succeeds { result.reader.owner == team_id }
+
+  if not state.is_member(team_id, caller.id) { fail error.not_found() }
+  Viewer { reader: private_rows.read_as(team_id) }
+}
+
+// Like `viewer_for`, for whoever a change is made for.
+pub fn writer_for(state: State, tx: Tx, team_id: Str) -> Viewer {
+  claim succeeds == state.is_member(team_id, tx.user_id)
+  claim if succeeds { result.reader.owner == team_id }
+
+  if not state.is_member(team_id, tx.user_id) { fail error.not_found() }
+  Viewer { reader: private_rows.read_as(team_id) }
+}
+
+pub fn Viewer.team_id(self) -> Str { @reader.owner }
+
+// Returns a row that was found under the key of the viewer's team.
+pub fn Viewer.open<T: Copy + Owned>(self, stored: Private<T>) -> T {
+  stored.read(@reader) else panic("a row belongs to the team in its key")
+}
+
+pub fn Viewer.team(self, state: State) -> Team { @open(error.found(state.teams.get(@team_id()))) }
