@@ -1,0 +1,14 @@
+const tens = Encoding { width: 2, scale: 10, offset: -10 }
+
+expect [-16, -15, -6, -5, 4, 24, 25].map(sample => tens.encode(sample)) == [-1, 0, 0, 1, 1, 3, 4]
+expect largest_code(1) == 1 and largest_code(32) == 4_294_967_295
+
+test "the worst error is that of the sample farthest from its step" {
+  expect tens.worst_error([20, -10, 0]) == 0
+  expect tens.worst_error([21, -13, 2]) == 3
+  expect tens.worst_error([-15, 24]) == 5
+}
+
+test "an encoding that would need clamping is rejected" {
+  expect tens.worst_error([0, each(-16, 25)]) is none
+}
