@@ -1,6 +1,7 @@
 // Chooses the scale and offset for a history.
 import ./encoding { Encoding, Width, holds_all, is_worst_error, largest_code }
 import ./numbers { Sample }
+import ./search
 
 // No encoding of the same width has a worst error under `lower_bound`.
 pub data Fit { encoding: Encoding, worst_error: i128, lower_bound: i128 }
@@ -8,7 +9,11 @@ pub data Fit { encoding: Encoding, worst_error: i128, lower_bound: i128 }
 
 pub fn Fit.is_optimal(self) -> Bool { @lower_bound == @worst_error }
 
-pub fn best_fit(samples: [Sample], width: Width) -> Fit {
+// A search stops after this much work, which takes several seconds.
+const usual_work = 200_000_000
+
+// Returns the fit with the least worst error, or if `work` runs out, the best that was found.
+pub fn best_fit(samples: [Sample], width: Width, work: Size = usual_work) -> Fit {
   require not samples.is_empty()
   claim result.encoding.width == width
   claim holds_all(result.encoding, samples)
@@ -30,7 +35,18 @@ pub fn best_fit(samples: [Sample], width: Width) -> Fit {
 
   even = even_encoding(low, high, width)
   even_error = even.worst_error(samples) else panic("an even encoding holds its range")
-  Fit { encoding: even, worst_error: even_error, lower_bound: 1 }
+  outcome = search.improve(samples.sorted(), largest_code(width), even_error, work)
+  found = outcome.better
+    else return Fit { encoding: even, worst_error: even_error, lower_bound: outcome.lower_bound }
+
+  // The search isn't proved, so what it finds is measured against every sample.
+  better = Encoding { width, scale: found.scale, offset: found.offset }
+  worst_error = better.worst_error(samples) else panic("the search's fit needs clamping")
+  if worst_error != found.worst_error or worst_error >= even_error {
+    panic("the search misjudged its fit")
+  }
+
+  Fit { encoding: better, worst_error, lower_bound: outcome.lower_bound }
 }
 
 // Returns the coarsest encoding that has no error, if the width has room for one.

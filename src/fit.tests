@@ -1,3 +1,5 @@
+import random
+
 // Fits samples that are written as a user would, and returns the scale, offset and worst error.
 fn fit_of(history: Str, width: Width) -> Text {
   fit = best_fit(
@@ -18,7 +20,7 @@ test "the most extreme samples fit at every width" {
   most = numbers.sample_limit - 1
   samples: List<Sample> = [most, -most, 1 - most, 0, most - 3]
   width = Width.of(each(1..33)) else panic("that's a width")
-  fit = best_fit(samples, width)
+  fit = best_fit(samples, width, work: 20_000)
   expect fit.encoding.worst_error(samples) == fit.worst_error
 }
 
@@ -27,6 +29,85 @@ test "any history has a fit, with no sample halfway between steps" (
   rest: List<Sample>,
   width: Width,
 ) {
-  fit = best_fit([first] + rest, width)
+  fit = best_fit([first] + rest, width, work: 5_000)
   expect 2 * fit.worst_error < fit.encoding.scale
+}
+
+// The least worst error of any scale and offset, found by trying them all. It's written from the
+// spec, and shares nothing with the code.
+fn least_error_by_trial(samples: [Int], width: Int) -> Int {
+  (low, high) = (samples.min() else panic("no samples"), samples.max() else panic("no samples"))
+  span = high - low
+  var least = span
+  for scale in 1..=2 * span {
+    // An offset over `low + least` is too far from the lowest sample. One that's a step or more
+    // under `low` only wastes the first code.
+    for offset in low - scale..=low + least {
+      var worst = 0
+      for sample in samples {
+        code = (2 * (sample - offset) + scale).floor_div(2 * scale)
+        error = if 0 <= code < 2.pow(width) { (sample - offset - code * scale).abs() } else { span }
+        worst = max(worst, error)
+        if worst >= least { break }
+      }
+
+      least = min(least, worst)
+    }
+  }
+
+  least
+}
+
+fn expect_least_error(samples: [Int], width: Width, cut_short_at: Size) {
+  least = least_error_by_trial(samples, width)
+  history: List<Sample> = samples.map(sample => Sample(sample))
+  fit = best_fit(history, width)
+  expect fit.worst_error == least and fit.is_optimal()
+  expect 2 * fit.worst_error < fit.encoding.scale
+
+  hurried = best_fit(history, width, work: cut_short_at)
+  expect hurried.lower_bound <= least <= hurried.worst_error
+}
+
+test "no scale and offset beats the fit, for every small history" {
+  for bits in 1..1 << 12 {
+    samples: List<Int> =
+      [0] + List.filled_by(12, at => at + 1).filter(at => (bits >> (at - 1)) % 2 == 1)
+    for width in 1..=3 { expect_least_error(samples, width, cut_short_at: bits % 20) }
+  }
+}
+
+test "no scale and offset beats the fit, for random histories" {
+  set_time_limit(120s)
+  var rng = random.new(1)
+  for _ in 0..600 {
+    (span, grid) = (2 + rng.below(400), 1 + rng.below(60))
+    noise = 1 + rng.below(grid)
+    samples =
+      List.filled_by(2 + rng.below(30), _ => rng.below(span) / grid * grid + rng.below(noise) - 200)
+    expect_least_error(samples, 1 + rng.below(6), cut_short_at: rng.below(1_000))
+  }
+}
+
+test "clusters are fitted much better than their range would be" {
+  expect fit_of("0 0.2 9.9 10.1 19.8 20 29.7 29.9", 2) == "9.9 0.1 0.1"
+}
+
+// A 12-bit converter's steps of 3.3 / 4096 V, which were logged to six places.
+test "a converter's own step is found, even with bits to spare" {
+  var rng = random.new(2)
+  samples: List<Sample> = List.filled_by(300, _ => {
+    Sample(i128((rng.below(4096) * 3_300_000 + 2048) / 4096) * (numbers.one / 1_000_000))
+  })
+
+  fit = best_fit(samples, Width(each(12, 14)))
+  expect fit.is_optimal()
+  expect numbers.text_of(fit.encoding.scale).starts_with("0.00080566")
+  expect fit.worst_error <= numbers.one / 2_000_000
+}
+
+test "a search that runs out of work says so" {
+  var rng = random.new(3)
+  samples: List<Sample> = List.filled_by(50, _ => Sample(rng.below(1 << 60)))
+  expect not best_fit(samples, 32, work: 10_000).is_optimal()
 }
