@@ -10,7 +10,7 @@ pub data Fit { encoding: Encoding, worst_error: i128, lower_bound: i128 }
 pub fn Fit.is_optimal(self) -> Bool { @lower_bound == @worst_error }
 
 // A search stops after this much work, which takes several seconds.
-const usual_work = 200_000_000
+const usual_work = 250_000_000
 
 // Returns the fit with the least worst error, or if `work` runs out, the best that was found.
 pub fn best_fit(samples: [Sample], width: Width, work: Size = usual_work) -> Fit {

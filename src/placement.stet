@@ -20,10 +20,20 @@ fn Envelope.top(self, scale: i128) -> Line {
   @lines.max_by(line => line.at(scale)) else panic("an envelope always has a line")
 }
 
-fn Envelope.at(self, scale: i128) -> i128 { @top(scale).at(scale) }
+fn Envelope.at(self, scale: i128) -> i128 {
+  var highest = @lines[0].at(scale)
+  for line in @lines[1..] { highest = max(highest, line.at(scale)) }
+
+  highest
+}
+
+// The line hasn't limited the scale yet, so its height may be too great for an i128.
+fn Envelope.hides(self, line: Line, scale: i128) -> Bool {
+  scale.checked_mul(-line.code) is some(rise) and rise <= @at(scale) - line.value
+}
 
 // Adds a line, and drops those that are hidden at every scale from `from` to `to` by the line
-// that's on top at one end. That usually leaves two or three, however many samples have been
+// that's on top at one end. That usually leaves a few, however many samples have been
 // placed.
 fn Envelope.add(edit self, added: Line, from: i128, to: i128) {
   @lines.push(added)
@@ -72,21 +82,27 @@ pub fn Placement.codes_for(self, run: Run, largest_code: Int) -> (Int, Int) {
 // Gives the next run a code. Returns false if no scale is left, and the placement is then useless.
 // The history's highest sample, `end`, still has to get a code that's at most `largest_code`.
 pub fn Placement.place(edit self, run: Run, code: Int, end: i128, largest_code: Int) -> Bool {
+  require @last_code <= code <= largest_code
+
   (high, low) = (Line { value: run.high, code }, Line { value: -run.low, code: -code })
-  for at in 0..@highs.lines.size {
-    if not @narrow(@highs.lines[at], low) { return false }
+
+  // Most runs lie between the envelopes, and then rule nothing out. A new line has the greatest
+  // code, so it only has to be compared at the end of the range where it's highest.
+  is_new_high = not @highs.hides(high, @min_scale)
+  is_new_low = not @lows.hides(low, @max_scale)
+  if not @narrow(high, low) { return false }
+  if is_new_high {
+    for at in 0..@lows.lines.size { if not @narrow(high, @lows.lines[at]) { return false } }
   }
 
-  for at in 0..@lows.lines.size {
-    if not @narrow(high, @lows.lines[at]) { return false }
+  if is_new_low {
+    for at in 0..@highs.lines.size { if not @narrow(@highs.lines[at], low) { return false } }
+
+    if not @narrow(Line { value: end, code: largest_code }, low) { return false }
   }
 
-  if not (@narrow(high, low) and @narrow(Line { value: end, code: largest_code }, low)) {
-    return false
-  }
-
-  @highs.add(high, @min_scale, @max_scale)
-  @lows.add(low, @min_scale, @max_scale)
+  if is_new_high { @highs.add(high, @min_scale, @max_scale) }
+  if is_new_low { @lows.add(low, @min_scale, @max_scale) }
   @runs_placed += 1
   @last_code = code
   true

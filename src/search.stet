@@ -10,7 +10,8 @@ pub data Outcome { better: Solution?, lower_bound: i128 }
 // the first rounds only look for an error of 1/2 of `error_to_beat`, then 3/4, 7/8 and so on.
 const early_rounds = 16
 
-// `samples` is sorted, and no encoding of it is exact. `work` is roughly a count of multiplications.
+// `samples` is sorted, and no encoding of it is exact. `work` counts the lines of the placements
+// that are looked at, so the same input always gives the same outcome.
 //
 // `error_to_beat` can't be more than an even encoding's. Any smaller error is then under half of
 // its scale, so the codes that the search gives are the ones that rounding will.
@@ -48,11 +49,30 @@ type Ending = finished | out_of_work
 // A placement, and the codes that are still to be tried for its next run.
 type Fork { placement: Placement, least: Int, greatest: Int }
 
+fn Fork.has_codes(self) -> Bool { @least <= @greatest }
+
 fn Fork.take_code(edit self, order: Order) -> Int {
   match order {
     :coarse_first => replace(edit @least, @least + 1)
     :fine_first => replace(edit @greatest, @greatest - 1)
   }
+}
+
+// The forks that are still open. Real histories keep few, but one could be made to fill the memory.
+type Forks { stack: List<Fork> = [], lines: Int = 0 }
+
+const max_open_lines = 1_000_000
+
+fn Forks.push(edit self, take fork: Fork) {
+  if not fork.has_codes() { return }
+  @lines += fork.placement.size()
+  @stack.push(fork)
+}
+
+fn Forks.pop(edit self) -> Fork? {
+  fork = try @stack.pop()
+  @lines -= fork.placement.size()
+  fork
 }
 
 // Finds the best encoding whose error is at most `goal`, or else shows that there's none.
@@ -89,13 +109,13 @@ fn join_neighbors(samples: [Sample], min_gap: i128) -> List<Run> {
 // Tries every way of placing the rest of the runs, depth first.
 fn Search.explore(edit self, runs: [Run], take start: Placement, order: Order) -> Ending {
   end = runs[runs.size - 1].high
-  var forks = List<Fork>()
-  @add_fork(edit forks, start, runs)
+  var forks = Forks {}
+  forks.push(@fork_at(start, runs))
 
   while forks.pop() is some(popped) {
     var fork = popped
     if @lower_bound == @error { break }
-    if @work_left <= 0 { return :out_of_work }
+    if @work_left <= 0 or forks.lines > max_open_lines { return :out_of_work }
     @work_left -= fork.placement.size()
 
     // Something better has been found since this fork was made.
@@ -105,19 +125,19 @@ fn Search.explore(edit self, runs: [Run], take start: Placement, order: Order) -
     }
 
     code = fork.take_code(order)
-    if fork.least <= fork.greatest { forks.push(fork) }
+    if fork.has_codes() { forks.push(fork) }  // Testing first saves a copy.
 
     var next = take fork.placement
     if not next.place(runs[next.runs_placed], code, end, @largest_code) { continue }
-    if next.runs_placed < runs.size { @add_fork(edit forks, next, runs) } else { @keep(next) }
+    if next.runs_placed < runs.size { forks.push(@fork_at(next, runs)) } else { @keep(next) }
   }
 
   :finished
 }
 
-fn Search.add_fork(self, edit forks: List<Fork>, take placement: Placement, runs: [Run]) {
+fn Search.fork_at(self, take placement: Placement, runs: [Run]) -> Fork {
   (least, greatest) = placement.codes_for(runs[placement.runs_placed], @largest_code)
-  if least <= greatest { forks.push(Fork { placement, least, greatest }) }
+  Fork { placement, least, greatest }
 }
 
 // A whole placement is always an improvement, as its spread was limited to make it one.
