@@ -4,6 +4,7 @@ import error
 import server/http
 import server/private_rows { Private, Reader }
 import server/saved_state { Tx }
+import ./field { Field }
 import ./state { State, Team }
 
 // The right to read one team's rows. It can't be saved, so each read or change makes its own.
@@ -29,8 +30,17 @@ pub fn writer_for(state: State, tx: Tx, team_id: Str) -> Viewer {
 pub fn Viewer.team_id(self) -> Str { @reader.owner }
 
 // Returns a row that was found under the key of the viewer's team.
-pub fn Viewer.open<T: Copy + Owned>(self, stored: Private<T>) -> T {
+fn Viewer.open<T: Copy + Owned>(self, stored: Private<T>) -> T {
   stored.read(@reader) else panic("a row belongs to the team in its key")
 }
 
 pub fn Viewer.team(self, state: State) -> Team { @open(error.found(state.teams.get(@team_id()))) }
+
+pub fn Viewer.field(self, state: State, name: Str) -> Field? {
+  @open(try state.fields.get((@team_id(), name)))
+}
+
+// Returns the team's fields in the order of their names.
+pub fn Viewer.fields(self, state: State) -> List<(Text, Field)> {
+  state.fields.all().under(@team_id()).to_list().map((((_, name), stored)) => (name, @open(stored)))
+}

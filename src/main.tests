@@ -1,10 +1,13 @@
 // These tests run the real server on a simulated network, disk and clock.
 import json
+import multipart
 import tasks
 import server/access_test { Customer }
 import server/request_search
+import server/two_worlds
 import server/scenarios {
-  Reply, TestClient, anonymous, as_user, day, kill, move_clock, start, wait,
+  Reply, TestClient, anonymous, as_user, day, kill, move_clock, power_loss, start, stored_rows,
+  wait,
 }
 
 fn with_server(scenario: fn()) { scenarios.run(main, scenario) }
@@ -96,6 +99,61 @@ test "when both members leave at once, one has to stay" with scenarios {
   })
 }
 
+// Sends samples, which are given with spaces between them, as a form file.
+fn upload(client: TestClient, field: Str, samples: Str) -> Reply {
+  form = multipart.encode([
+    :file("samples", "log.txt", "text/plain", samples.replace(" ", "\n")),
+  ]) catch _ {
+    panic("the form can't be encoded")
+  }
+
+  client.with_header("content-type", form.content_type)
+    .call_with_bytes("POST", "{field}/samples", form.body)
+}
+
+test "uploads add up to a history, and a bad one adds nothing" with scenarios {
+  with_server(() => {
+    ann = sign_up("ann")
+    team = make_team(ann)
+    volts = "{team}/fields/volts"
+    expect upload(ann, volts, "3.3 3.1").status() == 201
+    expect upload(ann, volts, "9 oops").text_at("message") == "line 2 isn't a number"
+    expect upload(ann, "{team}/fields/=cmd", "1").status() == 400
+    expect ann.post("{volts}/samples", `{}`).status() == 415
+    expect upload(ann, volts, "2.95").status() == 201
+
+    power_loss()
+    start([])
+    expect ann.get(volts).body == `{"name":"volts","samples":3,"min":"2.95","max":"3.3"}`
+    expect ann.get("{team}/fields").int_at("fields.size") == 1
+
+    expect ann.delete(volts).status() == 204
+    expect ann.get(volts).status() == 404
+    expect stored_rows("uploads").is_empty()
+  })
+}
+
+// This runs many times, each with a different crash or disk fault, and another order of events.
+test "whatever fails, an upload is kept whole or not at all, and a retry doesn't repeat it"
+    with scenarios {
+  with_server(() => {
+    ann = sign_up("ann")
+    volts = "{make_team(ann)}/fields/volts"
+    expect upload(ann, volts, "0 0 0").status() == 201
+    clients = ["a", "b"].map(key => ann.with_header("idempotency-key", key))
+    replies = simulate(() => tasks.map(clients, client => upload(client, volts, "1 2 3")))
+
+    saved = ann.get(volts).int_at("samples")
+    expect saved % 3 == 0 and saved >= 3 + 3 * replies.count(reply => reply.end is :status(201))
+
+    // The reply to a form isn't kept, so a repeat of one that was saved is told just that.
+    repeats = clients.map(client => upload(client, volts, "1 2 3")).filter(it => it.status() != 201)
+    expect repeats.size == saved / 3 - 1
+    expect repeats.all(reply => reply.text_at("error") == "already_done")
+    expect ann.get(volts).int_at("samples") == 9 and stored_rows("uploads").size == 3
+  })
+}
+
 test "an old session needs the password to delete the account" with scenarios {
   with_server(() => {
     ann = sign_up("ann")
@@ -108,15 +166,15 @@ test "an old session needs the password to delete the account" with scenarios {
 // Creates one team. The next tests find each route by themselves, and copy these requests.
 fn set_up_customer(name: Str) -> Customer {
   (owner, spare) = (sign_up(name), log_in(name))
-  (colleague, leaver) = (sign_up("{name}2"), sign_up("{name}3"))
+  colleague = sign_up("{name}2")
   team = make_team(owner)
-  seat = add_member(owner, team, leaver)
-  _ = add_member(owner, team, colleague)
+  seat = add_member(owner, team, colleague)
+  expect upload(owner, "{team}/fields/{name}_volts", "3.3 3.1 2.95").status() == 201
   Customer {
     people: [owner, colleague],
     leavers: [
       (spare, spare.new_request("POST", "/logout", "")),
-      (leaver, owner.new_request("DELETE", seat, "")),
+      (colleague, owner.new_request("DELETE", seat, "")),
     ],
   }
 }
@@ -134,4 +192,18 @@ test "each route keeps teams apart" with scenarios {
 // a panic or gets a 500.
 test "no sequence of requests breaks a rule" (seed: request_search.Seed) with scenarios {
   request_search.run(with_server, seed, set_up_customer)
+}
+
+// This runs in two worlds, and Ann uploads in only one. Then Bo and a guest try every route, and
+// the test fails if they're sent anything different.
+test "nobody outside a team can tell that it has a field" with scenarios {
+  two_worlds.run(with_server, worlds => {
+    (ann, bo) = (sign_up("ann"), set_up_customer("bo").people[0])
+    team = make_team(ann)
+    _ = worlds.secretly(
+      owner: ann,
+      outsiders: [bo, anonymous()],
+      () => upload(ann, "{team}/fields/thrust", "1 2"),
+    )
+  })
 }

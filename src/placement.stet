@@ -92,11 +92,15 @@ pub fn Placement.place(edit self, run: Run, code: Int, end: i128, largest_code: 
   is_new_low = not @lows.hides(low, @max_scale)
   if not @narrow(high, low) { return false }
   if is_new_high {
-    for at in 0..@lows.lines.size { if not @narrow(high, @lows.lines[at]) { return false } }
+    for at in 0..@lows.lines.size {
+      if not @narrow(high, @lows.lines[at]) { return false }
+    }
   }
 
   if is_new_low {
-    for at in 0..@highs.lines.size { if not @narrow(@highs.lines[at], low) { return false } }
+    for at in 0..@highs.lines.size {
+      if not @narrow(@highs.lines[at], low) { return false }
+    }
 
     if not @narrow(Line { value: end, code: largest_code }, low) { return false }
   }

@@ -3,6 +3,10 @@
 import server/private_rows { Private }
 import server/saved_state { Tx }
 import server/store
+import ./field { Field }
+import ./numbers { Sample }
+
+pub const max_samples_per_field = 1_000_000
 
 pub type TeamName = Text where 1 <= it.size <= 200
 
@@ -30,9 +34,24 @@ pub TeamIndexes is store.Indexes<Text, Private<Team>> {
   }
 }
 
+pub data FieldIndexes { samples_of_team: store.Index<Text> }
+
+pub FieldIndexes is store.Indexes<(Text, Text), Private<Field>> {
+  fn add_keys(edit self, key: (Text, Text), stored: Private<Field>) {
+    @samples_of_team.add_amount(key.0, stored.read_for_index(@samples_of_team).sample_count)
+  }
+}
+
 // Every row is private to its team, whose id begins its key. To look inside one, use access.stet.
 pub type State {
   pub teams: store.Table<Text, Private<Team>, store.InMemory, TeamIndexes> = store.Table(),
+
+  // By team and name.
+  pub fields: store.Table<(Text, Text), Private<Field>, store.InMemory, FieldIndexes> =
+    store.Table(),
+
+  // By team, field name and how many samples came before.
+  pub uploads: store.Table<(Text, Text, Int), Private<List<Sample>>> = store.Table(),
 }
 
 pub State is store.Tables
@@ -59,8 +78,15 @@ pub fn State.admit(edit self, team_id: Str, code_hash: Str, tx: Tx) -> Bool {
 }
 
 pub fn State.remove_team(edit self, team_id: Str) {
-  State { teams: _ } = self  // A new table won't compile until it's listed here.
+  State { teams: _, fields: _, uploads: _ } = self  // A new table won't compile until it's listed.
   @teams.remove(team_id)
+  _ = @fields.remove_range(:under(team_id))
+  _ = @uploads.remove_range(:under(team_id))
+}
+
+pub fn State.remove_field(edit self, team_id: Str, name: Str) {
+  @fields.remove((team_id, name))
+  _ = @uploads.remove_range(:under((team_id, name)))
 }
 
 // Takes a removed account out of its teams, and deletes any team that has nobody else. The library
@@ -83,13 +109,19 @@ fn is_joining(before: Team, after: Team, user_id: Text) -> Bool {
     and after.invitations.all(invitation => before.invitations.has(invitation))
 }
 
+// Whether a user may save this row under a team's id, or with none, remove one.
+fn State.may_save<T>(self, team_id: Str, user_id: Str, row: Private<T>?) -> Bool {
+  @is_member(team_id, user_id)
+    and (if row is some(stored) { stored.owner == team_id } else { true })
+}
+
 pub State is saved_state.Stored {
   keeps_members = true
 
   // This runs after every change, whichever route or job made it. If a rule is broken, nothing is
   // saved. A rule with a message is one that a request may break, and gets 409 with that text.
   fn rules(before: State, after: State, edit tx: Tx) {
-    State { teams } = after  // A new table won't compile until it's listed here.
+    State { teams, fields, uploads } = after  // A new table won't compile until it's listed here.
 
     by_members = teams.all_changes(before.teams, (id, old_row, new_row) => {
       reader = private_rows.read_as(id)
@@ -99,6 +131,38 @@ pub State is saved_state.Stored {
     })
 
     tx.guard_rule("only its members can change a team, or someone who's invited", by_members)
+
+    own_fields = fields.all_changes(
+      before.fields,
+      ((team_id, _), _, row) => before.may_save(team_id, tx.user_id, row),
+    )
+      and uploads.all_changes(
+        before.uploads,
+        ((team_id, _, _), _, row) => before.may_save(team_id, tx.user_id, row),
+      )
+
+    tx.guard_rule("only its members can change a team's fields", own_fields)
+
+    few_fields = fields.all_changes(
+      before.fields,
+      ((team_id, _), _, _) => fields.count_under(team_id) <= 1_000,
+    )
+    tx.guard_rule(
+      "a team's fields are limited",
+      few_fields,
+      message: "A team can have at most 1,000 fields.",
+    )
+
+    short_histories = fields.all_changes(before.fields, ((team_id, _), _, row) => {
+      (row?.read(private_rows.read_as(team_id))?.sample_count else 0) <= max_samples_per_field
+        and fields.sum_by(it => it.samples_of_team, team_id) <= 20_000_000
+    })
+
+    tx.guard_rule(
+      "a team's samples are limited",
+      short_histories,
+      message: "A field can have at most 1,000,000 samples, and a team 20,000,000.",
+    )
 
     // Each team has its own quotas and its own turns with the workers.
     created = teams.count_by(it => it.creator, tx.user_id)

@@ -5,11 +5,17 @@ fn put_team(edit state: State, id: Str, members: [Text]) {
   state.teams.put(id, Private(id, Team { name: id, creator: members[0], members }))
 }
 
+fn put_field(edit state: State, team_id: Str, name: Str, sample_count: Size = 1) {
+  state.fields.put((team_id, name), Private(team_id, Field { sample_count, low: 0, high: 0 }))
+  state.uploads.put((team_id, name, 0), Private(team_id, [0]))
+}
+
 // Returns whether the rules let `user_id` make this edit, starting from a State in which Ann is
-// alone in the team "red".
+// alone in the team "red", which has the field "volts".
 fn is_allowed(user_id: Str, make_edit: fn(edit State)) -> Bool {
   var before = State {}
   put_team(edit before, "red", ["ann"])
+  put_field(edit before, "red", "volts")
   var after = copy before, tx = saved_state.fake_tx(user_id, Moment.epoch())
   make_edit(edit after)
   saved_state.run_rules(before, after, edit tx)
@@ -33,11 +39,39 @@ test "an outsider can only join, and only by using up an invitation" {
   expect not is_joining(team, Team { ..joined, name: "mine" }, "bo")
 }
 
+test "only its members can change a team's fields" {
+  expect is_allowed("ann", state => state.remove_field("red", "volts"))
+  expect not is_allowed("bo", state => state.fields.remove(("red", "volts")))
+  expect not is_allowed("bo", state => state.uploads.remove(("red", "volts", 0)))
+  expect not is_allowed("ann", state => state.uploads.put(("red", "volts", 0), Private("blue", [
+    0,
+  ])))
+}
+
+test "a team's fields and samples are limited" {
+  for (fields, samples, is_within) in [
+    (999, 1, true),
+    (1_000, 1, false),
+    (1, 1_000_000, true),
+    (1, 1_000_001, false),
+    (19, 1_000_000, true),
+    (20, 1_000_000, false),
+  ] {
+    expect is_within == is_allowed(
+      "ann",
+      state => for i in 0..fields { put_field(edit state, "red", "f{i}", samples) },
+    )
+  }
+}
+
 test "a removed account leaves its teams, and a team with nobody else is deleted" {
   var state = State {}, tx = saved_state.fake_tx("ann", Moment.epoch())
   put_team(edit state, "red", ["ann"])
   put_team(edit state, "blue", ["ann", "bo"])
+  for team_id in ["red", "blue"] { put_field(edit state, team_id, "volts") }
+
   state.remove_member(edit tx, "ann")
+  expect state.fields.all().keys() == [("blue", "volts")] and state.uploads.size() == 1
   expect state.teams.all().keys() == ["blue"]
   expect state.is_member("blue", "bo") and not state.is_member("blue", "ann")
 }

@@ -1,0 +1,87 @@
+// The routes for a team's fields and their samples.
+import error
+import json { Json }
+import multipart
+import server/http { Created, Reply, Request, Response, SignedIn }
+import server/private_rows { Private }
+import server/verbs { Verbs }
+import ./access
+import ./field { Field, FieldName }
+import ./history_file
+import ./numbers
+import ./state { database, max_samples_per_field }
+
+// This has room for a whole field of the longest numbers.
+const upload_limits = http.Options { max_body: 48 << 20, cpu: 2s }
+
+pub fn add_routes(edit router: http.Router<Text>) {
+  router.read("GET /teams/:team/fields", list)
+  router.read("GET /teams/:team/fields/:name", show)
+  router.write("DELETE /teams/:team/fields/:name", delete)
+  router.with(upload_limits, group => group.write("POST /teams/:team/fields/:name/samples", upload))
+}
+
+// Numbers are sent as text, since many readers of JSON would round them.
+data FieldView is Json { name: Text, samples: Int, min: Text, max: Text }
+
+fn view(name: Str, field: Field) -> FieldView {
+  FieldView {
+    name,
+    samples: field.sample_count,
+    min: numbers.text_of(field.low),
+    max: numbers.text_of(field.high),
+  }
+}
+
+data FieldList is Json { fields: List<FieldView> }
+
+fn list(caller: SignedIn<Text>, request: Request, team: Str) -> FieldList {
+  database.read(request, state => {
+    fields = access.viewer_for(state, caller, team).fields(state)
+    FieldList { fields: fields.map(((name, field)) => view(name, field)) }
+  })
+}
+
+fn show(caller: SignedIn<Text>, request: Request, team: Str, name: Str) -> FieldView {
+  database.read(request, state => {
+    view(name, error.found(access.viewer_for(state, caller, team).field(state, name)))
+  })
+}
+
+fn delete(caller: SignedIn<Text>, request: Request, team: Str, name: Str) -> Response {
+  database.write(request, caller, (state, tx) => {
+    _ = error.found(access.writer_for(state, tx, team).field(state, name))
+    state.remove_field(team, name)
+    http.empty(204)
+  })
+}
+
+// Adds samples to the end of a field's history, and makes the field if it's new.
+fn upload(
+  caller: SignedIn<Text>,
+  request: Request,
+  team: Str,
+  name: Str,
+  form: multipart.Form,
+) -> Response {
+  _ = access.viewer_for(database.state(), caller, team)  // A stranger's file isn't worth reading.
+  _ = error.check_field(
+    "name",
+    FieldName.of(name),
+    "must begin with a letter or _, and have at most 100 letters, digits, _, - and .",
+  )
+  file = form.file("samples") else fail error.bad_request("send a file in the form field `samples`")
+  if form.files.size > 1 { fail error.bad_request("send one file at a time") }
+  samples = request.compute(() => Frozen.of(history_file.read(file.content, max_samples_per_field)))
+
+  database.write(request, caller, (state, tx) => {
+    earlier = access.writer_for(state, tx, team).field(state, name)
+    updated = Field.with_samples(earlier, samples)
+    state.uploads.insert(
+      (team, name, earlier?.sample_count else 0),
+      Private(team, copy samples[..]),
+    )
+    state.fields.put((team, name), Private(team, updated))
+    Created(view(name, updated)).respond()
+  })
+}
