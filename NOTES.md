@@ -18,3 +18,9 @@
 - An invitation's code works once, for seven days. When anyone leaves a team, all of its open invitations are withdrawn.
 - The last member can't leave a team, but can delete it. Deleting an account deletes the teams that have nobody else.
 - A team that you aren't in gets 404, as if it didn't exist.
+- A field has one fit for each width. Asking again starts no new search, and the same history always gets the same fit.
+- If samples arrive during a search, it begins again, so a field that's uploaded to without a pause may never get a fit.
+- If several fits have no error, the one with the largest scale is chosen, and its offset is the lowest sample. A field whose samples are all equal gets a scale of 1. Other ties go to the fit that's found first.
+- No stored sample lies exactly halfway between two steps, so it doesn't matter which way firmware rounds a tie.
+- A search that fails is logged and tried again for as long as it takes, and its fit stays `waiting`.
+- A team with 100,000 searches outstanding, counting those of fits that it has deleted, gets 429 for another.

@@ -5,6 +5,7 @@ import server/http
 import server/private_rows { Private, Reader }
 import server/saved_state { Tx }
 import ./field { Field }
+import ./numbers { Sample }
 import ./state { State, Team }
 
 // The right to read one team's rows. It can't be saved, so each read or change makes its own.
@@ -27,6 +28,9 @@ pub fn writer_for(state: State, tx: Tx, team_id: Str) -> Viewer {
   Viewer { reader: private_rows.read_as(team_id) }
 }
 
+// A search has no caller, and works for the team itself. package.stet keeps this from the routes.
+pub fn searcher_for(team_id: Str) -> Viewer { Viewer { reader: private_rows.read_as(team_id) } }
+
 pub fn Viewer.team_id(self) -> Str { @reader.owner }
 
 // Returns a row that was found under the key of the viewer's team.
@@ -43,4 +47,12 @@ pub fn Viewer.field(self, state: State, name: Str) -> Field? {
 // Returns the team's fields in the order of their names.
 pub fn Viewer.fields(self, state: State) -> List<(Text, Field)> {
   state.fields.all().under(@team_id()).to_list().map((((_, name), stored)) => (name, @open(stored)))
+}
+
+// Returns a field's whole history.
+pub fn Viewer.samples(self, state: State, name: Str) -> List<Sample> {
+  var samples = List<Sample>()
+  for row in state.uploads.all().under((@team_id(), name)) { samples.append(@open(row.value())) }
+
+  samples
 }

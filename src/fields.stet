@@ -7,8 +7,10 @@ import server/private_rows { Private }
 import server/verbs { Verbs }
 import ./access
 import ./field { Field, FieldName }
+import ./fits { FitView }
 import ./history_file
 import ./numbers
+import ./searches { Wanted }
 import ./state { database, max_samples_per_field }
 
 // This has room for a whole field of the longest numbers.
@@ -22,7 +24,7 @@ pub fn add_routes(edit router: http.Router<Text>) {
 }
 
 // Numbers are sent as text, since many readers of JSON would round them.
-data FieldView is Json { name: Text, samples: Int, min: Text, max: Text }
+data FieldView is Json { name: Text, samples: Int, min: Text, max: Text, fits: List<FitView> }
 
 fn view(name: Str, field: Field) -> FieldView {
   FieldView {
@@ -30,6 +32,7 @@ fn view(name: Str, field: Field) -> FieldView {
     samples: field.sample_count,
     min: numbers.text_of(field.low),
     max: numbers.text_of(field.high),
+    fits: field.sorted_fits().map(((width, progress)) => fits.view(width, progress)),
   }
 }
 
@@ -56,7 +59,8 @@ fn delete(caller: SignedIn<Text>, request: Request, team: Str, name: Str) -> Res
   })
 }
 
-// Adds samples to the end of a field's history, and makes the field if it's new.
+// Adds samples to the end of a field's history, and makes the field if it's new. Its fits are
+// withdrawn, and searched for again.
 fn upload(
   caller: SignedIn<Text>,
   request: Request,
@@ -76,12 +80,20 @@ fn upload(
 
   database.write(request, caller, (state, tx) => {
     earlier = access.writer_for(state, tx, team).field(state, name)
-    updated = Field.with_samples(earlier, samples)
+    updated = Field.with_samples(earlier, samples, tx.new_id())
     state.uploads.insert(
       (team, name, earlier?.sample_count else 0),
       Private(team, copy samples[..]),
     )
     state.fields.put((team, name), Private(team, updated))
+
+    // A fit that was already waiting has a job, which will see the new samples.
+    for width, _ in updated.fits {
+      if earlier is some(field) and not field.is_waiting(width) {
+        searches.add(edit tx, Wanted { team_id: team, field_name: name, width })
+      }
+    }
+
     Created(view(name, updated)).respond()
   })
 }

@@ -13,11 +13,14 @@ import server/saved_state
 import ./access
 import ./accounts
 import ./fields
+import ./fits
+import ./searches
 import ./state { database }
 import ./teams
 
 // Only these functions can open a team's rows.
 claim never uses private_rows.read_as except [
+  access.searcher_for,
   access.viewer_for,
   access.writer_for,
   state.State.admit,
@@ -30,6 +33,8 @@ fn add_routes(edit router: http.Router<Text>) {
   accounts.add_routes(edit router)
   teams.add_routes(edit router)
   fields.add_routes(edit router)
+  fits.add_routes(edit router)
+  searches.start(edit router)
   router.health("/healthz", () => true)
 }
 
@@ -47,7 +52,7 @@ fn main() {
 
   // Check the settings first, since opening the data may upgrade it, and that can't be undone.
   http_config.validate(host)
-  with saved_state.Store = database.open() {
+  with saved_state.Store = database.open(), searches.Workers = searches.new_queue() {
     // Up to four cores serve requests. They share what's provided above, and each has its own
     // copy of anything that's created inside this call.
     cores.each(config.core_count(port), _ => {

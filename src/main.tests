@@ -6,8 +6,8 @@ import server/access_test { Customer }
 import server/request_search
 import server/two_worlds
 import server/scenarios {
-  Reply, TestClient, anonymous, as_user, day, kill, move_clock, power_loss, start, stored_rows,
-  wait,
+  Reply, TestClient, anonymous, as_user, becomes_true, day, kill, move_clock, power_loss,
+  set_disk_fault, start, stored_rows, wait,
 }
 
 fn with_server(scenario: fn()) { scenarios.run(main, scenario) }
@@ -124,7 +124,7 @@ test "uploads add up to a history, and a bad one adds nothing" with scenarios {
 
     power_loss()
     start([])
-    expect ann.get(volts).body == `{"name":"volts","samples":3,"min":"2.95","max":"3.3"}`
+    expect ann.get(volts).body == `{"name":"volts","samples":3,"min":"2.95","max":"3.3","fits":[]}`
     expect ann.get("{team}/fields").int_at("fields.size") == 1
 
     expect ann.delete(volts).status() == 204
@@ -154,6 +154,98 @@ test "whatever fails, an upload is kept whole or not at all, and a retry doesn't
   })
 }
 
+fn ask(client: TestClient, field: Str, width: Int) -> Reply {
+  client.post("{field}/fits", json.object().put("width", width).finish())
+}
+
+// Waits for a fit, and returns its scale, offset and worst error.
+fn fitted(client: TestClient, field: Str, width: Int) -> Text {
+  expect becomes_true(15m, () => client.get("{field}/fits/{width}").text_at("status") == "done")
+  reply = client.get("{field}/fits/{width}")
+  ["scale", "offset", "worst_error"].map(name => reply.text_at(name)).join(" ")
+}
+
+test "a fit is found in the background, and kept until it's deleted" with scenarios {
+  with_server(() => {
+    ann = sign_up("ann")
+    volts = "{make_team(ann)}/fields/volts"
+    expect ask(ann, volts, 2).status() == 404
+    _ = upload(ann, volts, "0 0.2 9.9 10.1 19.8 20 29.7 29.9")
+    for width in [-1, 0, 33] { expect ask(ann, volts, width).status() == 400 }
+
+    asked = ask(ann, volts, 2)
+    expect asked.status() == 202 and asked.body == `{"width":2,"status":"waiting"}`
+    expect ask(ann, volts, 32).status() == 202 and ask(ann, volts, 1).status() == 202
+    expect fitted(ann, volts, 32) == "0.1 0 0"
+    expect fitted(ann, volts, 1) == "19.8 5.05 5.05"
+    expect fitted(ann, volts, 2) == "9.9 0.1 0.1"
+
+    kill()
+    start([])
+    again = ask(ann, volts, 2)
+    expect again.status() == 200
+    expect again.body
+      == `{"width":2,"status":"done","scale":"9.9","offset":"0.1","worst_error":"0.1","optimal":true,"error_lower_bound":"0.1"}`
+    expect ann.get(volts).json_at("fits.1") == again.body
+
+    expect ann.delete("{volts}/fits/2").status() == 204
+    expect ann.get("{volts}/fits/2").status() == 404
+  })
+}
+
+test "an upload withdraws a fit, and the next one holds the new samples too" with scenarios {
+  with_server(() => {
+    ann = sign_up("ann")
+    volts = "{make_team(ann)}/fields/volts"
+    _ = upload(ann, volts, "1 2 3")
+    _ = ask(ann, volts, 8)
+    expect fitted(ann, volts, 8) == "1 1 0"
+    expect upload(ann, volts, "-0.5").text_at("fits.0.status") == "waiting"
+    expect fitted(ann, volts, 8) == "0.5 -0.5 0"
+  })
+}
+
+test "whatever fails, a fit that was accepted gets done" with scenarios {
+  with_server(() => {
+    ann = sign_up("ann")
+    volts = "{make_team(ann)}/fields/volts"
+    _ = upload(ann, volts, "1 2 3")
+    asked = simulate(() => {
+      reply = ask(ann, volts, 8)
+      wait(1s)
+      reply
+    })
+
+    if asked.end is not :status(202) { _ = ask(ann, volts, 8) }
+    expect fitted(ann, volts, 8) == "1 1 0"
+  })
+}
+
+test "a fit is for the final history, however colleagues' requests overlap" with scenarios {
+  with_server(() => {
+    (ann, bo) = (sign_up("ann"), sign_up("bo"))
+    team = make_team(ann)
+    _ = add_member(ann, team, bo)
+    volts = "{team}/fields/volts"
+    _ = upload(ann, volts, "1 2 3")
+
+    // A search takes no simulated time, so searches.tests has the upload that comes during one.
+    set_disk_fault(:slow(10ms))
+    (delay, replaces_field) = (4ms * each(0..6), each(false, true))
+    _ = tasks.all(
+      () => ask(ann, volts, 8),
+      () => {
+        _ = tasks.sleep(delay)
+        if replaces_field { expect bo.delete(volts).status() == 204 }
+        expect upload(bo, volts, "-0.5 1 3").status() == 201
+        if replaces_field { _ = ask(bo, volts, 8) }
+      },
+    )
+
+    expect fitted(ann, volts, 8) == "0.5 -0.5 0"
+  })
+}
+
 test "an old session needs the password to delete the account" with scenarios {
   with_server(() => {
     ann = sign_up("ann")
@@ -169,7 +261,10 @@ fn set_up_customer(name: Str) -> Customer {
   colleague = sign_up("{name}2")
   team = make_team(owner)
   seat = add_member(owner, team, colleague)
-  expect upload(owner, "{team}/fields/{name}_volts", "3.3 3.1 2.95").status() == 201
+  volts = "{team}/fields/{name}_volts"
+  expect upload(owner, volts, "3.3 3.1 2.95").status() == 201
+  _ = ask(owner, volts, 2)
+  _ = fitted(owner, volts, 2)
   Customer {
     people: [owner, colleague],
     leavers: [
@@ -197,6 +292,7 @@ test "no sequence of requests breaks a rule" (seed: request_search.Seed) with sc
 // This runs in two worlds, and Ann uploads in only one. Then Bo and a guest try every route, and
 // the test fails if they're sent anything different.
 test "nobody outside a team can tell that it has a field" with scenarios {
+  set_time_limit(5m)
   two_worlds.run(with_server, worlds => {
     (ann, bo) = (sign_up("ann"), set_up_customer("bo").people[0])
     team = make_team(ann)

@@ -115,8 +115,17 @@ fn State.may_save<T>(self, team_id: Str, user_id: Str, row: Private<T>?) -> Bool
     and (if row is some(stored) { stored.owner == team_id } else { true })
 }
 
+fn only_finishes_fits(before: Field, after: Field) -> Bool {
+  after == Field { ..before, fits: after.fits }
+    and after.fits.size == before.fits.size
+    and after.fits.all(
+      (width, progress) => before.is_waiting(width) or before.fits.get(width) == progress
+    )
+}
+
 pub State is saved_state.Stored {
   keeps_members = true
+  keeps_jobs = true
 
   // This runs after every change, whichever route or job made it. If a rule is broken, nothing is
   // saved. A rule with a message is one that a request may break, and gets 409 with that text.
@@ -132,16 +141,23 @@ pub State is saved_state.Stored {
 
     tx.guard_rule("only its members can change a team, or someone who's invited", by_members)
 
-    own_fields = fields.all_changes(
-      before.fields,
-      ((team_id, _), _, row) => before.may_save(team_id, tx.user_id, row),
-    )
-      and uploads.all_changes(
-        before.uploads,
-        ((team_id, _, _), _, row) => before.may_save(team_id, tx.user_id, row),
-      )
+    own_fields = fields.all_changes(before.fields, ((team_id, _), old_row, new_row) => {
+      reader = private_rows.read_as(team_id)
+      before.may_save(team_id, tx.user_id, new_row)
+        or (tx.user_id == ""
+          and old_row?.read(reader) is some(old_field)
+          and new_row?.read(reader) is some(new_field)
+          and only_finishes_fits(old_field, new_field))
+    })
 
-    tx.guard_rule("only its members can change a team's fields", own_fields)
+    own_uploads = uploads.all_changes(before.uploads, ((team_id, _, _), _, row) => {
+      before.may_save(team_id, tx.user_id, row)
+    })
+
+    tx.guard_rule(
+      "only its members and its searches can change a team's fields",
+      own_fields and own_uploads,
+    )
 
     few_fields = fields.all_changes(
       before.fields,

@@ -1,12 +1,21 @@
 // These tests break each rule in `State.rules` on purpose. The routes never do, so nothing else
 // would notice if a rule were weakened or removed.
+import ./encoding { Width }
+import ./field { Progress }
+import ./fit
 
 fn put_team(edit state: State, id: Str, members: [Text]) {
   state.teams.put(id, Private(id, Team { name: id, creator: members[0], members }))
 }
 
 fn put_field(edit state: State, team_id: Str, name: Str, sample_count: Size = 1) {
-  state.fields.put((team_id, name), Private(team_id, Field { sample_count, low: 0, high: 0 }))
+  state.fields.put((team_id, name), Private(team_id, Field {
+    revision: name,
+    sample_count,
+    low: 0,
+    high: 0,
+  }))
+
   state.uploads.put((team_id, name, 0), Private(team_id, [0]))
 }
 
@@ -46,6 +55,24 @@ test "only its members can change a team's fields" {
   expect not is_allowed("ann", state => state.uploads.put(("red", "volts", 0), Private("blue", [
     0,
   ])))
+}
+
+test "a search can only finish a fit that's waiting" {
+  before = Field {
+    revision: "a",
+    sample_count: 1,
+    low: 0,
+    high: 0,
+    fits: Map.of_pairs([(Width(8), Progress.waiting)]),
+  }
+
+  var after = copy before
+  after.record("a", fit.best_fit([0], 8))
+  expect only_finishes_fits(before, after)
+  expect not only_finishes_fits(after, before)
+  expect not only_finishes_fits(before, Field { ..after, high: 1 })
+  expect not only_finishes_fits(before, Field { ..after, fits: Map() })
+  expect not is_allowed("", state => state.fields.remove(("red", "volts")))
 }
 
 test "a team's fields and samples are limited" {

@@ -1,0 +1,92 @@
+// Runs the searches in the background. Each is a saved job, so that it outlives a restart. A job
+// waits in the work queue, where teams take turns with a fixed number of workers.
+import cores
+import error
+import fnv
+import json { Json }
+import runtime
+import tasks
+import server/http
+import server/jobs
+import server/private_rows { Private }
+import server/saved_state { Tx }
+import server/store
+import server/work_queue
+import ./access
+import ./encoding { Width }
+import ./fit { Fit }
+import ./state { database, State }
+
+pub data Wanted { team_id: Text, field_name: Text, width: Width }
+pub Wanted is Json { is_saved = true }
+
+// A fit, and the revision of the history that it's for.
+pub data Answer { revision: Text, fit: Fit }
+
+data Searches {}
+
+Searches is jobs.Queue {
+  name = "searches"
+  Value = Wanted
+}
+
+// An answer is none if the fit is no longer waiting.
+pub locked port Workers = work_queue.Queue<Wanted, Answer?>
+
+// How many jobs may be in the work queue at once. The others wait their turn in the store.
+const max_in_line = 512
+
+pub fn new_queue() -> work_queue.Queue<Wanted, Answer?> { work_queue.new(max_in_line, reserve: 0) }
+
+pub fn start(edit router: http.Router<Text>) {
+  worker_count = max(cores.count() - 1, 1)  // The other core is left for requests.
+  options = jobs.Options {
+    give_up: :not_ever,
+    max_concurrent: max_in_line,
+    max_concurrent_per_owner: worker_count,
+    try_timeout: forever,
+  }
+
+  router.background(() => tasks.each_index(worker_count, _ => work_queue.worker(Workers, search)))
+  router.background(() => Searches {}.run(database, :exact, wait_for_worker, save, options))
+}
+
+// Call this in the change that makes a fit begin to wait.
+pub fn add(edit tx: Tx, wanted: Wanted) { Searches {}.add(edit tx, wanted.team_id, wanted) }
+
+// A deleted fit leaves its job behind until its turn, so a team can have more jobs than fits.
+pub fn refuse_if_backlogged(tx: Tx, team_id: Str) {
+  if Searches {}.count_for(tx, team_id) >= 100_000 {
+    fail error.new(429, "the team has too many searches waiting")
+  }
+}
+
+fn wait_for_worker(job: jobs.Job<Wanted>) -> Answer? {
+  // The queue knows a tenant by a number, which mustn't be 0.
+  runtime.set_tenant(Int(fnv.hash_64(job.value.team_id) >> 2) + 1)
+  work_queue.call(Workers, job.value)
+}
+
+fn search(wanted: Wanted) -> Answer? {
+  (revision, samples) = try store.read_state(database.state(), state => {
+    viewer = access.searcher_for(wanted.team_id)
+    field = try viewer.field(state, wanted.field_name)
+    if not field.is_waiting(wanted.width) { return none }
+    (field.revision, Frozen.of(viewer.samples(state, wanted.field_name)))
+  })
+
+  found = cores.compute(() => fit.best_fit(samples, wanted.width))
+    else fail error.unavailable("the server is stopping")
+
+  Answer { revision, fit: found }
+}
+
+fn save(edit state: State, edit tx: Tx, wanted: Wanted, answer: Answer?) {
+  Answer { revision, fit: found } = answer else return
+  var field = access.searcher_for(wanted.team_id).field(state, wanted.field_name) else return
+  field.record(revision, found)
+
+  // If samples came during the search, its answer is of no use.
+  if field.is_waiting(wanted.width) { return add(edit tx, wanted) }
+  state.fields.put((wanted.team_id, wanted.field_name), Private(wanted.team_id, field))
+}
