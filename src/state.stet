@@ -159,6 +159,25 @@ pub State is saved_state.Stored {
       own_fields and own_uploads,
     )
 
+    // Rounding keeps samples in order, so a fit that holds these two holds all that are between.
+    no_overflow = fields.all_changes(before.fields, ((team_id, _), _, row) => {
+      field = row?.read(private_rows.read_as(team_id)) else return true
+      field.fits.all((width, progress) => match progress {
+        :waiting => true
+        :done(fit) => fit.encoding.width == width
+          and fit.encoding.worst_error([field.low, field.high]) is not none
+      })
+    })
+
+    tx.guard_rule("a fit holds its field's lowest and highest samples", no_overflow)
+
+    no_stale_fits = uploads.all_changes(before.uploads, ((team_id, name, _), _, _) => {
+      field = fields.get((team_id, name))?.read(private_rows.read_as(team_id)) else return true
+      field.fits.all((_, progress) => progress is :waiting)
+    })
+
+    tx.guard_rule("a change to a history withdraws its fits", no_stale_fits)
+
     few_fields = fields.all_changes(
       before.fields,
       ((team_id, _), _, _) => fields.count_under(team_id) <= 1_000,

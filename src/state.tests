@@ -75,6 +75,31 @@ test "a search can only finish a fit that's waiting" {
   expect not is_allowed("", state => state.fields.remove(("red", "volts")))
 }
 
+// Gives "volts" the range from 0 to `high`, and a fit for the samples 0 and 1.
+fn put_fit(edit state: State, high: Sample, width: Width = 1) {
+  fits = Map.of_pairs([(width, Progress.done(fit.best_fit([0, 1], 1)))])
+  state.fields.put(("red", "volts"), Private("red", Field {
+    revision: "a",
+    sample_count: 2,
+    low: 0,
+    high,
+    fits,
+  }))
+}
+
+test "a fit holds its field's lowest and highest samples, at its own width" {
+  expect is_allowed("ann", state => put_fit(edit state, high: 1))
+  expect not is_allowed("ann", state => put_fit(edit state, high: 2))
+  expect not is_allowed("ann", state => put_fit(edit state, high: 1, width: 2))
+}
+
+test "a change to a history withdraws its fits" {
+  expect not is_allowed("ann", state => {
+    put_fit(edit state, high: 1)
+    state.uploads.insert(("red", "volts", 1), Private("red", [1]))
+  })
+}
+
 test "a team's fields and samples are limited" {
   for (fields, samples, is_within) in [
     (999, 1, true),
