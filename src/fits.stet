@@ -1,8 +1,10 @@
-// The routes that ask for fits and show them.
+// The routes that ask for fits, show them and download them.
+import csv
 import error
 import json { Json }
 import server/http { Request, Response, SignedIn }
 import server/private_rows { Private }
+import server/sheets
 import server/verbs { Verbs }
 import ./access
 import ./encoding { Width }
@@ -15,6 +17,7 @@ pub fn add_routes(edit router: http.Router<Text>) {
   router.write("POST /teams/:team/fields/:name/fits", ask)
   router.read("GET /teams/:team/fields/:name/fits/:width", show)
   router.write("DELETE /teams/:team/fields/:name/fits/:width", delete)
+  router.read("GET /teams/:team/fits.csv", download)
 }
 
 type Status = waiting | done
@@ -83,4 +86,41 @@ fn delete(
     state.fields.put((team, name), Private(team, field))
     http.empty(204)
   })
+}
+
+data SheetFilter is http.Query { width: Width? }
+
+const columns: List<Text> = [
+  "field", "width", "status", "scale", "offset", "worst_error", "optimal", "error_lower_bound",
+]
+
+// A fit that's waiting has a row with no numbers, so that a field can't go missing unnoticed.
+fn download(caller: SignedIn<Text>, request: Request, team: Str, filter: SheetFilter) -> Response {
+  database.read(request, state => {
+    // No cell can be a formula, as a field's name begins with a letter or an underscore.
+    var sheet = csv.Writer.for_programs(',')
+    sheet.write_row(columns)
+    for (name, field) in access.viewer_for(state, caller, team).fields(state) {
+      for (width, progress) in field.sorted_fits() {
+        if filter.width is none or filter.width == width {
+          sheet.write_row(view(width, progress).cells(name))
+        }
+      }
+    }
+
+    sheets.download("fits.csv", sheet)
+  })
+}
+
+fn FitView.cells(self, field_name: Str) -> List<Text> {
+  [
+    field_name,
+    "{@width}",
+    @status.name,
+    @scale else "",
+    @offset else "",
+    @worst_error else "",
+    @optimal.map(optimal => "{optimal}") else "",
+    @error_lower_bound else "",
+  ]
 }

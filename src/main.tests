@@ -1,4 +1,5 @@
 // These tests run the real server on a simulated network, disk and clock.
+import fnv
 import json
 import multipart
 import tasks
@@ -246,6 +247,32 @@ test "a fit is for the final history, however colleagues' requests overlap" with
   })
 }
 
+test "the sheet has each of the team's fits, with every digit" with scenarios {
+  with_server(() => {
+    ann = sign_up("ann")
+    team = make_team(ann)
+    (volts, cold) = ("{team}/fields/volts", "{team}/fields/cold")
+    _ = upload(ann, volts, "0 0.2 9.9 10.1 19.8 20 29.7 29.9")
+    _ = upload(ann, cold, "-40.000000000000000000001 -39")
+    for (field, width) in [(volts, 12), (volts, 2), (cold, 2)] {
+      _ = ask(ann, field, width)
+      _ = fitted(ann, field, width)
+    }
+
+    sheet = ann.get("{team}/fits.csv")
+    expect sheet.header("content-type") == "text/csv; charset=utf-8"
+    expect sheet.body.lines() == [
+      "field,width,status,scale,offset,worst_error,optimal,error_lower_bound",
+      "cold,2,done,1.000000000000000000001,-40.000000000000000000001,0,true,0",
+      "volts,2,done,9.9,0.1,0.1,true,0.1",
+      "volts,12,done,0.1,0,0,true,0",
+    ]
+
+    expect ann.get("{team}/fits.csv?width=12").body.lines()[1..] == ["volts,12,done,0.1,0,0,true,0"]
+    expect ann.get("{team}/fits.csv?width=33").status() == 400
+  })
+}
+
 test "an old session needs the password to delete the account" with scenarios {
   with_server(() => {
     ann = sign_up("ann")
@@ -262,7 +289,9 @@ fn set_up_customer(name: Str) -> Customer {
   team = make_team(owner)
   seat = add_member(owner, team, colleague)
   volts = "{team}/fields/{name}_volts"
-  expect upload(owner, volts, "3.3 3.1 2.95").status() == 201
+
+  // The test knows a leak by a value that only one team has.
+  expect upload(owner, volts, "0 {fnv.hash_32(name)}.0123456789").status() == 201
   _ = ask(owner, volts, 2)
   _ = fitted(owner, volts, 2)
   Customer {

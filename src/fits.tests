@@ -1,0 +1,1 @@
+expect view(8, :waiting).cells("volts") == ["volts", "8", "waiting", "", "", "", "", ""]
