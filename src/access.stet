@@ -49,10 +49,14 @@ pub fn Viewer.fields(self, state: State) -> List<(Text, Field)> {
   state.fields.all().under(@team_id()).to_list().map((((_, name), stored)) => (name, @open(stored)))
 }
 
+pub fn Viewer.batch(self, state: State, name: Str, position: Int) -> List<Sample>? {
+  @open(try state.batches.get((@team_id(), name, position)))
+}
+
 // Returns a field's whole history.
 pub fn Viewer.samples(self, state: State, name: Str) -> List<Sample> {
   var samples = List<Sample>()
-  for row in state.uploads.all().under((@team_id(), name)) { samples.append(@open(row.value())) }
+  for row in state.batches.all().under((@team_id(), name)) { samples.append(@open(row.value())) }
 
   samples
 }

@@ -5,13 +5,13 @@ import multipart
 import server/http { Created, Reply, Request, Response, SignedIn }
 import server/private_rows { Private }
 import server/verbs { Verbs }
-import ./access
+import ./access { Viewer }
 import ./field { Field, FieldName }
 import ./fits { FitView }
 import ./history_file
-import ./numbers
+import ./numbers { Sample }
 import ./searches { Wanted }
-import ./state { database, max_samples_per_field }
+import ./state { batch_size, database, State, max_samples_per_field }
 
 // This has room for a whole field of the longest numbers.
 const upload_limits = http.Options { max_body: 48 << 20, cpu: 2s }
@@ -79,12 +79,10 @@ fn upload(
   samples = request.compute(() => Frozen.of(history_file.read(file.content, max_samples_per_field)))
 
   database.write(request, caller, (state, tx) => {
-    earlier = access.writer_for(state, tx, team).field(state, name)
+    viewer = access.writer_for(state, tx, team)
+    earlier = viewer.field(state, name)
     updated = Field.with_samples(earlier, samples, tx.new_id())
-    state.uploads.insert(
-      (team, name, earlier?.sample_count else 0),
-      Private(team, copy samples[..]),
-    )
+    append_samples(edit state, viewer, name, earlier?.sample_count else 0, samples)
     state.fields.put((team, name), Private(team, updated))
 
     // A fit that was already waiting has a job, which will see the new samples.
@@ -96,4 +94,15 @@ fn upload(
 
     Created(view(name, updated)).respond()
   })
+}
+
+// Fills up the field's last batch, and then adds more. `stored` is how many samples it has so far.
+fn append_samples(edit state: State, viewer: Viewer, name: Str, stored: Size, samples: [Sample]) {
+  team = viewer.team_id()
+  var position = stored / batch_size, unsaved = viewer.batch(state, name, position) else []
+  unsaved.extend(samples)
+  for batch in unsaved.chunks(batch_size) {
+    state.batches.put((team, name, position), Private(team, copy batch))
+    position += 1
+  }
 }

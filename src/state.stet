@@ -7,6 +7,7 @@ import ./field { Field }
 import ./numbers { Sample }
 
 pub const max_samples_per_field = 1_000_000
+pub const batch_size = 4_096
 
 pub type TeamName = Text where 1 <= it.size <= 200
 
@@ -50,8 +51,9 @@ pub type State {
   pub fields: store.Table<(Text, Text), Private<Field>, store.InMemory, FieldIndexes> =
     store.Table(),
 
-  // By team, field name and how many samples came before.
-  pub uploads: store.Table<(Text, Text, Int), Private<List<Sample>>> = store.Table(),
+  // The samples, by team, field name and position. Only a field's last batch may be short, so many
+  // small uploads don't make more rows than one change can delete.
+  pub batches: store.Table<(Text, Text, Int), Private<List<Sample>>> = store.Table(),
 }
 
 pub State is store.Tables
@@ -78,15 +80,15 @@ pub fn State.admit(edit self, team_id: Str, code_hash: Str, tx: Tx) -> Bool {
 }
 
 pub fn State.remove_team(edit self, team_id: Str) {
-  State { teams: _, fields: _, uploads: _ } = self  // A new table won't compile until it's listed.
+  State { teams: _, fields: _, batches: _ } = self  // A new table won't compile until it's listed.
   @teams.remove(team_id)
   _ = @fields.remove_range(:under(team_id))
-  _ = @uploads.remove_range(:under(team_id))
+  _ = @batches.remove_range(:under(team_id))
 }
 
 pub fn State.remove_field(edit self, team_id: Str, name: Str) {
   @fields.remove((team_id, name))
-  _ = @uploads.remove_range(:under((team_id, name)))
+  _ = @batches.remove_range(:under((team_id, name)))
 }
 
 // Takes a removed account out of its teams, and deletes any team that has nobody else. The library
@@ -130,7 +132,7 @@ pub State is saved_state.Stored {
   // This runs after every change, whichever route or job made it. If a rule is broken, nothing is
   // saved. A rule with a message is one that a request may break, and gets 409 with that text.
   fn rules(before: State, after: State, edit tx: Tx) {
-    State { teams, fields, uploads } = after  // A new table won't compile until it's listed here.
+    State { teams, fields, batches } = after  // A new table won't compile until it's listed here.
 
     by_members = teams.all_changes(before.teams, (id, old_row, new_row) => {
       reader = private_rows.read_as(id)
@@ -150,13 +152,13 @@ pub State is saved_state.Stored {
           and only_finishes_fits(old_field, new_field))
     })
 
-    own_uploads = uploads.all_changes(before.uploads, ((team_id, _, _), _, row) => {
+    own_batches = batches.all_changes(before.batches, ((team_id, _, _), _, row) => {
       before.may_save(team_id, tx.user_id, row)
     })
 
     tx.guard_rule(
       "only its members and its searches can change a team's fields",
-      own_fields and own_uploads,
+      own_fields and own_batches,
     )
 
     // Rounding keeps samples in order, so a fit that holds these two holds all that are between.
@@ -171,7 +173,7 @@ pub State is saved_state.Stored {
 
     tx.guard_rule("a fit holds its field's lowest and highest samples", no_overflow)
 
-    no_stale_fits = uploads.all_changes(before.uploads, ((team_id, name, _), _, _) => {
+    no_stale_fits = batches.all_changes(before.batches, ((team_id, name, _), _, _) => {
       field = fields.get((team_id, name))?.read(private_rows.read_as(team_id)) else return true
       field.fits.all((_, progress) => progress is :waiting)
     })

@@ -16,7 +16,7 @@ fn put_field(edit state: State, team_id: Str, name: Str, sample_count: Size = 1)
     high: 0,
   }))
 
-  state.uploads.put((team_id, name, 0), Private(team_id, [0]))
+  state.batches.put((team_id, name, 0), Private(team_id, [0]))
 }
 
 // Returns whether the rules let `user_id` make this edit, starting from a State in which Ann is
@@ -51,8 +51,8 @@ test "an outsider can only join, and only by using up an invitation" {
 test "only its members can change a team's fields" {
   expect is_allowed("ann", state => state.remove_field("red", "volts"))
   expect not is_allowed("bo", state => state.fields.remove(("red", "volts")))
-  expect not is_allowed("bo", state => state.uploads.remove(("red", "volts", 0)))
-  expect not is_allowed("ann", state => state.uploads.put(("red", "volts", 0), Private("blue", [
+  expect not is_allowed("bo", state => state.batches.remove(("red", "volts", 0)))
+  expect not is_allowed("ann", state => state.batches.put(("red", "volts", 0), Private("blue", [
     0,
   ])))
 }
@@ -96,7 +96,7 @@ test "a fit holds its field's lowest and highest samples, at its own width" {
 test "a change to a history withdraws its fits" {
   expect not is_allowed("ann", state => {
     put_fit(edit state, high: 1)
-    state.uploads.insert(("red", "volts", 1), Private("red", [1]))
+    state.batches.insert(("red", "volts", 1), Private("red", [1]))
   })
 }
 
@@ -123,7 +123,7 @@ test "a removed account leaves its teams, and a team with nobody else is deleted
   for team_id in ["red", "blue"] { put_field(edit state, team_id, "volts") }
 
   state.remove_member(edit tx, "ann")
-  expect state.fields.all().keys() == [("blue", "volts")] and state.uploads.size() == 1
+  expect state.fields.all().keys() == [("blue", "volts")] and state.batches.size() == 1
   expect state.teams.all().keys() == ["blue"]
   expect state.is_member("blue", "bo") and not state.is_member("blue", "ann")
 }
