@@ -22,5 +22,7 @@
 - If samples arrive during a search, it begins again, so a field that's uploaded to without a pause may never get a fit.
 - If several fits have no error, the one with the largest scale is chosen, and its offset is the lowest sample. A field whose samples are all equal gets a scale of 1. Other ties go to the fit that's found first.
 - No stored sample lies exactly halfway between two steps, so it doesn't matter which way firmware rounds a tie.
+- Teams take turns with the workers, but a search that has begun isn't interrupted. So a team may wait for one search of each other team that has some waiting.
+- An upload that repeats an `idempotency-key` adds nothing, and gets 409 `already_done`.
 - A search that fails is logged and tried again for as long as it takes, and its fit stays `waiting`.
 - A team with 100,000 searches outstanding, counting those of fits that it has deleted, gets 429 for another.

@@ -1,3 +1,73 @@
 # Telemetry Field Scale Fitter
 
-An HTTP service that finds the scale and offset with which a telemetry field's samples best fit a bit width. SPEC.md describes it.
+An HTTP service for firmware teams who pack telemetry into small packets. Upload a field's sample history and name a bit width. It searches in the background for the scale and offset with the least worst-case error, where
+
+    code    = round((sample - offset) / scale)    // from 0 to 2^width - 1, with no clamping
+    decoded = offset + code * scale
+
+## Running it
+
+    stet build
+    tmp/main
+
+It listens on 127.0.0.1:8080 and keeps its data in data/. HOST, PORT and DATA change those. Samples are also held in memory, at about 25 bytes each.
+
+    api=http://127.0.0.1:8080
+    token=$(curl -s $api/join --json '{"name": "ann", "password": "a long password"}' | sed 's/.*"token":"\([^"]*\)".*/\1/')
+    call() { curl -s -H "Authorization: Bearer $token" "$@"; }
+    team=$api/teams/$(call $api/teams --json '{"name": "Radio"}' | cut -d '"' -f 4)
+
+    printf '%s\n' 0 0.2 9.9 10.1 19.8 20 29.7 29.9 | call $team/fields/volts/samples -F samples=@-
+    call $team/fields/volts/fits --json '{"width": 2}'
+    sleep 1
+    call $team/fits.csv
+
+The last line prints:
+
+    field,width,status,scale,offset,worst_error,optimal,error_lower_bound
+    volts,2,done,9.9,0.1,0.1,true,0.1
+
+## Routes
+
+| Route | What it does |
+|-|-|
+| `POST /join`, `POST /login` | Take `{"name", "password"}`, and return a `token` |
+| `POST /logout`, `DELETE /me` | End the session, or delete the account |
+| `POST /teams`, `GET /teams`, `DELETE /teams/TEAM` | Make a team from `{"name"}`, list yours, or delete one with all its data |
+| `POST /teams/TEAM/invitations` | Returns a `{"code"}` to pass to a colleague |
+| `POST /teams/TEAM/members` | Joins the team, given that `{"code"}` |
+| `GET /teams/TEAM/members`, `DELETE /teams/TEAM/members/ID` | List the members, or remove one |
+| `POST /teams/TEAM/fields/NAME/samples` | Adds the form file `samples` to the field's history. Its fits are searched for again |
+| `GET /teams/TEAM/fields` | Lists the fields, each with its sample count, range and fits |
+| `GET` or `DELETE /teams/TEAM/fields/NAME` | Shows or deletes one field |
+| `POST /teams/TEAM/fields/NAME/fits` | Asks for a fit at `{"width"}`, from 1 to 32. It gives 202 while the fit is `waiting`, and 200 once it's `done` |
+| `GET` or `DELETE /teams/TEAM/fields/NAME/fits/WIDTH` | Shows or deletes one fit |
+| `GET /teams/TEAM/fits.csv` | Downloads the team's fits, or with `?width=12`, those of one width |
+
+A file has one number on each line, such as `3.3` or `-1.2e-05`, and no header. A number may have 15 digits before the point and 21 after it. One that would need rounding is refused, with its line number. A field's name has up to 100 letters, digits, `_`, `-` and `.`, and begins with a letter or `_`.
+
+A file may have 48 MiB, and a field 1,000,000 samples. A team may have 1,000 fields, 20,000,000 samples and 200 members, and an account may make 10 teams.
+
+## Reading a fit
+
+- **The numbers are exact decimals** of up to 21 places, which JSON sends as strings. Keep every digit: a best fit often leaves a sample close to the edge of the first or last code, so rounding the scale, as a spreadsheet or a 32-bit float does, can push it over. Nor does a fit leave room for readings outside the history.
+- **`optimal` is true** if no scale and offset of up to 21 places has a smaller error. A search stops after a fixed amount of work, which takes 5 to 15 seconds. If it hasn't ruled everything out by then, `optimal` is false, and the least possible error is between `error_lower_bound` and `worst_error`.
+- A search finishes at once if the width can hold the samples exactly. For noise with no grid to it, it finishes for about 1,000 samples at 16 bits, or 10,000 at 8. Longer histories came within 1% of the least possible error at up to 16 bits. Toward 32 bits, the lower bound may say very little.
+
+## What's proved, and what isn't
+
+**Proved,** for every history and width, of any fit that the fitter returns:
+- Each sample that it was given encodes to an integer from 0 to 2^width - 1, and no other integer decodes closer to it.
+- The worst error equals the largest difference between a sample and its decoded value, and is at most half a step.
+- That error is no more than if the range were cut into 2^width equal parts, give or take 10^-21.
+
+The search itself isn't proved. What it finds is checked on every call, by proved code that measures it against every sample, and a fit that fails is never returned.
+
+It's also proved that a field has no finished fit just after an upload, and that a search's answer is only recorded for the revision that it names.
+
+**Checked at every write:** a saved fit holds its field's lowest and highest samples, a change to a history withdraws its fits, only a team's members change its data (apart from its searches, and someone who joins by invitation), and the limits on fields, samples and teams.
+
+**Only tested:**
+- That a fit is always found, and that `optimal` and `error_lower_bound` are right. They're compared with trying every scale and offset, on thousands of small histories.
+- Reading, storing and printing numbers exactly, and giving a search the field's whole history.
+- That uploads and waiting fits survive crashes and disk faults, that one team can't see another's data, and that a backlog doesn't block another team.
