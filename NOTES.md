@@ -17,6 +17,7 @@
 - Any member of a team may do anything with it, including inviting and removing members.
 - An invitation's code works once, for seven days. When anyone leaves a team, all of its open invitations are withdrawn.
 - The last member can't leave a team, but can delete it. Deleting an account deletes the teams that have nobody else.
+- A team counts toward its maker's ten for as long as it exists, even if they have left it.
 - A team that you aren't in gets 404, as if it didn't exist.
 - A field has one fit for each width. Asking again starts no new search, and the same history always gets the same fit.
 - If samples arrive during a search, it begins again, so a field that's uploaded to without a pause may never get a fit.

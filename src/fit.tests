@@ -111,3 +111,18 @@ test "a search that runs out of work says so" {
   samples: List<Sample> = List.filled_by(50, _ => Sample(rng.below(1 << 60)))
   expect not best_fit(samples, 32, work: 10_000).is_optimal()
 }
+
+// A search that overflowed would leave its fit waiting for good.
+test "tight clusters beside huge outliers are fitted at any width" {
+  set_time_limit(120s)
+  var rng = random.new(4)
+  for _ in 0..1_500 {
+    samples: List<Sample> = List.filled_by(3 + rng.below(8), _ => {
+      size = i128(rng.below(10.pow(rng.below(19)))) * 10.pow(rng.below(19)) + rng.below(3)
+      Sample(if rng.below(4) == 0 { -size } else { size })
+    })
+
+    fit = best_fit(samples, Width(1 + rng.below(32)), work: 3_000)
+    expect 2 * fit.worst_error < fit.encoding.scale
+  }
+}
