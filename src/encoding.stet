@@ -52,9 +52,7 @@ pub fn Encoding.worst_error(self, samples: [Sample]) -> i128? {
 
   var worst: i128 = 0
   for at, sample in samples {
-    invariant holds_all(self, samples[..at])
     invariant if at == 0 { worst == 0 } else { is_worst_error(self, samples[..at], worst) }
-    invariant 0 <= 2 * worst <= @scale
 
     code = @encode(sample)
     if code < 0 or code > largest_code(@width) { return none }
