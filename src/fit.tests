@@ -126,3 +126,75 @@ test "tight clusters beside huge outliers are fitted at any width" {
     expect 2 * fit.worst_error < fit.encoding.scale
   }
 }
+
+// The tests above have histories that span a few hundred units. Those below are of a real size.
+
+// Returns a number from 0 to `limit - 1`, with every digit drawn at random.
+fn draw(edit rng: random.Rng, limit: i128) -> i128 {
+  ((i128(rng.below(1 << 60)) << 60) + rng.below(1 << 60)) % limit
+}
+
+// The least worst error for three samples in rising order, found by trying every pair of codes for
+// the upper two. With the codes chosen, the offsets that the samples ask for are closest together
+// at a scale that's next to one where two of them are equal.
+fn least_error_of_three(samples: [Sample], width: Width) -> i128 {
+  (middle, top) = (samples[1] - samples[0], samples[2] - samples[0])
+  var least = top
+  for top_code in 1..2.pow(width) {
+    for middle_code in 0..=top_code {
+      for (rise, steps) in [
+        (top, top_code),
+        (middle, max(middle_code, 1)),
+        (top - middle, max(top_code - middle_code, 1)),
+      ] {
+        for scale in [rise / steps, rise / steps + 1] {
+          (second, third) = (middle - middle_code * scale, top - top_code * scale)
+          least = min(least, (max(0, max(second, third)) - min(0, min(second, third)) + 1) / 2)
+        }
+      }
+    }
+  }
+
+  least
+}
+
+test "no choice of codes beats the fit, for three readings at 8 bits" {
+  set_time_limit(120s)
+  var rng = random.new(5)
+  for _ in 0..20 {
+    samples: List<Sample> =
+      List.filled_by(3, _ => Sample(draw(edit rng, 50 * numbers.one) - 10 * numbers.one))
+    least = least_error_of_three(samples.sorted(), 8)
+    fit = best_fit(samples, 8)
+    expect fit.worst_error == least and fit.is_optimal()
+
+    hurried = best_fit(samples, 8, work: rng.below(1_000))
+    expect hurried.lower_bound <= least <= hurried.worst_error
+  }
+}
+
+// The readings are made from a scale and offset that the search isn't told, and then disturbed.
+test "a hidden encoding never beats the lower bound, at 8 to 24 bits" {
+  set_time_limit(120s)
+  var rng = random.new(6), settled = 0
+  for width in 8..=24 {
+    for _ in 0..6 {
+      scale = (numbers.one + draw(edit rng, 400 * numbers.one)) >> width
+      offset = draw(edit rng, 100 * numbers.one) - 50 * numbers.one
+      noise = scale >> (2 + rng.below(30))
+      samples: List<Sample> = List.filled_by(5 + rng.below(60), _ => {
+        Sample(offset + rng.below(1 << width) * scale + draw(edit rng, 2 * noise + 1) - noise)
+      })
+
+      fit = best_fit(samples, width, work: 100_000)
+      expect fit.lower_bound <= noise
+
+      // The same history upside down has the same least error, but is searched from its other end.
+      mirrored = best_fit(samples.map(sample => Sample(-sample)), width, work: 100_000)
+      expect fit.lower_bound <= mirrored.worst_error and mirrored.lower_bound <= fit.worst_error
+      if fit.is_optimal() { settled += 1 }
+    }
+  }
+
+  expect settled >= 50  // A search that always gave up would pass the rest.
+}
