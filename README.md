@@ -58,7 +58,7 @@ A file may have 48 MiB, and a field 1,000,000 samples. A team may have 1,000 fie
 
 **Proved,** for every history and width, of any fit that the fitter returns:
 - Each sample that it was given encodes to an integer from 0 to 2^width - 1, and no other integer decodes closer to it.
-- The worst error equals the largest difference between a sample and its decoded value, and is at most half a step.
+- The worst error equals the largest difference between a sample and its decoded value, and is less than half a step. So no sample lies halfway between two steps.
 - That error is no more than if the range were cut into 2^width equal parts, give or take 10^-21.
 
 The search itself isn't proved. What it finds is checked on every call, by proved code that measures it against every sample, and a fit that fails is never returned.

@@ -18,7 +18,9 @@ pub fn best_fit(samples: [Sample], width: Width, work: Size = usual_work) -> Fit
   claim result.encoding.width == width
   claim holds_all(result.encoding, samples)
   claim is_worst_error(result.encoding, samples, result.worst_error)
-  claim 2 * result.worst_error <= result.encoding.scale
+
+  // The error is under half a step, so no sample is halfway between two.
+  claim 2 * result.worst_error < result.encoding.scale
 
   // A huge scale would meet all of those and tell the receiver nothing. So the error is also never
   // more than if the range were cut into equal parts, give or take a unit.
@@ -46,6 +48,7 @@ pub fn best_fit(samples: [Sample], width: Width, work: Size = usual_work) -> Fit
     panic("the search misjudged its fit")
   }
 
+  proof encoding.close_fit_has_no_tie(better, low, high, worst_error)
   Fit { encoding: better, worst_error, lower_bound: outcome.lower_bound }
 }
 
@@ -71,7 +74,7 @@ fn greatest_common_divisor(first: i128, second: i128) -> i128 {
 // is odd, so that no sample is exactly halfway between two steps.
 fn even_encoding(low: Sample, high: Sample, width: Width) -> Encoding {
   proved require low <= high
-  claim result.width == width
+  claim result.width == width and result.scale % 2 == 1
   claim every sample: Sample {
     if low <= sample <= high {
       0 <= encoding.nearest_code(result, sample) <= (1 << width) - 1
