@@ -4,43 +4,18 @@
 // of a placement is the distance between the highest and lowest of those offsets, and its worst
 // error is half of that, with the offset in the middle. A limit on the spread is a limit on each
 // pair of samples, and each pair cuts the range of scales from one side.
+part lemmas/placement
+
+import ./envelope { Envelope, Line }
+import ./numbers { Sample, sample_limit }
+import ./rival { Rival }
 
 // Neighboring samples that get the same code. Only the two ends matter.
-pub data Run { low: i128, high: i128 }
+pub data Run { low: Sample, high: Sample }
 
-// The offset that a placed sample asks for, which depends on the scale.
-data Line { value: i128, code: Int }
-
-fn Line.at(self, scale: i128) -> i128 { @value - scale * @code }
-
-// The highest of several lines.
-type Envelope { lines: List<Line> }
-
-fn Envelope.top(self, scale: i128) -> Line {
-  @lines.max_by(line => line.at(scale)) else panic("an envelope always has a line")
-}
-
-fn Envelope.at(self, scale: i128) -> i128 {
-  var highest = @lines[0].at(scale)
-  for line in @lines[1..] { highest = max(highest, line.at(scale)) }
-
-  highest
-}
-
-// The line hasn't limited the scale yet, so its height may be too great for an i128.
-fn Envelope.hides(self, line: Line, scale: i128) -> Bool {
-  scale.checked_mul(-line.code) is some(rise) and rise <= @at(scale) - line.value
-}
-
-// Adds a line, and drops those that are hidden at every scale from `from` to `to` by the line
-// that's on top at one end. That usually leaves a few, however many samples have been
-// placed.
-fn Envelope.add(edit self, added: Line, from: i128, to: i128) {
-  @lines.push(added)
-  (first, last) = (@top(from), @top(to))
-  @lines.retain(line => {
-    line == first or line == last or (line.at(to) > first.at(to) and line.at(from) > last.at(from))
-  })
+pub spec fn Run.suits(self, rival: Rival, code: Int) -> Bool {
+  rival.offset - rival.error <= @low - code * rival.scale
+    and @high - code * rival.scale <= rival.offset + rival.error
 }
 
 // The scales from `min_scale` to `max_scale` are those that keep the spread within `max_spread`.
@@ -48,15 +23,62 @@ fn Envelope.add(edit self, added: Line, from: i128, to: i128) {
 pub type Placement {
   pub readonly runs_placed: Size,
   pub readonly max_spread: i128,
-  last_code: Int,
+  pub readonly last_code: Int,
   min_scale: i128,
   max_scale: i128,
   highs: Envelope,
   lows: Envelope,
 }
 
+// Whether a rival keeps every placed run within its error, by the codes that were chosen. The
+// claims below say how each method changes the set of such rivals.
+pub spec fn Placement.allows(self, rival: Rival) -> Bool {
+  @has_scale(rival.scale)
+    and 2 * rival.error <= @max_spread
+    and @highs.height(rival.scale) <= rival.error + rival.offset
+    and @lows.height(rival.scale) <= rival.error - rival.offset
+}
+
+spec fn Placement.has_scale(self, scale: Int) -> Bool { @min_scale <= scale <= @max_scale }
+
+// This isn't a claim on the type, as it's false of a placement that has no scale left.
+pub spec fn Placement.is_valid(self) -> Bool {
+  0 <= @max_spread <= 2 * sample_limit
+    and @max_spread % 2 == 0
+    and @has_modest_lines()
+    and (every scale in @min_scale..=@max_scale {
+      -sample_limit < @highs.height(scale)
+        and -sample_limit < @lows.height(scale)
+        and 0 <= @highs.height(scale) + @lows.height(scale) <= @max_spread
+    })
+}
+
+// What keeps the arithmetic within an i128.
+spec fn Placement.has_modest_lines(self) -> Bool {
+  1 <= @min_scale <= @max_scale <= 4 * sample_limit
+    and 0 <= @last_code < 1 << 32
+    and @last_code * @max_scale <= 4 * sample_limit
+    and 1 <= @highs.lines.size <= @runs_placed
+    and 1 <= @lows.lines.size <= @runs_placed
+    and (every line in @highs.lines { 0 <= line.code <= @last_code })
+    and (every line in @lows.lines { -@last_code <= line.code <= 0 })
+}
+
 // Gives the first run the code 0. No run may be wider than `max_spread`.
 pub fn Placement.new(first: Run, max_spread: i128, min_scale: i128, max_scale: i128) -> Placement {
+  proved require 0 <= first.high - first.low <= max_spread <= 2 * sample_limit
+    and max_spread % 2 == 0
+  proved require 1 <= min_scale <= max_scale <= 4 * sample_limit
+  claim never panics
+  claim result.is_valid()
+  claim result.runs_placed == 1 and result.last_code == 0 and result.max_spread == max_spread
+  claim every rival: Rival {
+    result.allows(rival)
+      == (min_scale <= rival.scale <= max_scale
+        and 2 * rival.error <= max_spread
+        and first.suits(rival, 0))
+  }
+
   Placement {
     runs_placed: 1,
     max_spread,
@@ -74,61 +96,179 @@ pub fn Placement.size(self) -> Int { @highs.lines.size + @lows.lines.size }
 // Returns the least and the greatest code that the next run could get. If the first is greater, it
 // can get none.
 pub fn Placement.codes_for(self, run: Run, largest_code: Int) -> (Int, Int) {
+  proved require @is_valid() and @last_code <= largest_code < 1 << 32
+  claim never panics
+  claim @last_code <= result.0 and result.1 <= largest_code
+  claim every rival: Rival {
+    every code in @last_code..=largest_code {
+      if @allows(rival) and run.suits(rival, code) { result.0 <= code <= result.1 }
+    }
+  }
+
+  proof is_modest(self, @min_scale)
+  proof is_modest(self, @max_scale)
   least = ceil_div(run.high - @max_spread + @lows.at(@max_scale), @max_scale)
   greatest = (run.low + @max_spread - @highs.at(@min_scale)).floor_div(@min_scale)
+  prove every rival: Rival {
+    every code in @last_code..=largest_code {
+      if @allows(rival) and run.suits(rival, code) { least <= code <= greatest }
+    }
+  } by {
+    code_is_in_reach(self, run, rival, code)
+  }
+
   (Int(least.clamp(@last_code, largest_code + 1)), Int(greatest.clamp(-1, largest_code)))
 }
 
 // Gives the next run a code. Returns false if no scale is left, and the placement is then useless.
 // The history's highest sample, `end`, still has to get a code that's at most `largest_code`.
-pub fn Placement.place(edit self, run: Run, code: Int, end: i128, largest_code: Int) -> Bool {
+pub fn Placement.place(edit self, run: Run, code: Int, end: Sample, largest_code: Int) -> Bool {
   require @last_code <= code <= largest_code
+  proved require @is_valid() and largest_code < 1 << 32 and @runs_placed < 1 << 40
+  claim never panics
+  claim if result {
+    @is_valid()
+      and @runs_placed == old @runs_placed + 1
+      and @last_code == code
+      and @max_spread == old @max_spread
+  }
+
+  // It lets in no rival that misses the run, and shuts out none that could still be completed.
+  claim every rival: Rival {
+    if result and @allows(rival) { (old self).allows(rival) and run.suits(rival, code) }
+  }
+
+  claim every rival: Rival {
+    if (old self).allows(rival)
+        and run.suits(rival, code)
+        and end - largest_code * rival.scale <= rival.offset + rival.error {
+      result and @allows(rival)
+    }
+  }
 
   (high, low) = (Line { value: run.high, code }, Line { value: -run.low, code: -code })
 
   // Most runs lie between the envelopes, and then rule nothing out. A new line has the greatest
   // code, so it only has to be compared at the end of the range where it's highest.
+  proof is_modest(self, @min_scale)
+  proof is_modest(self, @max_scale)
   is_new_high = not @highs.hides(high, @min_scale)
   is_new_low = not @lows.hides(low, @max_scale)
-  if not @narrow(high, low) { return false }
-  if is_new_high {
-    for at in 0..@lows.lines.size {
-      if not @narrow(high, @lows.lines[at]) { return false }
-    }
+  prove every scale in @min_scale..=@max_scale {
+    (is_new_high or high.height(scale) <= @highs.height(scale))
+      and (is_new_low or low.height(scale) <= @lows.height(scale))
+  } by {
+    envelope.stays_hidden(@highs, high, @min_scale, scale)
+    envelope.stays_hidden(@lows, low, @max_scale, scale)
   }
 
+  if not @narrow(high, low) { return false }
+  if is_new_high and not @narrow_by_lows(high) { return false }
   if is_new_low {
-    for at in 0..@highs.lines.size {
-      if not @narrow(@highs.lines[at], low) { return false }
-    }
-
+    if not @narrow_by_highs(low) { return false }
     if not @narrow(Line { value: end, code: largest_code }, low) { return false }
   }
 
+  prove every scale in @min_scale..=@max_scale {
+    max(@highs.height(scale), high.height(scale)) + max(@lows.height(scale), low.height(scale))
+      <= @max_spread
+  }
+
+  @add_lines(high, is_new_high, low, is_new_low)
+  true
+}
+
+// Adds a run's lines, once the scales have been narrowed to suit them.
+inline fn Placement.add_lines(
+  edit self,
+  high: Line,
+  is_new_high: Bool,
+  low: Line,
+  is_new_low: Bool,
+) {
+  proved require @is_valid() and @runs_placed < 1 << 40
+  proved require @last_code <= high.code < 1 << 32 and low.code == -high.code
+  proved require every scale in @min_scale..=@max_scale {
+    (is_new_high or high.height(scale) <= @highs.height(scale))
+      and (is_new_low or low.height(scale) <= @lows.height(scale))
+      and max(@highs.height(scale), high.height(scale))
+          + max(@lows.height(scale), low.height(scale))
+        <= @max_spread
+  }
+
+  claim never panics
+  claim @runs_placed == old @runs_placed + 1 and @last_code == high.code
+  claim @max_spread == old @max_spread
+    and @min_scale == old @min_scale
+    and @max_scale == old @max_scale
+  claim every scale in @min_scale..=@max_scale {
+    @highs.height(scale) == max((old @highs).height(scale), high.height(scale))
+      and @lows.height(scale) == max((old @lows).height(scale), low.height(scale))
+  }
+
+  claim @is_valid()
+
+  prove @highs.height(@max_scale) + low.height(@max_scale) <= @max_spread
+  prove high.code * @max_scale <= 4 * sample_limit
+  prove 0 <= high.code * @min_scale <= high.code * @max_scale
+  proof is_modest(self, @min_scale)
+  proof is_modest(self, @max_scale)
   if is_new_high { @highs.add(high, @min_scale, @max_scale) }
   if is_new_low { @lows.add(low, @min_scale, @max_scale) }
   @runs_placed += 1
-  @last_code = code
-  true
+  @last_code = high.code
+  prove @has_modest_lines()
 }
 
 // Lowers the limit on the spread. Returns false if no scale is left.
 pub fn Placement.tighten(edit self, max_spread: i128) -> Bool {
   require max_spread <= @max_spread
+  proved require @is_valid() and max_spread >= 0 and max_spread % 2 == 0
+  claim never panics
+  claim @runs_placed == old @runs_placed
+    and @last_code == old @last_code
+    and @max_spread == max_spread
+  claim if result { @is_valid() }
+  claim every rival: Rival {
+    (result and @allows(rival)) == ((old self).allows(rival) and 2 * rival.error <= max_spread)
+  }
 
   @max_spread = max_spread
-  for high in copy @highs.lines {
-    for at in 0..@lows.lines.size {
-      if not @narrow(high, @lows.lines[at]) { return false }
+  spec before = self
+  for at in 0..@highs.lines.size {
+    invariant @is_narrowed_from(before)
+    invariant every scale in before.min_scale..=before.max_scale {
+      @has_scale(scale) == every i in 0..at {
+        @highs.lines[i].height(scale) + @lows.height(scale) <= @max_spread
+      }
     }
+
+    if not @narrow_by_lows(@highs.lines[at]) { return false }
   }
 
   true
 }
 
+// Whether it only differs from `before` by having fewer scales, and still has some.
+spec fn Placement.is_narrowed_from(self, before: Placement) -> Bool {
+  identical(self, Placement { ..before, min_scale: @min_scale, max_scale: @max_scale })
+    and before.min_scale <= @min_scale <= @max_scale <= before.max_scale
+}
+
+spec fn Placement.can_narrow(self) -> Bool {
+  0 <= @max_spread <= 2 * sample_limit and @min_scale <= @max_scale
+}
+
 // Keeps the scales at which `high.at(scale) + low.at(scale) <= max_spread`, and returns false if
 // there are none.
 fn Placement.narrow(edit self, high: Line, low: Line) -> Bool {
+  proved require @can_narrow()
+  claim never panics
+  claim if result { @is_narrowed_from(old self) }
+  claim every scale in old @min_scale..=old @max_scale {
+    (result and @has_scale(scale)) == (high.height(scale) + low.height(scale) <= old @max_spread)
+  }
+
   (excess, steps) = (high.value + low.value - @max_spread, high.code + low.code)
   if steps == 0 { return excess <= 0 }
   if steps > 0 {
@@ -140,19 +280,96 @@ fn Placement.narrow(edit self, high: Line, low: Line) -> Bool {
   @min_scale <= @max_scale
 }
 
-fn Placement.spread(self, scale: i128) -> i128 { @highs.at(scale) + @lows.at(scale) }
+fn Placement.narrow_by_lows(edit self, high: Line) -> Bool {
+  proved require @can_narrow() and @lows.lines.size > 0
+  claim never panics
+  claim if result { @is_narrowed_from(old self) }
+  claim every scale in old @min_scale..=old @max_scale {
+    (result and @has_scale(scale))
+      == (high.height(scale) + (old @lows).height(scale) <= old @max_spread)
+  }
+
+  for at in 0..@lows.lines.size {
+    invariant @is_narrowed_from(old self)
+    invariant every scale in old @min_scale..=old @max_scale {
+      @has_scale(scale) == every i in 0..at {
+        high.height(scale) + @lows.lines[i].height(scale) <= @max_spread
+      }
+    }
+
+    if not @narrow(high, @lows.lines[at]) { return false }
+  }
+
+  true
+}
+
+fn Placement.narrow_by_highs(edit self, low: Line) -> Bool {
+  proved require @can_narrow() and @highs.lines.size > 0
+  claim never panics
+  claim if result { @is_narrowed_from(old self) }
+  claim every scale in old @min_scale..=old @max_scale {
+    (result and @has_scale(scale))
+      == ((old @highs).height(scale) + low.height(scale) <= old @max_spread)
+  }
+
+  for at in 0..@highs.lines.size {
+    invariant @is_narrowed_from(old self)
+    invariant every scale in old @min_scale..=old @max_scale {
+      @has_scale(scale) == every i in 0..at {
+        @highs.lines[i].height(scale) + low.height(scale) <= @max_spread
+      }
+    }
+
+    if not @narrow(@highs.lines[at], low) { return false }
+  }
+
+  true
+}
+
+spec fn Placement.spread_at(self, scale: Int) -> Int { @highs.height(scale) + @lows.height(scale) }
+
+fn Placement.spread(self, scale: i128) -> i128 {
+  proved require @is_valid() and @has_scale(scale)
+  claim never panics
+  claim result == @spread_at(scale)
+
+  proof is_modest(self, scale)
+  @highs.at(scale) + @lows.at(scale)
+}
 
 pub data Solution { scale: i128, offset: i128, worst_error: i128 }
+
+pub spec fn Solution.as_rival(self) -> Rival {
+  Rival { scale: @scale, offset: @offset, error: @worst_error }
+}
 
 // Returns the scale and offset with the least error for these codes. The spread is convex in the
 // scale, so a binary search finds where it stops falling.
 pub fn Placement.solve(self) -> Solution {
+  proved require @is_valid()
+  claim never panics
+  claim terminates
+  claim 1 <= result.scale <= 4 * sample_limit
+    and -4 * sample_limit <= result.offset <= 4 * sample_limit
+  claim @allows(result.as_rival()) and 0 <= 2 * result.worst_error <= @max_spread
+  claim every rival: Rival {
+    if @allows(rival) { result.worst_error <= rival.error }
+  }
+
   var scale = @min_scale, limit = @max_scale
   while scale < limit {
+    invariant @min_scale <= scale <= limit <= @max_scale
+    invariant every other in @min_scale..=@max_scale {
+      (other >= scale or @spread_at(other) >= @spread_at(scale))
+        and (other <= limit or @spread_at(other) >= @spread_at(limit))
+    }
+
     middle = scale + (limit - scale) / 2
+    proof spread_is_convex(self, middle)
     if @spread(middle + 1) < @spread(middle) { scale = middle + 1 } else { limit = middle }
   }
 
+  proof is_modest(self, scale)
   worst_error = ceil_div(@spread(scale), 2)
   Solution { scale, offset: worst_error - @lows.at(scale), worst_error }
 }
