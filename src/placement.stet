@@ -343,6 +343,13 @@ pub spec fn Solution.as_rival(self) -> Rival {
   Rival { scale: @scale, offset: @offset, error: @worst_error }
 }
 
+// Whether it's an encoding that keeps every sample within its error.
+pub spec fn Solution.is_for(self, samples: [Sample], largest_code: Int) -> Bool {
+  @scale <= 4 * sample_limit
+    and -4 * sample_limit <= @offset <= 4 * sample_limit
+    and @as_rival().covers(samples, largest_code)
+}
+
 // Returns the scale and offset with the least error for these codes. The spread is convex in the
 // scale, so a binary search finds where it stops falling.
 pub fn Placement.solve(self) -> Solution {

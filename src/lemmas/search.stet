@@ -1,0 +1,211 @@
+// What the search keeps true as it goes, and the facts that its proofs use.
+part of search
+
+// Whether it's the same search, with no more work left, and either no news or a better encoding.
+spec fn Search.comes_after(self, before: Search) -> Bool {
+  @samples == before.samples
+    and @largest_code == before.largest_code
+    and @work_left <= before.work_left
+    and (if @error == before.error {
+      @better == before.better
+    } else {
+      @error < before.error and @better is not none
+    })
+}
+
+// Whether the runs are in order, and reach from the first sample to the last with none left out.
+spec fn are_runs_of(runs: [Run], samples: [Sample]) -> Bool {
+  1 <= runs.size <= samples.size
+    and runs[0].low == samples[0]
+    and runs[runs.size - 1].high == samples[samples.size - 1]
+    and (every j in 0..runs.size {
+      every i in 0..=j { runs[i].low <= runs[j].high }
+    })
+    and (every sample in samples {
+      any run in runs { run.low <= sample <= run.high }
+    })
+}
+
+spec fn suits_all(runs: [Run], rival: Rival, largest_code: Int) -> Bool {
+  every run in runs {
+    any code in 0..=largest_code { run.suits(rival, code) }
+  }
+}
+
+// Whether whatever the placement allows is right for the runs that it has placed.
+spec fn is_placing(placement: Placement, runs: [Run], largest_code: Int) -> Bool {
+  placement.is_valid()
+    and 1 <= placement.runs_placed <= runs.size
+    and placement.last_code <= largest_code
+    and every rival: Rival {
+      if placement.allows(rival) {
+        2 * rival.error < rival.scale
+          and runs[placement.runs_placed - 1].suits(rival, placement.last_code)
+          and suits_all(runs[..placement.runs_placed], rival, largest_code)
+      }
+    }
+}
+
+spec fn Fork.is_open(self, runs: [Run], largest_code: Int) -> Bool {
+  is_placing(@placement, runs, largest_code)
+    and @placement.runs_placed < runs.size
+    and @placement.last_code <= @least <= @greatest <= largest_code
+}
+
+spec fn Forks.are_open(self, runs: [Run], largest_code: Int) -> Bool {
+  every fork in @stack { fork.is_open(runs, largest_code) }
+}
+
+// Whether one of the codes that are still to be tried is the one that the rival gives the next run.
+spec fn Fork.leads_to(self, rival: Rival, runs: [Run]) -> Bool {
+  @placement.allows(rival)
+    and @placement.runs_placed < runs.size
+    and any code in @least..=@greatest { runs[@placement.runs_placed].suits(rival, code) }
+}
+
+spec fn Forks.lead_to(self, rival: Rival, runs: [Run]) -> Bool {
+  any fork in @stack { fork.leads_to(rival, runs) }
+}
+
+// A smaller scale wouldn't reach from the lowest sample to the highest, and a larger one would step
+// over them.
+proof fn scales_to_try(search: Search, max_spread: Int, min_scale: Int) {
+  spec span = span_of(search.samples)
+
+  require 0 <= max_spread <= 2 * (search.error - 1)
+  require (min_scale - 1) * search.largest_code
+    < span - max_spread
+    <= min_scale * search.largest_code
+
+  claim max_spread < min_scale <= span - max_spread
+  claim every rival: Rival {
+    if rival.covers(search.samples, search.largest_code) and 2 * rival.error <= max_spread {
+      min_scale <= rival.scale <= span + max_spread
+    }
+  }
+
+  prove max_spread * (search.largest_code + 1) < span
+  prove max_spread < min_scale
+  prove (min_scale - 1) <= (min_scale - 1) * search.largest_code
+  spec low = search.samples[0]
+  spec high = search.samples[search.samples.size - 1]
+  prove every rival: Rival {
+    every first in 0..=search.largest_code {
+      every last in 0..=search.largest_code {
+        if rival.scale >= 1
+            and 2 * rival.error <= max_spread
+            and rival.is_near(low, first)
+            and rival.is_near(high, last) {
+          min_scale <= rival.scale <= span + max_spread
+        }
+      }
+    }
+  } by {
+    prove span - max_spread <= (last - first) * rival.scale <= span + max_spread
+    prove last - first >= 1
+    prove rival.scale <= (last - first) * rival.scale <= search.largest_code * rival.scale
+  }
+}
+
+proof fn codes_rise(rival: Rival, run: Run, code: Int, later: Run, later_code: Int) {
+  require 2 * rival.error < rival.scale and rival.scale >= 1 and run.low <= later.high
+  require run.suits(rival, code) and later.suits(rival, later_code)
+  claim code <= later_code
+
+  prove (code - later_code) * rival.scale < rival.scale
+}
+
+// Moving a rival's offset up to its first code changes none of its errors.
+proof fn first_code_may_be_zero(runs: [Run], largest_code: Int, rival: Rival, bound: Int) {
+  require runs.size >= 1 and every run in runs { runs[0].low <= run.high }
+  require suits_all(runs, rival, largest_code)
+    and 2 * rival.error < rival.scale
+    and rival.scale >= 1
+  require every moved: Rival {
+    if moved.scale == rival.scale
+        and moved.error == rival.error
+        and runs[0].suits(moved, 0)
+        and suits_all(runs, moved, largest_code) {
+      bound <= moved.error
+    }
+  }
+
+  claim bound <= rival.error
+
+  prove every first in 0..=largest_code {
+    if runs[0].suits(rival, first) { bound <= rival.error }
+  } by {
+    spec moved = Rival { ..rival, offset: rival.offset + first * rival.scale }
+    prove every run in runs {
+      every code in 0..=largest_code {
+        if run.suits(rival, code) {
+          any less in 0..=largest_code { run.suits(moved, less) }
+        }
+      }
+    } by {
+      codes_rise(rival, runs[0], first, run, code)
+      prove run.suits(moved, code - first)
+    }
+
+    prove runs[0].suits(moved, 0) and suits_all(runs, moved, largest_code)
+  }
+}
+
+proof fn last_run_has_room(runs: [Run], largest_code: Int) {
+  require runs.size >= 1
+  claim every rival: Rival {
+    if rival.scale >= 1 and suits_all(runs, rival, largest_code) {
+      runs[runs.size - 1].high - largest_code * rival.scale <= rival.offset + rival.error
+    }
+  }
+}
+
+proof fn runs_stand_for_samples(runs: [Run], samples: [Sample], largest_code: Int) {
+  require are_runs_of(runs, samples)
+  claim every rival: Rival {
+    if rival.scale >= 1 and suits_all(runs, rival, largest_code) {
+      rival.covers(samples, largest_code)
+    }
+  }
+}
+
+// One pass of `join_neighbors`.
+proof fn sample_is_joined(search: Search, at: Int, min_gap: Int, before: [Run], after: [Run]) {
+  require 0 <= at < search.samples.size
+
+  spec sample = search.samples[at]
+
+  require if at == 0 { before.is_empty() } else { are_runs_of(before, search.samples[..at]) }
+  require after == before + [Run { low: sample, high: sample }]
+    or (before.last() is some(run)
+      and sample - run.high < min_gap
+      and after == before[..before.size - 1] + [Run { low: run.low, high: sample }])
+
+  claim are_runs_of(after, search.samples[..at + 1])
+  claim every rival: Rival {
+    if rival.covers(search.samples, search.largest_code)
+        and min_gap <= rival.scale - 2 * rival.error
+        and suits_all(before, rival, search.largest_code) {
+      suits_all(after, rival, search.largest_code)
+    }
+  }
+
+  if before.last() is some(run) {
+    prove every rival: Rival {
+      every code in 0..=search.largest_code {
+        every next in 0..=search.largest_code {
+          if rival.scale >= 1
+              and sample - run.high < rival.scale - 2 * rival.error
+              and run.suits(rival, code)
+              and rival.is_near(sample, next) {
+            Run { low: run.low, high: sample }.suits(rival, code)
+          }
+        }
+      }
+    } by {
+      prove (next - code) * rival.scale < rival.scale
+      prove next <= code
+      prove next * rival.scale <= code * rival.scale
+    }
+  }
+}
