@@ -68,15 +68,3 @@ pub proof fn no_code_is_nearer(encoding: Encoding, sample: Sample, other: Int) {
   spec decoded = encoding.offset + other * encoding.scale
   claim error_of(encoding, sample) <= max(sample - decoded, decoded - sample)
 }
-
-// An encoding that beats cutting the range into equal parts has no sample halfway between steps.
-pub proof fn close_fit_has_no_tie(encoding: Encoding, low: Sample, high: Sample, error: Int) {
-  require 0 <= nearest_code(encoding, low) and nearest_code(encoding, high) < 1 << encoding.width
-  require error_of(encoding, low) <= error and error_of(encoding, high) <= error
-  require 2 * error * (1 << encoding.width) < high - low
-  claim 2 * error < encoding.scale
-
-  spec steps = nearest_code(encoding, high) - nearest_code(encoding, low)
-  prove high - low <= steps * encoding.scale + 2 * error
-  prove steps * encoding.scale <= ((1 << encoding.width) - 1) * encoding.scale
-}

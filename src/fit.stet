@@ -1,6 +1,9 @@
 // Chooses the scale and offset for a history.
+part lemmas/fit
+
 import ./encoding { Encoding, Width, holds_all, is_worst_error, largest_code }
-import ./numbers { Sample }
+import ./numbers { Sample, sample_limit }
+import ./rival { Rival, is_lower_bound }
 import ./search
 
 // No encoding of the same width has a worst error under `lower_bound`.
@@ -14,7 +17,12 @@ const usual_work = 250_000_000
 
 // Returns the fit with the least worst error, or if `work` runs out, the best that was found.
 pub fn best_fit(samples: [Sample], width: Width, work: Size = usual_work) -> Fit {
-  require not samples.is_empty()
+  require 1 <= samples.size <= search.max_samples
+
+  // A fit is always found.
+  claim never panics
+  claim terminates
+
   claim result.encoding.width == width
   claim holds_all(result.encoding, samples)
   claim is_worst_error(result.encoding, samples, result.worst_error)
@@ -28,44 +36,103 @@ pub fn best_fit(samples: [Sample], width: Width, work: Size = usual_work) -> Fit
     any high in samples { 2 * (result.worst_error - 1) * (1 << width) < high - low }
   }
 
+  // No scale and offset gets under the lower bound, or beats a fit that's called optimal.
+  claim is_lower_bound(result.lower_bound, samples, (1 << width) - 1)
+  claim if result.is_optimal() {
+    is_lower_bound(result.worst_error, samples, (1 << width) - 1)
+  }
+
+  // So if the width can hold the samples exactly, the fit does.
+  claim result.worst_error == 0 or result.lower_bound >= 1
+
   low = samples.min() else panic("there are samples")
   high = samples.max() else panic("there are samples")
   if exact_encoding(samples, low, high, width) is some(exact) {
-    if exact.worst_error(samples) != 0 { panic("an exact encoding has no error") }
     return Fit { encoding: exact, worst_error: 0, lower_bound: 0 }
   }
 
   even = even_encoding(low, high, width)
   even_error = even.worst_error(samples) else panic("an even encoding holds its range")
-  outcome = search.improve(samples.sorted(), largest_code(width), even_error, work)
+  proof is_a_rival(even, samples, even_error)
+  sorted = samples.sorted()
+  proof order_is_ignored(samples, sorted, largest_code(width))
+  prove 2 * (even_error - 1) * (1 << width) < high - low
+  outcome = search.improve(sorted, largest_code(width), even_error, work)
   found = outcome.better
     else return Fit { encoding: even, worst_error: even_error, lower_bound: outcome.lower_bound }
 
-  // The search isn't proved, so what it finds is measured against every sample.
   better = Encoding { width, scale: found.scale, offset: found.offset }
-  worst_error = better.worst_error(samples) else panic("the search's fit needs clamping")
-  if worst_error != found.worst_error or worst_error >= even_error {
-    panic("the search misjudged its fit")
-  }
-
-  proof encoding.close_fit_has_no_tie(better, low, high, worst_error)
+  prove found.as_rival().covers(samples, largest_code(width))
+  prove 2 * found.worst_error * (1 << width) < high - low
+  proof rounding_finds_the_codes(better, samples, low, high, found.worst_error)
+  worst_error = better.worst_error(samples) else panic("the search's fit needs no clamping")
+  proof is_a_rival(better, samples, worst_error)
   Fit { encoding: better, worst_error, lower_bound: outcome.lower_bound }
 }
 
 // Returns the coarsest encoding that has no error, if the width has room for one.
 fn exact_encoding(samples: [Sample], low: Sample, high: Sample, width: Width) -> Encoding? {
+  proved require samples.has(low) and samples.has(high)
+  proved require every sample in samples { low <= sample <= high }
+  claim never panics
+  claim terminates
+  claim if result is some(exact) {
+    exact.width == width and holds_all(exact, samples) and is_worst_error(exact, samples, 0)
+  } else {
+    low < high and is_lower_bound(1, samples, (1 << width) - 1)
+  }
+
   if low == high { return Encoding { width, scale: numbers.one, offset: low } }
 
   var scale = high - low
-  for sample in samples { scale = greatest_common_divisor(sample - low, scale) }
+  for at, sample in samples {
+    invariant 1 <= scale <= high - low
+    invariant every divisor in 1..=2 * sample_limit {
+      divides(divisor, scale)
+        == (divides(divisor, high - low) and is_grid_of(divisor, low, samples[..at]))
+    }
 
-  if (high - low) / scale > largest_code(width) { return none }
-  Encoding { width, scale, offset: low }
+    scale = greatest_common_divisor(sample - low, scale)
+  }
+
+  prove divides(scale, scale)
+  if (high - low) / scale > largest_code(width) {
+    proof no_grid_has_room(samples, low, high, scale, largest_code(width))
+    return none
+  }
+
+  exact = Encoding { width, scale, offset: low }
+  proof grid_is_exact(exact, samples, high)
+  exact
 }
 
 fn greatest_common_divisor(first: i128, second: i128) -> i128 {
+  proved require first >= 0 and 1 <= second <= 2 * sample_limit
+  claim never panics
+  claim terminates
+  claim 1 <= result <= second
+  claim every divisor in 1..=2 * sample_limit {
+    divides(divisor, result) == (divides(divisor, first) and divides(divisor, second))
+  }
+
   var a = first, b = second
-  while b != 0 { (a, b) = (b, a % b) }
+  while b != 0 {
+    invariant a >= 0 and 0 <= b <= second and (b == second or 1 <= a <= second)
+    invariant every divisor in 1..=2 * sample_limit {
+      (divides(divisor, a) and divides(divisor, b))
+        == (divides(divisor, first) and divides(divisor, second))
+    }
+
+    decreases b
+
+    prove every divisor in 1..=2 * sample_limit {
+      if divides(divisor, b) { divides(divisor, a) == divides(divisor, a % b) }
+    } by {
+      remainder_keeps_divisors(divisor, a, b)
+    }
+
+    (a, b) = (b, a % b)
+  }
 
   a
 }
