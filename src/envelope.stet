@@ -73,7 +73,10 @@ pub fn Envelope.hides(self, line: Line, scale: i128) -> Bool {
 // that's on top at one end. That usually leaves a few, however many samples have been
 // placed.
 pub fn Envelope.add(edit self, added: Line, from: i128, to: i128) {
-  proved require @is_modest(from) and @is_modest(to) and added.is_modest(from) and added.is_modest(to)
+  proved require @is_modest(from)
+    and @is_modest(to)
+    and added.is_modest(from)
+    and added.is_modest(to)
   proved require @lines.size < 1 << 40
   claim never panics
   claim 1 <= @lines.size <= old @lines.size + 1
@@ -95,8 +98,11 @@ pub fn Envelope.add(edit self, added: Line, from: i128, to: i128) {
 
   prove every line in @lines { all.has(line) }
   prove every line in all {
-    @lines.has(line) or line.height(to) <= first.height(to) or line.height(from) <= last.height(from)
+    @lines.has(line)
+      or line.height(to) <= first.height(to)
+      or line.height(from) <= last.height(from)
   }
+
   prove @lines.has(first) and @lines.has(last)
   prove every scale in from..=to { highest_of(all, scale) == @height(scale) } by {
     dropped_lines_are_hidden(all, @lines, first, last, from, to, scale)

@@ -11,11 +11,14 @@ pub spec fn Rival.is_near(self, sample: Int, code: Int) -> Bool {
 
 // Whether each sample has a code that decodes to within the error, however that code is chosen.
 pub spec fn Rival.covers(self, samples: [Sample], largest_code: Int) -> Bool {
-  @scale >= 1
-    and every sample in samples { any code in 0..=largest_code { @is_near(sample, code) } }
+  @scale >= 1 and every sample in samples {
+    any code in 0..=largest_code { @is_near(sample, code) }
+  }
 }
 
 // Whether no scale and offset has a worst error under `bound`.
 pub spec fn is_lower_bound(bound: Int, samples: [Sample], largest_code: Int) -> Bool {
-  every rival: Rival { if rival.covers(samples, largest_code) { bound <= rival.error } }
+  every rival: Rival {
+    if rival.covers(samples, largest_code) { bound <= rival.error }
+  }
 }

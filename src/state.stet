@@ -1,10 +1,10 @@
 // The stored data, and the rules that it follows. Rows are kept in memory, and each change is
 // synced to a log on disk before its response is sent.
-import server/private_rows { Private }
+import server/private_rows { Private, Reader }
 import server/saved_state { Tx }
 import server/store
 import ./field { Field }
-import ./numbers { Sample }
+import ./numbers { Sample, sample_limit }
 
 pub const max_samples_per_field = 1_000_000
 pub const batch_size = 4_096
@@ -125,6 +125,34 @@ fn only_finishes_fits(before: Field, after: Field) -> Bool {
     )
 }
 
+fn State.field(self, reader: Reader, name: Str) -> Field? {
+  @fields.get((reader.owner, name))?.read(reader)
+}
+
+fn extends(batch: List<Sample>?, earlier: List<Sample>?) -> Bool {
+  samples = batch else return false
+  start = earlier else return true
+  samples.first_items(start.size) == start
+}
+
+// Whether a field's count, lowest and highest are those of its batches, of which only the last may
+// be short. The batches that were already full can't have changed, so `earlier` stands for them.
+fn State.describes_samples(self, reader: Reader, name: Str, earlier: Field?, field: Field) -> Bool {
+  first = (earlier?.sample_count else 0) / batch_size
+  var count = first * batch_size
+  var low: i128 = earlier?.low else sample_limit, high: i128 = earlier?.high else -sample_limit
+  for position in first..@batches.count_under((reader.owner, name)) {
+    stored = @batches.get((reader.owner, name, position)) else return false
+    batch = stored.read(reader) else return false
+    if count != position * batch_size or batch.size > batch_size { return false }
+    count += batch.size
+    low = min(low, batch.min() else return false)
+    high = max(high, batch.max() else return false)
+  }
+
+  field.sample_count == count and field.low == low and field.high == high
+}
+
 pub State is saved_state.Stored {
   keeps_members = true
   keeps_jobs = true
@@ -179,6 +207,28 @@ pub State is saved_state.Stored {
     })
 
     tx.guard_rule("a change to a history withdraws its fits", no_stale_fits)
+
+    samples_stay = batches.all_changes(
+      before.batches,
+      ((team_id, name, position), old_row, new_row) => {
+        reader = private_rows.read_as(team_id)
+        field = after.field(reader, name) else return new_row is none
+        earlier = before.field(reader, name) else return true
+        field.revision != earlier.revision
+          and position >= earlier.sample_count / batch_size
+          and extends(new_row?.read(reader), old_row?.read(reader))
+      },
+    )
+
+    tx.guard_rule("a history only grows, and then has a new revision", samples_stay)
+
+    summaries_match = fields.all_changes(before.fields, ((team_id, name), old_row, new_row) => {
+      reader = private_rows.read_as(team_id)
+      field = new_row?.read(reader) else return batches.count_under((team_id, name)) == 0
+      after.describes_samples(reader, name, old_row?.read(reader), field)
+    })
+
+    tx.guard_rule("a field's count and range are those of its samples", summaries_match)
 
     few_fields = fields.all_changes(
       before.fields,

@@ -8,34 +8,50 @@ fn put_team(edit state: State, id: Str, members: [Text]) {
   state.teams.put(id, Private(id, Team { name: id, creator: members[0], members }))
 }
 
-fn put_field(edit state: State, team_id: Str, name: Str, sample_count: Size = 1) {
-  state.fields.put((team_id, name), Private(team_id, Field {
-    revision: name,
-    sample_count,
-    low: 0,
-    high: 0,
-  }))
-
-  state.batches.put((team_id, name, 0), Private(team_id, [0]))
+// Saves a history in full batches, with a field that describes it.
+fn put_field(edit state: State, team_id: Str, name: Str, samples: [Sample]) {
+  state.fields.put(
+    (team_id, name),
+    Private(team_id, Field.with_samples(none, samples, "{samples.size}")),
+  )
+  for position, batch in samples.chunks(batch_size).list() {
+    state.batches.put((team_id, name, position), Private(team_id, copy batch))
+  }
 }
 
-// Returns whether the rules let `user_id` make this edit, starting from a State in which Ann is
-// alone in the team "red", which has the field "volts".
-fn is_allowed(user_id: Str, make_edit: fn(edit State)) -> Bool {
+fn change_volts(edit state: State, change: fn(edit Field)) {
+  var field = state.field(private_rows.read_as("red"), "volts") else panic("there's such a field")
+  change(edit field)
+  state.fields.put(("red", "volts"), Private("red", field))
+}
+
+// Returns the first rule that `user_id` would break by this edit, starting from a State in which
+// Ann is alone in the team "red", which has the field "volts" with this history.
+fn broken_rule(user_id: Str, history: [Sample], make_edit: fn(edit State)) -> Text? {
   var before = State {}
   put_team(edit before, "red", ["ann"])
-  put_field(edit before, "red", "volts")
+  put_field(edit before, "red", "volts", history)
   var after = copy before, tx = saved_state.fake_tx(user_id, Moment.epoch())
   make_edit(edit after)
   saved_state.run_rules(before, after, edit tx)
-  tx.broken_rule is none
+  tx.broken_rule.map(rule => "{rule.text()}")
+}
+
+fn is_allowed(user_id: Str, make_edit: fn(edit State)) -> Bool {
+  broken_rule(user_id, [0], make_edit) is none
+}
+
+// Naming the rule keeps a test from passing because some other rule is broken too.
+fn breaks(rule: Str, user_id: Str, make_edit: fn(edit State)) -> Bool {
+  broken_rule(user_id, [0], make_edit) == rule
 }
 
 test "only its members can change a team" {
+  rule = "only its members can change a team, or someone who's invited"
   expect is_allowed("ann", state => state.remove_team("red"))
-  expect not is_allowed("bo", state => state.remove_team("red"))
-  expect not is_allowed("bo", state => put_team(edit state, "red", ["ann", "bo"]))
-  expect not is_allowed("bo", state => put_team(edit state, "blue", ["ann"]))
+  expect breaks(rule, "bo", state => state.remove_team("red"))
+  expect breaks(rule, "bo", state => put_team(edit state, "red", ["ann", "bo"]))
+  expect breaks(rule, "bo", state => put_team(edit state, "blue", ["ann"]))
 }
 
 test "an outsider can only join, and only by using up an invitation" {
@@ -48,13 +64,15 @@ test "an outsider can only join, and only by using up an invitation" {
   expect not is_joining(team, Team { ..joined, name: "mine" }, "bo")
 }
 
+const own_fields = "only its members and its searches can change a team's fields"
+
 test "only its members can change a team's fields" {
   expect is_allowed("ann", state => state.remove_field("red", "volts"))
-  expect not is_allowed("bo", state => state.fields.remove(("red", "volts")))
-  expect not is_allowed("bo", state => state.batches.remove(("red", "volts", 0)))
-  expect not is_allowed("ann", state => state.batches.put(("red", "volts", 0), Private("blue", [
-    0,
-  ])))
+  expect breaks(own_fields, "bo", state => state.fields.remove(("red", "volts")))
+  expect breaks(own_fields, "bo", state => state.batches.remove(("red", "volts", 0)))
+  expect breaks(own_fields, "ann", state => {
+    state.batches.put(("red", "volts", 0), Private("blue", [0]))
+  })
 }
 
 test "a search can only finish a fit that's waiting" {
@@ -72,46 +90,96 @@ test "a search can only finish a fit that's waiting" {
   expect not only_finishes_fits(after, before)
   expect not only_finishes_fits(before, Field { ..after, high: 1 })
   expect not only_finishes_fits(before, Field { ..after, fits: Map() })
-  expect not is_allowed("", state => state.fields.remove(("red", "volts")))
+  expect breaks(own_fields, "", state => state.fields.remove(("red", "volts")))
 }
 
-// Gives "volts" the range from 0 to `high`, and a fit for the samples 0 and 1.
-fn put_fit(edit state: State, high: Sample, width: Width = 1) {
-  fits = Map.of_pairs([(width, Progress.done(fit.best_fit([0, 1], 1)))])
-  state.fields.put(("red", "volts"), Private("red", Field {
-    revision: "a",
-    sample_count: 2,
-    low: 0,
-    high,
-    fits,
-  }))
+// Gives "volts" a one-bit fit for the samples 0 and 1.
+fn put_fit(edit state: State, width: Width = 1) {
+  change_volts(edit state, field => field.fits[width] = :done(fit.best_fit([0, 1], 1)))
 }
 
 test "a fit holds its field's lowest and highest samples, at its own width" {
-  expect is_allowed("ann", state => put_fit(edit state, high: 1))
-  expect not is_allowed("ann", state => put_fit(edit state, high: 2))
-  expect not is_allowed("ann", state => put_fit(edit state, high: 1, width: 2))
+  rule = "a fit holds its field's lowest and highest samples"
+  expect broken_rule("ann", [0, 1], state => put_fit(edit state)) is none
+  expect broken_rule("ann", [0, 2], state => put_fit(edit state)) == rule
+  expect broken_rule("ann", [0, 1], state => put_fit(edit state, width: 2)) == rule
 }
 
 test "a change to a history withdraws its fits" {
-  expect not is_allowed("ann", state => {
-    put_fit(edit state, high: 1)
-    state.batches.insert(("red", "volts", 1), Private("red", [1]))
+  expect breaks("a change to a history withdraws its fits", "ann", state => {
+    put_field(edit state, "red", "volts", [0, 1])
+    put_fit(edit state)
+  })
+}
+
+fn count_up(size: Size) -> List<Sample> { List.filled_by(size, at => Sample(at)) }
+
+test "a history may grow by any amount" {
+  size = each(1, batch_size - 1, batch_size, batch_size + 1)
+  longer = count_up(size + each(1, 2, batch_size))
+  expect broken_rule("ann", count_up(size), state => put_field(edit state, "red", "volts", longer))
+    is none
+}
+
+test "a stored sample can't be changed, lost or left without its field" {
+  rule = "a history only grows, and then has a new revision"
+  expect breaks(rule, "ann", state => put_field(edit state, "red", "volts", [1, 0]))
+  expect breaks(rule, "ann", state => state.batches.put(("red", "volts", 0), Private("red", [
+    0, 0,
+  ])))
+  expect breaks(rule, "ann", state => state.batches.put(("red", "amps", 0), Private("red", [0])))
+  expect breaks(rule, "ann", state => {
+    change_volts(edit state, field => field.revision = "new")
+    state.batches.remove(("red", "volts", 0))
+  })
+
+  expect rule == broken_rule("ann", count_up(batch_size + 1), state => {
+    put_field(edit state, "red", "volts", count_up(batch_size + 2))
+    state.batches.put(("red", "volts", 0), Private("red", count_up(batch_size) + [-1]))
+  })
+}
+
+const true_summary = "a field's count and range are those of its samples"
+
+test "a field can't misstate its samples" {
+  (name, error) = (each("volts", "amps"), each(-1, 1))
+  (count, low, high) = each((3 + error, -5, 5), (3, -5 + error, 5), (3, -5, 5 + error))
+  expect breaks(true_summary, "ann", state => {
+    put_field(edit state, "red", name, [0, 5, -5])
+    state.fields.put(("red", name), Private("red", Field {
+      revision: "new",
+      sample_count: count,
+      low,
+      high,
+    }))
+  })
+}
+
+test "a field can't leave its samples behind, or have a gap in them" {
+  expect breaks(true_summary, "ann", state => state.fields.remove(("red", "volts")))
+  expect breaks(true_summary, "ann", state => {
+    change_volts(edit state, field => field = Field.with_samples(field, [0], "new"))
+    state.batches.put(("red", "volts", each(1, 2)), Private("red", [0]))
   })
 }
 
 test "a team's fields and samples are limited" {
-  for (fields, samples, is_within) in [
-    (999, 1, true),
-    (1_000, 1, false),
-    (1, 1_000_000, true),
-    (1, 1_000_001, false),
-    (19, 1_000_000, true),
-    (20, 1_000_000, false),
+  set_time_limit(120s)
+  too_many_fields = "A team can have at most 1,000 fields."
+  too_many_samples = "A field can have at most 1,000,000 samples, and a team 20,000,000."
+  for (fields, samples, refusal) in [
+    (999, 1, none),
+    (1_000, 1, some(too_many_fields)),
+    (1, 1_000_000, none),
+    (1, 1_000_001, some(too_many_samples)),
+    (19, 1_000_000, none),
+    (20, 1_000_000, some(too_many_samples)),
   ] {
-    expect is_within == is_allowed(
+    history = List.filled(samples, Sample(0))
+    expect refusal == broken_rule(
       "ann",
-      state => for i in 0..fields { put_field(edit state, "red", "f{i}", samples) },
+      [0],
+      state => for i in 0..fields { put_field(edit state, "red", "f{i}", history) },
     )
   }
 }
@@ -120,7 +188,7 @@ test "a removed account leaves its teams, and a team with nobody else is deleted
   var state = State {}, tx = saved_state.fake_tx("ann", Moment.epoch())
   put_team(edit state, "red", ["ann"])
   put_team(edit state, "blue", ["ann", "bo"])
-  for team_id in ["red", "blue"] { put_field(edit state, team_id, "volts") }
+  for team_id in ["red", "blue"] { put_field(edit state, team_id, "volts", [0]) }
 
   state.remove_member(edit tx, "ann")
   expect state.fields.all().keys() == [("blue", "volts")] and state.batches.size() == 1

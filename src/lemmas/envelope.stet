@@ -1,7 +1,15 @@
 // Facts about lines and envelopes.
 part of envelope
 
-proof fn dropped_lines_are_hidden(all: [Line], kept: [Line], first: Line, last: Line, from: Int, to: Int, scale: Int) {
+proof fn dropped_lines_are_hidden(
+  all: [Line],
+  kept: [Line],
+  first: Line,
+  last: Line,
+  from: Int,
+  to: Int,
+  scale: Int,
+) {
   require from <= scale <= to
   require kept.has(first) and first.height(from) == highest_of(all, from)
   require kept.has(last) and last.height(to) == highest_of(all, to)
@@ -9,6 +17,7 @@ proof fn dropped_lines_are_hidden(all: [Line], kept: [Line], first: Line, last: 
   require every line in all {
     kept.has(line) or line.height(to) <= first.height(to) or line.height(from) <= last.height(from)
   }
+
   claim highest_of(kept, scale) == highest_of(all, scale)
 
   prove every line in all { line.height(scale) <= highest_of(kept, scale) } by {
@@ -34,7 +43,10 @@ proof fn stays_under(line: Line, other: Line, from: Int, to: Int, scale: Int) {
 // A line that falls away faster than any of the envelope's stays hidden.
 pub proof fn stays_hidden(envelope: Envelope, added: Line, from: Int, to: Int) {
   require envelope.lines.size > 0
-  require every line in envelope.lines { if from <= to { from == to or line.code <= added.code } else { added.code <= line.code } }
+  require every line in envelope.lines {
+    if from <= to { from == to or line.code <= added.code } else { added.code <= line.code }
+  }
+
   claim if added.height(from) <= envelope.height(from) { added.height(to) <= envelope.height(to) }
 
   moves_by_at_least(envelope, added.code, from, to)
@@ -42,10 +54,15 @@ pub proof fn stays_hidden(envelope: Envelope, added: Line, from: Int, to: Int) {
 
 proof fn moves_by_at_least(envelope: Envelope, code: Int, from: Int, to: Int) {
   require envelope.lines.size > 0
-  require every line in envelope.lines { if from <= to { from == to or line.code <= code } else { code <= line.code } }
+  require every line in envelope.lines {
+    if from <= to { from == to or line.code <= code } else { code <= line.code }
+  }
+
   claim envelope.height(from) + code * from <= envelope.height(to) + code * to
 
-  prove every line in envelope.lines { line.height(from) + code * from <= envelope.height(to) + code * to } by {
+  prove every line in envelope.lines {
+    line.height(from) + code * from <= envelope.height(to) + code * to
+  } by {
     prove (code - line.code) * (to - from) >= 0
     prove line.height(to) <= envelope.height(to)
   }
@@ -53,7 +70,10 @@ proof fn moves_by_at_least(envelope: Envelope, code: Int, from: Int, to: Int) {
 
 pub proof fn moves_by_at_most(envelope: Envelope, code: Int, from: Int, to: Int) {
   require envelope.lines.size > 0
-  require every line in envelope.lines { if to <= from { from == to or line.code <= code } else { code <= line.code } }
+  require every line in envelope.lines {
+    if to <= from { from == to or line.code <= code } else { code <= line.code }
+  }
+
   claim envelope.height(to) + code * to <= envelope.height(from) + code * from
 
   moves_by_at_least(envelope, code, to, from)
@@ -62,6 +82,7 @@ pub proof fn moves_by_at_most(envelope: Envelope, code: Int, from: Int, to: Int)
 // An envelope is never under the straight line through two of its neighboring points.
 pub proof fn is_convex(envelope: Envelope, scale: Int, other: Int) {
   require envelope.lines.size > 0
+
   spec slope = envelope.height(scale + 1) - envelope.height(scale)
   claim envelope.height(scale) + (other - scale) * slope <= envelope.height(other)
 
@@ -71,7 +92,8 @@ pub proof fn is_convex(envelope: Envelope, scale: Int, other: Int) {
       envelope.height(scale) + (other - scale) * slope <= envelope.height(other)
     }
   } by {
-    prove line.height(scale) <= envelope.height(scale) and line.height(scale + 1) <= envelope.height(scale + 1)
+    prove line.height(scale) <= envelope.height(scale)
+      and line.height(scale + 1) <= envelope.height(scale + 1)
     prove (other - near) * (slope + line.code) <= 0
     prove line.height(other) <= envelope.height(other)
   }
