@@ -3,6 +3,7 @@
 import server/private_rows { Private, Reader }
 import server/saved_state { Tx }
 import server/store
+import ./encoding { Encoding }
 import ./field { Field }
 import ./numbers { Sample, sample_limit }
 
@@ -153,6 +154,18 @@ fn State.describes_samples(self, reader: Reader, name: Str, earlier: Field?, fie
   field.sample_count == count and field.low == low and field.high == high
 }
 
+// Measures an encoding against a field's stored samples. Returns none if one would need clamping.
+fn State.worst_error(self, reader: Reader, name: Str, encoding: Encoding) -> i128? {
+  var worst: i128 = 0
+  for row in @batches.all().under((reader.owner, name)) {
+    batch = try row.value().read(reader)
+    if batch.is_empty() { return none }
+    worst = max(worst, try encoding.worst_error(batch))
+  }
+
+  worst
+}
+
 pub State is saved_state.Stored {
   keeps_members = true
   keeps_jobs = true
@@ -229,6 +242,24 @@ pub State is saved_state.Stored {
     })
 
     tx.guard_rule("a field's count and range are those of its samples", summaries_match)
+
+    // A search may have been given the wrong samples, or its answer saved under the wrong field.
+    true_errors = fields.all_changes(before.fields, ((team_id, name), old_row, new_row) => {
+      reader = private_rows.read_as(team_id)
+      field = new_row?.read(reader) else return true
+      earlier = old_row?.read(reader)
+      field.fits.all((width, progress) => {
+        :done(fit) = progress else return true
+        earlier?.fits.get(width) == progress
+          or (after.worst_error(reader, name, fit.encoding) == fit.worst_error
+            and 2 * fit.worst_error < fit.encoding.scale)
+      })
+    })
+
+    tx.guard_rule(
+      "a fit's worst error is that of the stored samples, and under half a step",
+      true_errors,
+    )
 
     few_fields = fields.all_changes(
       before.fields,

@@ -1,8 +1,8 @@
 // These tests break each rule in `State.rules` on purpose. The routes never do, so nothing else
 // would notice if a rule were weakened or removed.
-import ./encoding { Width }
+import ./encoding { Scale, Width }
 import ./field { Progress }
-import ./fit
+import ./fit { Fit }
 
 fn put_team(edit state: State, id: Str, members: [Text]) {
   state.teams.put(id, Private(id, Team { name: id, creator: members[0], members }))
@@ -113,6 +113,31 @@ test "a change to a history withdraws its fits" {
 }
 
 fn count_up(size: Size) -> List<Sample> { List.filled_by(size, at => Sample(at)) }
+
+const true_error = "a fit's worst error is that of the stored samples, and under half a step"
+
+// Returns the rule that's broken by saving a two-bit fit with the offset 0.
+fn saving_fit(history: [Sample], scale: Scale, worst_error: i128) -> Text? {
+  found = Fit { encoding: Encoding { width: 2, scale, offset: 0 }, worst_error, lower_bound: 0 }
+  broken_rule(
+    "ann",
+    history,
+    state => change_volts(edit state, field => field.fits[2] = :done(found)),
+  )
+}
+
+test "a fit's worst error is that of the farthest sample, whichever batch it's in" {
+  var history = List.filled(2 * batch_size + 2, Sample(30))
+  history[0] = 0
+  history[each(1, batch_size, 2 * batch_size + 1)] = 13
+  expect saving_fit(history, scale: 10, worst_error: 3) is none
+  expect saving_fit(history, scale: 10, worst_error: each(0, 2, 4)) == true_error
+}
+
+test "a fit can't leave a sample halfway between two steps" {
+  expect saving_fit([0, 5, 22], scale: 11, worst_error: 5) is none
+  expect saving_fit([0, 5, 20], scale: 10, worst_error: 5) == true_error
+}
 
 test "a history may grow by any amount" {
   size = each(1, batch_size - 1, batch_size, batch_size + 1)
