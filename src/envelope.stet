@@ -15,13 +15,7 @@ pub spec fn Line.is_modest(self, scale: Int) -> Bool {
   -8 * sample_limit <= @height(scale) <= 8 * sample_limit
 }
 
-fn Line.at(self, scale: i128) -> i128 {
-  proved require @is_modest(scale)
-  claim never panics
-  claim result == @height(scale)
-
-  @value - scale * @code
-}
+fn Line.at(self, scale: i128) -> i128 { @value - scale * @code }
 
 // The highest of several lines.
 pub data Envelope { lines: List<Line> }
@@ -97,13 +91,12 @@ pub fn Envelope.add(edit self, added: Line, from: i128, to: i128) {
   })
 
   prove every line in @lines { all.has(line) }
-  prove every line in all {
-    @lines.has(line)
-      or line.height(to) <= first.height(to)
-      or line.height(from) <= last.height(from)
+  prove every line in all { @lines.has(line) or not line.may_show(first, last, from, to) } by {
+    prove line.is_modest(from) and line.is_modest(to)
+    prove line.at(to) == line.height(to) and first.at(to) == first.height(to)
+    prove line.at(from) == line.height(from) and last.at(from) == last.height(from)
   }
 
-  prove @lines.has(first) and @lines.has(last)
   prove every scale in from..=to { highest_of(all, scale) == @height(scale) } by {
     dropped_lines_are_hidden(all, @lines, first, last, from, to, scale)
   }

@@ -97,6 +97,7 @@ pub fn State.remove_field(edit self, team_id: Str, name: Str) {
 pub fn State.remove_member(edit self, edit tx: Tx, _member_id: Str) {
   for (team_id, stored) in @teams.all_with_key(it => it.member, tx.user_id).to_list() {
     team = stored.read(private_rows.read_as(team_id)) else panic("a team owns its own row")
+    if not team.members.has(tx.user_id) { panic("the index lists a team by its members") }
     if team.members.size == 1 {
       @remove_team(team_id)
     } else {
@@ -182,7 +183,9 @@ pub State is saved_state.Stored {
         or (new_row?.read(reader) is some(new_team) and is_joining(old_team, new_team, tx.user_id))
     })
 
-    tx.guard_rule("only its members can change a team, or someone who's invited", by_members)
+    kept_by_members =
+      tx.keeps_rule("only its members can change a team, or someone who's invited", by_members)
+    proved require kept_by_members
 
     own_fields = fields.all_changes(before.fields, ((team_id, _), old_row, new_row) => {
       reader = private_rows.read_as(team_id)
@@ -197,10 +200,11 @@ pub State is saved_state.Stored {
       before.may_save(team_id, tx.user_id, row)
     })
 
-    tx.guard_rule(
+    kept_own_rows = tx.keeps_rule(
       "only its members and its searches can change a team's fields",
       own_fields and own_batches,
     )
+    proved require kept_own_rows
 
     // Rounding keeps samples in order, so a fit that holds these two holds all that are between.
     no_overflow = fields.all_changes(before.fields, ((team_id, _), _, row) => {
@@ -219,7 +223,8 @@ pub State is saved_state.Stored {
       field.fits.all((_, progress) => progress is :waiting)
     })
 
-    tx.guard_rule("a change to a history withdraws its fits", no_stale_fits)
+    kept_no_stale_fits = tx.keeps_rule("a change to a history withdraws its fits", no_stale_fits)
+    proved require kept_no_stale_fits
 
     samples_stay = batches.all_changes(
       before.batches,

@@ -1,6 +1,12 @@
 // Facts about lines and envelopes.
 part of envelope
 
+spec fn Line.may_show(self, first: Line, last: Line, from: Int, to: Int) -> Bool {
+  self == first
+    or self == last
+    or (@height(to) > first.height(to) and @height(from) > last.height(from))
+}
+
 proof fn dropped_lines_are_hidden(
   all: [Line],
   kept: [Line],
@@ -11,15 +17,13 @@ proof fn dropped_lines_are_hidden(
   scale: Int,
 ) {
   require from <= scale <= to
-  require kept.has(first) and first.height(from) == highest_of(all, from)
-  require kept.has(last) and last.height(to) == highest_of(all, to)
+  require all.has(first) and first.height(from) == highest_of(all, from)
+  require all.has(last) and last.height(to) == highest_of(all, to)
   require every line in kept { all.has(line) }
-  require every line in all {
-    kept.has(line) or line.height(to) <= first.height(to) or line.height(from) <= last.height(from)
-  }
-
+  require every line in all { kept.has(line) or not line.may_show(first, last, from, to) }
   claim highest_of(kept, scale) == highest_of(all, scale)
 
+  prove kept.has(first) and kept.has(last)
   prove every line in all { line.height(scale) <= highest_of(kept, scale) } by {
     stays_under(line, first, from, to, scale)
     stays_under(line, last, from, to, scale)
