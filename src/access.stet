@@ -46,7 +46,11 @@ pub fn Viewer.field(self, state: State, name: Str) -> Field? {
 
 // Returns the team's fields in the order of their names.
 pub fn Viewer.fields(self, state: State) -> List<(Text, Field)> {
-  state.fields.all().under(@team_id()).to_list().map((((_, name), stored)) => (name, @open(stored)))
+  @field_keys(state).map(((_, name)) => (name, @field(state, name) else panic("a key has a row")))
+}
+
+pub fn Viewer.field_keys(self, state: State) -> List<(Text, Text)> {
+  state.fields.keys_in(:under(@team_id()))
 }
 
 pub fn Viewer.batch(self, state: State, name: Str, position: Int) -> List<Sample>? {

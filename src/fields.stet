@@ -24,7 +24,7 @@ pub fn add_routes(edit router: http.Router<Text>) {
 }
 
 // Numbers are sent as text, since many readers of JSON would round them.
-data FieldView is Json { name: Text, samples: Int, min: Text, max: Text, fits: List<FitView> }
+pub data FieldView is Json { name: Text, samples: Int, min: Text, max: Text, fits: List<FitView> }
 
 fn view(name: Str, field: Field) -> FieldView {
   FieldView {
@@ -36,19 +36,23 @@ fn view(name: Str, field: Field) -> FieldView {
   }
 }
 
-data FieldList is Json { fields: List<FieldView> }
+pub data FieldList is Json { fields: List<FieldView> }
 
 fn list(caller: SignedIn<Text>, request: Request, team: Str) -> FieldList {
-  database.read(request, state => {
-    fields = access.viewer_for(state, caller, team).fields(state)
-    FieldList { fields: fields.map(((name, field)) => view(name, field)) }
-  })
+  database.read(request, state => list_reply(state, caller, team))
+}
+
+pub fn list_reply(state: State, caller: SignedIn<Text>, team: Str) -> FieldList {
+  fields = access.viewer_for(state, caller, team).fields(state)
+  FieldList { fields: fields.map(((name, field)) => view(name, field)) }
 }
 
 fn show(caller: SignedIn<Text>, request: Request, team: Str, name: Str) -> FieldView {
-  database.read(request, state => {
-    view(name, error.found(access.viewer_for(state, caller, team).field(state, name)))
-  })
+  database.read(request, state => show_reply(state, caller, team, name))
+}
+
+pub fn show_reply(state: State, caller: SignedIn<Text>, team: Str, name: Str) -> FieldView {
+  view(name, error.found(access.viewer_for(state, caller, team).field(state, name)))
 }
 
 fn delete(caller: SignedIn<Text>, request: Request, team: Str, name: Str) -> Response {

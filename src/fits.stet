@@ -8,10 +8,10 @@ import server/sheets
 import server/verbs { Verbs }
 import ./access
 import ./encoding { Width }
-import ./field { Progress }
+import ./field { Field, Progress }
 import ./numbers
 import ./searches { Wanted }
-import ./state { database }
+import ./state { database, State }
 
 pub fn add_routes(edit router: http.Router<Text>) {
   router.write("POST /teams/:team/fields/:name/fits", ask)
@@ -67,10 +67,18 @@ fn ask(caller: SignedIn<Text>, request: Request, team: Str, name: Str, new: NewF
 }
 
 fn show(caller: SignedIn<Text>, request: Request, team: Str, name: Str, width: Width) -> FitView {
-  database.read(request, state => {
-    field = error.found(access.viewer_for(state, caller, team).field(state, name))
-    view(width, error.found(field.fits.get(width)))
-  })
+  database.read(request, state => show_reply(state, caller, team, name, width))
+}
+
+pub fn show_reply(
+  state: State,
+  caller: SignedIn<Text>,
+  team: Str,
+  name: Str,
+  width: Width,
+) -> FitView {
+  field = error.found(access.viewer_for(state, caller, team).field(state, name))
+  view(width, error.found(field.fits.get(width)))
 }
 
 fn delete(
@@ -94,22 +102,33 @@ const columns: List<Text> = [
   "field", "width", "status", "scale", "offset", "worst_error", "optimal", "error_lower_bound",
 ]
 
-// A fit that's waiting has a row with no numbers, so that a field can't go missing unnoticed.
 fn download(caller: SignedIn<Text>, request: Request, team: Str, filter: SheetFilter) -> Response {
-  database.read(request, state => {
-    // No cell can be a formula, as a field's name begins with a letter or an underscore.
-    var sheet = csv.Writer.for_programs(',')
-    sheet.write_row(columns)
-    for (name, field) in access.viewer_for(state, caller, team).fields(state) {
-      for (width, progress) in field.sorted_fits() {
-        if filter.width is none or filter.width == width {
-          sheet.write_row(view(width, progress).cells(name))
-        }
+  database.read(request, state => download_reply(state, caller, team, filter.width))
+}
+
+pub fn download_reply(
+  state: State,
+  caller: SignedIn<Text>,
+  team: Str,
+  only_width: Width?,
+) -> Response {
+  sheet_of(access.viewer_for(state, caller, team).fields(state), only_width)
+}
+
+// A fit that's waiting has a row with no numbers, so that a field can't go missing unnoticed.
+fn sheet_of(fields: [(Text, Field)], only_width: Width?) -> Response {
+  // No cell can be a formula, as a field's name begins with a letter or an underscore.
+  var sheet = csv.Writer.for_programs(',')
+  sheet.write_row(columns)
+  for (name, field) in fields {
+    for (width, progress) in field.sorted_fits() {
+      if only_width is none or only_width == width {
+        sheet.write_row(view(width, progress).cells(name))
       }
     }
+  }
 
-    sheets.download("fits.csv", sheet)
-  })
+  sheets.download("fits.csv", sheet)
 }
 
 fn FitView.cells(self, field_name: Str) -> List<Text> {

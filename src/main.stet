@@ -14,6 +14,7 @@ import ./access
 import ./accounts
 import ./fields
 import ./fits
+import ./privacy
 import ./searches
 import ./state { database }
 import ./teams

@@ -332,3 +332,17 @@ test "nobody outside a team can tell that it has a field" with scenarios {
     )
   })
 }
+
+// The proofs in privacy.stet only cover GETs. This tries the writes too.
+test "someone who has left a team can't tell what it has done since" with scenarios {
+  set_time_limit(5m)
+  two_worlds.run(with_server, worlds => {
+    (ann, bo) = (sign_up("ann"), set_up_customer("bo").people[0])
+    team = make_team(ann)
+    seat = add_member(ann, team, bo)
+    thrust = "{team}/fields/thrust"
+    expect upload(bo, thrust, "1 2").status() == 201
+    expect ann.delete(seat).status() == 204
+    _ = worlds.secretly(owner: ann, outsiders: [bo], () => ask(ann, thrust, 8))
+  })
+}

@@ -31,6 +31,10 @@ pub data TeamIndexes { creator: store.Index<Text>, member: store.Index<Text> }
 
 pub TeamIndexes is store.Indexes<Text, Private<Team>> {
   fn add_keys(edit self, _id: Text, stored: Private<Team>) {
+    claim every id: Text {
+      @member.has(id) == ((old @member).has(id) or stored.read_for_index(@member).members.has(id))
+    }
+
     @creator.add(stored.read_for_index(@creator).creator)
     for member in stored.read_for_index(@member).members { @member.add(member) }
   }
@@ -64,6 +68,11 @@ pub const database = saved_state.Database<State>.new()
 pub fn State.is_member(self, team_id: Str, user_id: Str) -> Bool {
   stored = @teams.get(team_id) else return false
   stored.read(private_rows.read_as(team_id)) is some(team) and team.members.has(user_id)
+}
+
+// Returns the ids of a user's teams.
+pub fn State.teams_of(self, user_id: Str) -> List<Text> {
+  @teams.all_with_key(it => it.member, user_id).keys()
 }
 
 // Adds a member to a team, and uses up their invitation. Returns false if there's no such

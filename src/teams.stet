@@ -7,7 +7,7 @@ import server/http { Created, Reply, Request, Response, SignedIn }
 import server/private_rows { Private }
 import server/verbs { Verbs }
 import ./access
-import ./state { database, Invitation, Team, TeamName }
+import ./state { database, Invitation, State, Team, TeamName }
 
 const max_members = 200  // An open invitation holds a place.
 const invitation_lifetime = 168h
@@ -23,7 +23,7 @@ pub fn add_routes(edit router: http.Router<Text>) {
 }
 
 data NewTeam is Json { name: TeamName }
-data TeamView is Json { id: Text, name: Text }
+pub data TeamView is Json { id: Text, name: Text }
 
 fn create(caller: SignedIn<Text>, request: Request, new: NewTeam) -> Response {
   database.write(request, caller, (state, tx) => {
@@ -34,18 +34,17 @@ fn create(caller: SignedIn<Text>, request: Request, new: NewTeam) -> Response {
   })
 }
 
-data TeamList is Json { teams: List<TeamView> }
+pub data TeamList is Json { teams: List<TeamView> }
 
 fn list(caller: SignedIn<Text>, request: Request) -> TeamList {
-  database.read(request, state => {
-    ids = state.teams.all_with_key(it => it.member, caller.id).keys()
-    TeamList {
-      teams: ids.map(id => TeamView {
-        id,
-        name: access.viewer_for(state, caller, id).team(state).name,
-      }),
-    }
-  })
+  database.read(request, state => list_reply(state, caller))
+}
+
+pub fn list_reply(state: State, caller: SignedIn<Text>) -> TeamList {
+  TeamList {
+    teams: state.teams_of(caller.id)
+      .map(id => TeamView { id, name: access.viewer_for(state, caller, id).team(state).name }),
+  }
 }
 
 fn delete(caller: SignedIn<Text>, request: Request, team: Str) -> Response {
@@ -59,11 +58,15 @@ data MemberView is Json { id: Text, name: Text }
 data MemberList is Json { members: List<MemberView> }
 
 fn list_members(caller: SignedIn<Text>, request: Request, team: Str) -> MemberList {
-  ids = database.read(request, state => access.viewer_for(state, caller, team).team(state).members)
+  ids = database.read(request, state => member_ids(state, caller, team))
   accounts = database.members()
 
   // A deleted account stays in its teams for a moment, until the library has cleaned up after it.
   MemberList { members: ids.filter_map(id => MemberView { id, name: (try accounts.get(id)).name }) }
+}
+
+pub fn member_ids(state: State, caller: SignedIn<Text>, team: Str) -> List<Text> {
+  access.viewer_for(state, caller, team).team(state).members
 }
 
 data Code is Json { code: Text }
