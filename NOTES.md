@@ -3,6 +3,7 @@
 ## Open questions
 - **How long may a search take?** SPEC.md asks for the fit with the least error, but the work to rule out every other fit grows with two to the width, and can take years. So a search has a fixed amount of work. If that runs out, it returns the best fit that it found, says that it may not be the best, and gives an error that no fit can get below.
 - **What becomes of a fit when more samples arrive?** SPEC.md says that a fit holds any stored sample. So an upload withdraws the field's fits, and they're searched for again.
+- **How many teams may be busy at once?** Turns are exact while the busy teams times the workers is at most 512, which is how many searches are kept in line in memory. Past that, a team still gets its turn, but with 700 busy teams and 3 workers, it waited for up to three searches of some of them.
 - **What kind of number is a scale?** "Fixed-point" is taken to describe the encoded integer. A scale is any positive decimal, and not only a power of two.
 
 ## Rules that must always hold

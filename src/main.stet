@@ -18,6 +18,7 @@ import ./privacy
 import ./searches
 import ./state { database }
 import ./teams
+import ./turns
 
 // Only these functions can open a team's rows.
 claim never uses private_rows.read_as except [
@@ -53,7 +54,9 @@ fn main() {
 
   // Check the settings first, since opening the data may upgrade it, and that can't be undone.
   http_config.validate(host)
-  with saved_state.Store = database.open(), searches.Workers = searches.new_queue() {
+  with saved_state.Store = database.open(),
+      searches.Workers = searches.new_queue(),
+      turns.Lines = turns.TeamLines() {
     // Up to four cores serve requests. They share what's provided above, and each has its own
     // copy of anything that's created inside this call.
     cores.each(config.core_count(port), _ => {

@@ -16,6 +16,7 @@ import ./access
 import ./encoding { Width }
 import ./fit { Fit }
 import ./state { database, State }
+import ./turns
 
 pub data Wanted { team_id: Text, field_name: Text, width: Width }
 pub Wanted is Json { is_saved = true }
@@ -40,15 +41,24 @@ pub fn new_queue() -> work_queue.Queue<Wanted, Answer?> { work_queue.new(max_in_
 
 pub fn start(edit router: http.Router<Text>) {
   worker_count = max(cores.count() - 1, 1)  // The other core is left for requests.
-  options = jobs.Options {
+  router.background(() => run_workers(worker_count, search))
+  router.background(() => run_jobs(worker_count))
+}
+
+fn run_workers(worker_count: Int, work: concurrent fn(Wanted) -> Answer? fails error.Error) {
+  tasks.each_index(worker_count, _ => work_queue.worker(Workers, wanted => {
+    turns.Lines.begin_first(wanted.team_id)
+    work(wanted)
+  }))
+}
+
+fn run_jobs(worker_count: Int) {
+  Searches {}.run(database, :exact, wait_for_worker, save, jobs.Options {
     give_up: :not_ever,
     max_concurrent: max_in_line,
     max_concurrent_per_owner: worker_count,
     try_timeout: forever,
-  }
-
-  router.background(() => tasks.each_index(worker_count, _ => work_queue.worker(Workers, search)))
-  router.background(() => Searches {}.run(database, :exact, wait_for_worker, save, options))
+  })
 }
 
 // Call this in the change that makes a fit begin to wait.
@@ -64,6 +74,7 @@ pub fn refuse_if_backlogged(tx: Tx, team_id: Str) {
 fn wait_for_worker(job: jobs.Job<Wanted>) -> Answer? {
   // The queue knows a tenant by a number, which mustn't be 0.
   runtime.set_tenant(Int(fnv.hash_64(job.value.team_id) >> 2) + 1)
+  _place = turns.wait_to_be_first(job.value.team_id, job.idempotency_key)
   work_queue.call(Workers, job.value)
 }
 

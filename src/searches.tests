@@ -1,3 +1,6 @@
+import sim
+import server/rules
+import server/scenarios
 import ./field { Field }
 
 const wanted = Wanted { team_id: "red", field_name: "volts", width: 8 }
@@ -25,4 +28,96 @@ test "an answer doesn't bring back a field that was deleted during its search" {
   var state = State {}, tx = saved_state.fake_tx("", Moment.epoch())
   save(edit state, edit tx, wanted, Answer { revision: "old", fit: fit.best_fit([1, 2], 8) })
   expect state.fields.size() == 0 and Searches {}.count_for(tx, "red") == 0
+}
+
+// The tests below run the real jobs and work queue, with searches that only take simulated time.
+
+// The team of each search, in the order that they began.
+shared type SearchLog { teams: List<Text> = [] }
+
+fn SearchLog.add(edit self, team_id: Str) { @teams.push(team_id) }
+fn SearchLog.teams(self) -> List<Text> { @teams }
+
+shared port Begun = SearchLog { add, teams }
+
+// Takes 5 to 15 seconds. The first search of the team "unlucky" panics.
+fn fake_search(job: Wanted) -> Answer? {
+  Begun.add(job.team_id)
+  begun = Begun.teams()
+  if job.team_id == "unlucky" and begun.count(id => id == "unlucky") == 1 { panic("bad luck") }
+  _ = tasks.sleep(5s + 1s * (begun.size * 7 % 11))
+  none
+}
+
+fn with_workers(worker_count: Int, steps: concurrent fn() fails error.Error) {
+  _ = tasks.race(
+    () => steps(),
+    () => run_jobs(worker_count),
+    () => run_workers(worker_count, fake_search),
+  )
+}
+
+fn ask_for_fits(team_id: Str, count: Int) {
+  database.change(rules.no_caller(), (_, tx) => {
+    for number in 0..count {
+      add(edit tx, Wanted { team_id, field_name: "f{number}", width: 8 })
+    }
+  })
+}
+
+with Workers = new_queue(), turns.Lines = turns.TeamLines(), Begun = SearchLog {}
+
+test "a newcomer waits for at most one search of each busy team"
+    with scenarios, saved_state.Store = database.open() {
+  set_time_limit(120s)
+
+  // The last has more jobs under way than `max_in_line`.
+  (worker_count, busy_teams) = each((1, 1), (1, 10), (2, 10), (3, 2), (3, 30), (7, 30), (7, 80))
+  with_workers(worker_count, () => {
+    for team in 0..busy_teams { ask_for_fits("busy{team}", 30) }
+
+    for newcomer in ["ann", "bo", "cy"] {
+      _ = tasks.sleep(17500ms)
+      asked_at = Begun.teams().size
+      ask_for_fits(newcomer, 1)
+      while not Begun.teams().has(newcomer) { _ = tasks.sleep(10s) }
+
+      since = Begun.teams()[asked_at..]
+      ahead = since[..since.find(newcomer) else panic("it has begun")]
+      expect Set.of(ahead).size == ahead.size
+    }
+  })
+}
+
+test "busy teams share the workers, and each search is run once"
+    with scenarios, saved_state.Store = database.open() {
+  (worker_count, teams) = (each(1, 3, 7), ["red", "green", "blue", "gold"])
+  with_workers(worker_count, () => {
+    for team in teams { ask_for_fits(team, 20) }
+
+    while Begun.teams().size < 40 { _ = tasks.sleep(5s) }
+    for team in teams { expect Begun.teams().count(id => id == team) >= 7 }
+
+    _ = tasks.sleep(11m)
+    for team in teams { expect Begun.teams().count(id => id == team) == 20 }
+  })
+}
+
+test "a team that's alone has every worker" with scenarios, saved_state.Store = database.open() {
+  worker_count = each(1, 3, 7)
+  with_workers(worker_count, () => {
+    ask_for_fits("red", 20)
+    _ = tasks.sleep(4s)
+    expect Begun.teams().size == worker_count
+  })
+}
+
+test "a search that's stopped is tried again, and doesn't hold up the rest"
+    with scenarios, saved_state.Store = database.open() {
+  sim.allow_panics(1)
+  with_workers(each(1, 3), () => {
+    ask_for_fits("unlucky", 5)
+    _ = tasks.sleep(2m)
+    expect Begun.teams().size == 6
+  })
 }

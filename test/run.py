@@ -16,9 +16,8 @@ getcontext().prec = 60
 rng = random.Random(1)
 
 
-def start():
-    # Two cores give one worker, so that the order of searches is the same on any machine.
-    env = dict(os.environ, STET_CORES="2")
+def start(workers):
+    env = dict(os.environ, STET_CORES=str(workers + 1))
     server = subprocess.Popen([env["PROGRAM"]], env=env, stdout=subprocess.PIPE)
     assert server.stdout.readline(), "the server didn't start"
     return server
@@ -115,7 +114,20 @@ def backlog_beside_one_fit(busy, quiet):
     return samples
 
 
-server = start()
+def backlogs_on_several_workers(quiet, samples):
+    others = [Team("cyd"), Team("dee")]
+    for team in others:
+        assert team.upload("f", samples) == 201
+    for width in range(32, 16, -1):
+        for team in others:
+            team.ask("f", width)
+
+    quiet.ask("one", 5)
+    check(quiet.wait_for("one", 5), samples)
+    assert all(team.count_done() < 8 for team in others), "backlogs blocked another team"
+
+
+server = start(workers=1)  # The order of searches is then the same on any machine.
 try:
     busy, quiet = Team("ann"), Team("bob")
     largest_history(quiet)
@@ -125,9 +137,11 @@ try:
     # The backlog goes on after a crash.
     server.kill()
     server.wait()
-    server = start()
+    server = start(workers=3)
     field = f"f{busy.count_done() + 1}"
     check(busy.wait_for(field, 15), samples)
+
+    backlogs_on_several_workers(quiet, samples)
 
     # A search doesn't hold up a shutdown.
     server.terminate()
