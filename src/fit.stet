@@ -87,6 +87,8 @@ fn exact_encoding(samples: [Sample], low: Sample, high: Sample, width: Width) ->
   var scale = high - low
   for at, sample in samples {
     invariant 1 <= scale <= high - low
+
+    // The steps that suit the samples so far are just those that divide `scale`.
     invariant every divisor in 1..=2 * sample_limit {
       divides(divisor, scale)
         == (divides(divisor, high - low) and is_grid_of(divisor, low, samples[..at]))
@@ -95,7 +97,6 @@ fn exact_encoding(samples: [Sample], low: Sample, high: Sample, width: Width) ->
     scale = greatest_common_divisor(sample - low, scale)
   }
 
-  prove divides(scale, scale)
   if (high - low) / scale > largest_code(width) {
     proof no_grid_has_room(samples, low, high, scale, largest_code(width))
     return none
@@ -127,8 +128,6 @@ fn greatest_common_divisor(first: i128, second: i128) -> i128 {
 
     prove every divisor in 1..=2 * sample_limit {
       if divides(divisor, b) { divides(divisor, a) == divides(divisor, a % b) }
-    } by {
-      remainder_keeps_divisors(divisor, a, b)
     }
 
     (a, b) = (b, a % b)

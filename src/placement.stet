@@ -105,8 +105,6 @@ pub fn Placement.codes_for(self, run: Run, largest_code: Int) -> (Int, Int) {
     }
   }
 
-  proof is_modest(self, @min_scale)
-  proof is_modest(self, @max_scale)
   least = ceil_div(run.high - @max_spread + @lows.at(@max_scale), @max_scale)
   greatest = (run.low + @max_spread - @highs.at(@min_scale)).floor_div(@min_scale)
   prove every rival: Rival {
@@ -169,11 +167,6 @@ pub fn Placement.place(edit self, run: Run, code: Int, end: Sample, largest_code
     if not @narrow(Line { value: end, code: largest_code }, low) { return false }
   }
 
-  prove every scale in @min_scale..=@max_scale {
-    max(@highs.height(scale), high.height(scale)) + max(@lows.height(scale), low.height(scale))
-      <= @max_spread
-  }
-
   @add_lines(high, is_new_high, low, is_new_low)
   true
 }
@@ -208,16 +201,11 @@ inline fn Placement.add_lines(
 
   claim @is_valid()
 
-  prove @highs.height(@max_scale) + low.height(@max_scale) <= @max_spread
   prove high.code * @max_scale <= 4 * sample_limit
-  prove 0 <= high.code * @min_scale <= high.code * @max_scale
-  proof is_modest(self, @min_scale)
-  proof is_modest(self, @max_scale)
   if is_new_high { @highs.add(high, @min_scale, @max_scale) }
   if is_new_low { @lows.add(low, @min_scale, @max_scale) }
   @runs_placed += 1
   @last_code = high.code
-  prove @has_modest_lines()
 }
 
 // Lowers the limit on the spread. Returns false if no scale is left.
@@ -236,7 +224,6 @@ pub fn Placement.tighten(edit self, max_spread: i128) -> Bool {
   @max_spread = max_spread
   spec before = self
   for at in 0..@highs.lines.size {
-    invariant @is_narrowed_from(before)
     invariant every scale in before.min_scale..=before.max_scale {
       @has_scale(scale) == every i in 0..at {
         @highs.lines[i].height(scale) + @lows.height(scale) <= @max_spread
@@ -290,7 +277,6 @@ fn Placement.narrow_by_lows(edit self, high: Line) -> Bool {
   }
 
   for at in 0..@lows.lines.size {
-    invariant @is_narrowed_from(old self)
     invariant every scale in old @min_scale..=old @max_scale {
       @has_scale(scale) == every i in 0..at {
         high.height(scale) + @lows.lines[i].height(scale) <= @max_spread
@@ -313,7 +299,6 @@ fn Placement.narrow_by_highs(edit self, low: Line) -> Bool {
   }
 
   for at in 0..@highs.lines.size {
-    invariant @is_narrowed_from(old self)
     invariant every scale in old @min_scale..=old @max_scale {
       @has_scale(scale) == every i in 0..at {
         @highs.lines[i].height(scale) + low.height(scale) <= @max_spread
@@ -333,7 +318,6 @@ fn Placement.spread(self, scale: i128) -> i128 {
   claim never panics
   claim result == @spread_at(scale)
 
-  proof is_modest(self, scale)
   @highs.at(scale) + @lows.at(scale)
 }
 
@@ -376,7 +360,6 @@ pub fn Placement.solve(self) -> Solution {
     if @spread(middle + 1) < @spread(middle) { scale = middle + 1 } else { limit = middle }
   }
 
-  proof is_modest(self, scale)
   worst_error = ceil_div(@spread(scale), 2)
   Solution { scale, offset: worst_error - @lows.at(scale), worst_error }
 }

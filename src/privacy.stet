@@ -144,6 +144,4 @@ inline fn compare_fields(one: State, other: State, caller: SignedIn<Text>, team:
   proof same_members_sorted(keys, other_keys, (a, b) => a < b)
   (listed, other_listed) = (viewer.fields(one), viewer.fields(other))
   prove listed.size == other_listed.size
-  prove every i in 0..listed.size { identical(listed[i], other_listed[i]) }
-  prove identical(listed, other_listed)
 }

@@ -34,10 +34,7 @@ pub fn improve(samples: [Sample], largest_code: Int, error_to_beat: i128, work: 
   }
 
   var search = Search { samples, largest_code, error: error_to_beat, work_left: work - work / 8 }
-  spec first = search
   for round in 1..=early_rounds {
-    invariant search.comes_after(first)
-
     goal = error_to_beat - ceil_div(error_to_beat, 1 << round)
     if search.look_for(goal, :coarse_first) is :out_of_work { break }
   }
@@ -163,14 +160,11 @@ fn Search.join_neighbors(self, min_gap: i128) -> List<Run> {
       }
     }
 
-    spec before = runs
     if edit runs.last() is some(run) and sample - run.high < min_gap {
       run.high = sample
     } else {
       runs.push(Run { low: sample, high: sample })
     }
-
-    proof sample_is_joined(self, at, min_gap, before, runs)
   }
 
   runs
@@ -194,7 +188,6 @@ fn Search.explore(edit self, runs: [Run], take start: Placement, order: Order) -
   var forks = Forks {}
   forks.push(@fork_at(start, runs))
   loop {
-    invariant @comes_after(old self) and @lower_bound == old @lower_bound
     invariant forks.are_open(runs, @largest_code)
     invariant every rival: Rival {
       if (old start).allows(rival)
@@ -234,7 +227,6 @@ inline fn Search.follow(edit self, take fork: Fork, edit forks: Forks, runs: [Ru
   // Something better has been found since this fork was made.
   if fork.placement.max_spread > 2 * (@error - 1) {
     prove 0 <= fork.placement.size() <= 2 * max_samples
-    prove fork.placement.size() * fork.placement.size() <= 1 << 62
     @work_left -= fork.placement.size() * fork.placement.size()
     if not fork.placement.tighten(2 * (@error - 1)) { return }
   }
@@ -269,18 +261,12 @@ inline fn Search.place_next(
     }
   }
 
-  proof last_run_has_room(runs, @largest_code)
   if not next.place(runs[next.runs_placed], code, runs[runs.size - 1].high, @largest_code) {
     return
   }
 
   prove is_placing(next, runs, @largest_code)
-  if next.runs_placed < runs.size {
-    forks.push(@fork_at(next, runs))
-  } else {
-    proof runs_stand_for_samples(runs, @samples, @largest_code)
-    @keep(next)
-  }
+  if next.runs_placed < runs.size { forks.push(@fork_at(next, runs)) } else { @keep(next) }
 }
 
 fn Search.fork_at(self, take placement: Placement, runs: [Run]) -> Fork {
@@ -296,21 +282,6 @@ fn Search.fork_at(self, take placement: Placement, runs: [Run]) -> Fork {
   }
 
   (least, greatest) = placement.codes_for(runs[placement.runs_placed], @largest_code)
-  prove every rival: Rival {
-    every code in 0..=@largest_code {
-      if placement.allows(rival) and runs[placement.runs_placed].suits(rival, code) {
-        least <= code <= greatest
-      }
-    }
-  } by {
-    codes_rise(
-      rival,
-      runs[placement.runs_placed - 1],
-      placement.last_code,
-      runs[placement.runs_placed],
-      code,
-    )
-  }
 
   Fork { placement, least, greatest }
 }
@@ -331,7 +302,6 @@ fn Search.keep(edit self, whole: Placement) {
   }
 
   solution = whole.solve()
-  prove solution.worst_error * (@largest_code + 1) <= @error * (@largest_code + 1)
   @work_left -= 100 * whole.size()
   @error = solution.worst_error
   @better = solution

@@ -23,7 +23,6 @@ proof fn dropped_lines_are_hidden(
   require every line in all { kept.has(line) or not line.may_show(first, last, from, to) }
   claim highest_of(kept, scale) == highest_of(all, scale)
 
-  prove kept.has(first) and kept.has(last)
   prove every line in all { line.height(scale) <= highest_of(kept, scale) } by {
     stays_under(line, first, from, to, scale)
     stays_under(line, last, from, to, scale)
@@ -35,12 +34,6 @@ proof fn stays_under(line: Line, other: Line, from: Int, to: Int, scale: Int) {
   require from <= scale <= to
   claim if line.height(from) <= other.height(from) and line.height(to) <= other.height(to) {
     line.height(scale) <= other.height(scale)
-  }
-
-  if line.code <= other.code {
-    prove (other.code - line.code) * (to - scale) >= 0
-  } else {
-    prove (line.code - other.code) * (scale - from) >= 0
   }
 }
 
@@ -66,9 +59,6 @@ proof fn moves_by_at_least(envelope: Envelope, code: Int, from: Int, to: Int) {
 
   prove every line in envelope.lines {
     line.height(from) + code * from <= envelope.height(to) + code * to
-  } by {
-    prove (code - line.code) * (to - from) >= 0
-    prove line.height(to) <= envelope.height(to)
   }
 }
 
@@ -96,9 +86,6 @@ pub proof fn is_convex(envelope: Envelope, scale: Int, other: Int) {
       envelope.height(scale) + (other - scale) * slope <= envelope.height(other)
     }
   } by {
-    prove line.height(scale) <= envelope.height(scale)
-      and line.height(scale + 1) <= envelope.height(scale + 1)
     prove (other - near) * (slope + line.code) <= 0
-    prove line.height(other) <= envelope.height(other)
   }
 }

@@ -9,22 +9,6 @@ spec fn is_grid_of(step: Int, low: Int, samples: [Sample]) -> Bool {
   every sample in samples { divides(step, sample - low) }
 }
 
-proof fn divides_its_multiple(divisor: Int, times: Int) {
-  require divisor >= 1
-  claim divides(divisor, times * divisor)
-}
-
-proof fn remainder_keeps_divisors(divisor: Int, a: Int, b: Int) {
-  require a >= 0 and b >= 1 and divides(divisor, b)
-  claim divides(divisor, a) == divides(divisor, a % b)
-
-  spec times = b / divisor * (a / b)
-  prove b == b / divisor * divisor
-  prove a == times * divisor + a % b
-  divides_its_multiple(divisor, a / divisor - times)
-  divides_its_multiple(divisor, a % b / divisor + times)
-}
-
 // A rival with no error puts the samples on a grid, whose step divides the coarsest one's.
 proof fn no_grid_has_room(
   samples: [Sample],
@@ -57,16 +41,10 @@ proof fn no_grid_has_room(
         every code in 0..=largest_code {
           if rival.is_near(sample, code) { divides(rival.scale, sample - low) }
         }
-      } by {
-        divides_its_multiple(rival.scale, code - first)
       }
 
       prove is_grid_of(rival.scale, low, samples)
       prove high - low == (last - first) * rival.scale
-      prove rival.scale <= high - low <= largest_code * rival.scale
-      prove divides(rival.scale, coarsest)
-      prove rival.scale <= coarsest
-      prove high - low <= largest_code * coarsest
     }
   }
 }
@@ -76,27 +54,10 @@ proof fn grid_is_exact(exact: Encoding, samples: [Sample], high: Sample) {
   require is_grid_of(exact.scale, exact.offset, samples)
   require (high - exact.offset) / exact.scale < 1 << exact.width
   claim holds_all(exact, samples) and is_worst_error(exact, samples, 0)
-
-  prove every sample in samples {
-    0 <= encoding.nearest_code(exact, sample) < 1 << exact.width
-      and encoding.error_of(exact, sample) == 0
-  } by {
-    spec code = (sample - exact.offset) / exact.scale
-    prove sample - exact.offset == code * exact.scale
-    near_code_is_nearest(exact, sample, code, 0)
-    prove code <= (high - exact.offset) / exact.scale
-  }
-
-  prove encoding.error_of(exact, samples[0]) == 0
 }
 
 spec fn rival_of(chosen: Encoding, error: Int) -> Rival {
   Rival { scale: chosen.scale, offset: chosen.offset, error }
-}
-
-proof fn near_code_is_nearest(chosen: Encoding, sample: Int, code: Int, error: Int) {
-  require rival_of(chosen, error).is_near(sample, code) and 2 * error < chosen.scale
-  claim encoding.nearest_code(chosen, sample) == code
 }
 
 // An encoding that has been measured is one of the rivals, so a lower bound applies to it.
@@ -138,17 +99,7 @@ proof fn rounding_finds_the_codes(
     every last in 0..=largest {
       if found.is_near(low, first) and found.is_near(high, last) { 2 * error < chosen.scale }
     }
-  } by {
-    prove high - low <= (last - first) * chosen.scale + 2 * error
-    prove (last - first) * chosen.scale <= largest * chosen.scale
   }
 
   prove 2 * error < chosen.scale
-  prove every sample in samples {
-    every code in 0..=largest {
-      if found.is_near(sample, code) { encoding.nearest_code(chosen, sample) == code }
-    }
-  } by {
-    near_code_is_nearest(chosen, sample, code, error)
-  }
 }

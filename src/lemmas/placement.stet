@@ -5,18 +5,9 @@ proof fn is_modest(placement: Placement, scale: Int) {
   require placement.has_modest_lines() and placement.has_scale(scale)
   claim placement.highs.is_modest(scale) and placement.lows.is_modest(scale)
 
-  prove every line in placement.highs.lines { line.is_modest(scale) } by {
-    product_grows(line.code, placement.last_code, scale, placement.max_scale)
-  }
+  prove every line in placement.highs.lines { line.is_modest(scale) }
 
-  prove every line in placement.lows.lines { line.is_modest(scale) } by {
-    product_grows(-line.code, placement.last_code, scale, placement.max_scale)
-  }
-}
-
-proof fn product_grows(a: Int, more_than_a: Int, b: Int, more_than_b: Int) {
-  require 0 <= a <= more_than_a and 0 <= b <= more_than_b
-  claim 0 <= a * b <= more_than_a * more_than_b
+  prove every line in placement.lows.lines { line.is_modest(scale) }
 }
 
 proof fn code_is_in_reach(placement: Placement, run: Run, rival: Rival, code: Int) {

@@ -83,36 +83,6 @@ proof fn scales_to_try(search: Search, max_spread: Int, min_scale: Int) {
       min_scale <= rival.scale <= span + max_spread
     }
   }
-
-  prove max_spread * (search.largest_code + 1) < span
-  prove max_spread < min_scale
-  prove (min_scale - 1) <= (min_scale - 1) * search.largest_code
-  spec low = search.samples[0]
-  spec high = search.samples[search.samples.size - 1]
-  prove every rival: Rival {
-    every first in 0..=search.largest_code {
-      every last in 0..=search.largest_code {
-        if rival.scale >= 1
-            and 2 * rival.error <= max_spread
-            and rival.is_near(low, first)
-            and rival.is_near(high, last) {
-          min_scale <= rival.scale <= span + max_spread
-        }
-      }
-    }
-  } by {
-    prove span - max_spread <= (last - first) * rival.scale <= span + max_spread
-    prove last - first >= 1
-    prove rival.scale <= (last - first) * rival.scale <= search.largest_code * rival.scale
-  }
-}
-
-proof fn codes_rise(rival: Rival, run: Run, code: Int, later: Run, later_code: Int) {
-  require 2 * rival.error < rival.scale and rival.scale >= 1 and run.low <= later.high
-  require run.suits(rival, code) and later.suits(rival, later_code)
-  claim code <= later_code
-
-  prove (code - later_code) * rival.scale < rival.scale
 }
 
 // Moving a rival's offset up to its first code changes none of its errors.
@@ -143,69 +113,7 @@ proof fn first_code_may_be_zero(runs: [Run], largest_code: Int, rival: Rival, bo
         }
       }
     } by {
-      codes_rise(rival, runs[0], first, run, code)
       prove run.suits(moved, code - first)
-    }
-
-    prove runs[0].suits(moved, 0) and suits_all(runs, moved, largest_code)
-  }
-}
-
-proof fn last_run_has_room(runs: [Run], largest_code: Int) {
-  require runs.size >= 1
-  claim every rival: Rival {
-    if rival.scale >= 1 and suits_all(runs, rival, largest_code) {
-      runs[runs.size - 1].high - largest_code * rival.scale <= rival.offset + rival.error
-    }
-  }
-}
-
-proof fn runs_stand_for_samples(runs: [Run], samples: [Sample], largest_code: Int) {
-  require are_runs_of(runs, samples)
-  claim every rival: Rival {
-    if rival.scale >= 1 and suits_all(runs, rival, largest_code) {
-      rival.covers(samples, largest_code)
-    }
-  }
-}
-
-// One pass of `join_neighbors`.
-proof fn sample_is_joined(search: Search, at: Int, min_gap: Int, before: [Run], after: [Run]) {
-  require 0 <= at < search.samples.size
-
-  spec sample = search.samples[at]
-
-  require if at == 0 { before.is_empty() } else { are_runs_of(before, search.samples[..at]) }
-  require after == before + [Run { low: sample, high: sample }]
-    or (before.last() is some(run)
-      and sample - run.high < min_gap
-      and after == before[..before.size - 1] + [Run { low: run.low, high: sample }])
-
-  claim are_runs_of(after, search.samples[..at + 1])
-  claim every rival: Rival {
-    if rival.covers(search.samples, search.largest_code)
-        and min_gap <= rival.scale - 2 * rival.error
-        and suits_all(before, rival, search.largest_code) {
-      suits_all(after, rival, search.largest_code)
-    }
-  }
-
-  if before.last() is some(run) {
-    prove every rival: Rival {
-      every code in 0..=search.largest_code {
-        every next in 0..=search.largest_code {
-          if rival.scale >= 1
-              and sample - run.high < rival.scale - 2 * rival.error
-              and run.suits(rival, code)
-              and rival.is_near(sample, next) {
-            Run { low: run.low, high: sample }.suits(rival, code)
-          }
-        }
-      }
-    } by {
-      prove (next - code) * rival.scale < rival.scale
-      prove next <= code
-      prove next * rival.scale <= code * rival.scale
     }
   }
 }
