@@ -13,6 +13,7 @@ import ./rival { Rival }
 // Neighboring samples that get the same code. Only the two ends matter.
 pub data Run { low: Sample, high: Sample }
 
+// Whether `code` decodes to within the rival's error of both ends.
 pub spec fn Run.suits(self, rival: Rival, code: Int) -> Bool {
   rival.offset - rival.error <= @low - code * rival.scale
     and @high - code * rival.scale <= rival.offset + rival.error

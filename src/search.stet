@@ -16,6 +16,9 @@ const early_rounds = 16
 // With more samples than this, the count of work might overflow. A field has far fewer.
 pub const max_samples = 1 << 30
 
+// The last step may overdraw the work, by up to the square of a placement's size and a little more.
+const least_work_left = -6 * max_samples * max_samples
+
 // `samples` is sorted, and no encoding of it is exact. `work` counts the lines of the placements
 // that are looked at, so the same input always gives the same outcome.
 //
@@ -63,7 +66,7 @@ type Search {
   lower_bound: i128 = 1,
 }
   claim 2 <= @samples.size <= max_samples and is_rising(@samples) and 1 <= @largest_code < 1 << 32
-  claim 1 <= @lower_bound <= @error <= sample_limit and @work_left >= -(3 << 61)
+  claim 1 <= @lower_bound <= @error <= sample_limit and @work_left >= least_work_left
   claim 2 * (@error - 1) * (@largest_code + 1) < span_of(@samples)
   claim is_lower_bound(@lower_bound, @samples, @largest_code)
   claim if @better is some(found) {
@@ -237,6 +240,7 @@ inline fn Search.follow(edit self, take fork: Fork, edit forks: Forks, runs: [Ru
   @place_next(take fork.placement, code, edit forks, runs)
 }
 
+// Gives the next run a code, and then opens a fork for the one after, or keeps the whole placement.
 inline fn Search.place_next(
   edit self,
   take next: Placement,
@@ -245,7 +249,7 @@ inline fn Search.place_next(
   runs: [Run],
 ) {
   proved require are_runs_of(runs, @samples) and forks.are_open(runs, @largest_code)
-  proved require @work_left >= -(5 << 60) and forks.lines <= 1 << 40
+  proved require @can_pay_to_solve() and forks.lines <= 1 << 40
   proved require is_placing(next, runs, @largest_code) and next.runs_placed < runs.size
   proved require next.last_code <= code <= @largest_code and next.max_spread <= 2 * (@error - 1)
   claim never panics
@@ -282,13 +286,12 @@ fn Search.fork_at(self, take placement: Placement, runs: [Run]) -> Fork {
   }
 
   (least, greatest) = placement.codes_for(runs[placement.runs_placed], @largest_code)
-
   Fork { placement, least, greatest }
 }
 
 // A whole placement is always an improvement, as its spread was limited to make it one.
 fn Search.keep(edit self, whole: Placement) {
-  proved require whole.is_valid() and whole.runs_placed <= max_samples and @work_left >= -(5 << 60)
+  proved require whole.is_valid() and whole.runs_placed <= max_samples and @can_pay_to_solve()
   proved require whole.max_spread <= 2 * (@error - 1)
   proved require every rival: Rival {
     if whole.allows(rival) { rival.covers(@samples, @largest_code) }

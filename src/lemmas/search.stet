@@ -13,6 +13,8 @@ spec fn Search.comes_after(self, before: Search) -> Bool {
     })
 }
 
+spec fn Search.can_pay_to_solve(self) -> Bool { @work_left >= least_work_left + 200 * max_samples }
+
 // Whether the runs are in order, and reach from the first sample to the last with none left out.
 spec fn are_runs_of(runs: [Run], samples: [Sample]) -> Bool {
   1 <= runs.size <= samples.size
