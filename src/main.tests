@@ -206,6 +206,27 @@ test "an upload withdraws a fit, and the next one holds the new samples too" wit
   })
 }
 
+test "a fit takes in every upload, wherever the batches of samples end" with scenarios {
+  with_server(() => {
+    ann = sign_up("ann")
+    volts = "{make_team(ann)}/fields/volts"
+
+    // Each upload begins with a sample that halves the scale.
+    for (first, count, expected) in [
+      ("8", state.batch_size - 1, "8 0 0"),
+      ("4", 1, "4 0 0"),
+      ("2", state.batch_size + 1, "2 0 0"),
+      ("-1", 2 * state.batch_size, "1 -1 0"),
+    ] {
+      expect upload(ann, volts, first + " 0".repeat(count - 1)).status() == 201
+      _ = ask(ann, volts, 8)
+      expect fitted(ann, volts, 8) == expected
+    }
+
+    expect ann.get(volts).int_at("samples") == 4 * state.batch_size + 1
+  })
+}
+
 test "whatever fails, a fit that was accepted gets done" with scenarios {
   with_server(() => {
     ann = sign_up("ann")

@@ -48,6 +48,16 @@ test "every sample reads back as it's written" (sample: Sample) {
   expect read_sample(text_of(sample)) == sample
 }
 
+type Places = Int where 0 <= it <= 45
+
+// A round trip would miss a slip that reading and writing share, and only tries one spelling.
+test "a sample reads the same wherever its point is put" (sample: Sample, after_point: Places) {
+  digits = "{sample.abs()}".pad_start(after_point, '0')
+  point = digits.size - after_point
+  sign = if sample < 0 { "-" } else { "" }
+  expect read_sample("{sign}{digits[..point]}.{digits[point..]}e{after_point - 21}") == sample
+}
+
 test "no text causes a panic" (text: List<u8>) {
   _ = read_sample(text) catch _ { 0 }
 }

@@ -30,6 +30,17 @@ test "an answer doesn't bring back a field that was deleted during its search" {
   expect state.fields.size() == 0 and Searches {}.count_for(tx, "red") == 0
 }
 
+test "a team is refused another search once it has 100,000, and other teams aren't" {
+  set_time_limit(120s)
+  var tx = saved_state.fake_tx("ann", Moment.epoch())
+  for _ in 0..99_999 { add(edit tx, wanted) }
+  expect refuse_if_backlogged(tx, "red") succeeds
+
+  add(edit tx, wanted)
+  expect refuse_if_backlogged(tx, "red") fails error.Error { status: 429, .. }
+  expect refuse_if_backlogged(tx, "blue") succeeds
+}
+
 // The tests below run the real jobs and work queue, with searches that only take simulated time.
 
 // The team of each search, in the order that they began.
@@ -86,6 +97,21 @@ test "a newcomer waits for at most one search of each busy team"
       ahead = since[..since.find(newcomer) else panic("it has begun")]
       expect Set.of(ahead).size == ahead.size
     }
+  })
+}
+
+test "a team with no search running goes ahead of teams that have some"
+    with scenarios, saved_state.Store = database.open() {
+  with_workers(15, () => {
+    for team in 0..4 { ask_for_fits("busy{team}", 100) }
+
+    _ = tasks.sleep(30500ms)
+    asked_at = Begun.teams().size
+    ask_for_fits("ann", 1)
+    _ = tasks.sleep(30s)
+
+    // The queue gives every other turn to its oldest job.
+    expect Begun.teams()[asked_at..asked_at + 2].has("ann")
   })
 }
 
