@@ -66,6 +66,11 @@ pub State is store.Tables
 pub const database = saved_state.Database<State>.new()
 
 pub fn State.is_member(self, team_id: Str, user_id: Str) -> Bool {
+  // The rules and the routes both call this, so only this claim would notice a mistake in it.
+  claim result
+    == (@teams.row(team_id)?.read(private_rows.read_as(team_id)) is some(row)
+      and row.members.has(user_id))
+
   stored = @teams.get(team_id) else return false
   stored.read(private_rows.read_as(team_id)) is some(team) and team.members.has(user_id)
 }
