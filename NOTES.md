@@ -9,7 +9,7 @@
 ## Rules that must always hold
 1. With the scale and offset that I'm given, every stored sample encodes to an integer from 0 to 2^width - 1, without clamping. The width is from 1 to 32.
 2. The worst-case error that I'm told is the largest difference between a stored sample and the decoded value of its encoding. It's never more than half a step.
-3. If I'm told that a fit is the best, no other scale and offset has a smaller error.
+3. If I'm told that a fit is the best, no other scale and offset has a smaller error. None gets under the lower bound that I'm told.
 4. My samples are stored exactly as I wrote them. An upload is kept whole, or not at all.
 5. A fit that I asked for gets done, even if the server restarts, and another team's backlog doesn't block it.
 6. Only my team can see or change its samples and fits.
@@ -24,7 +24,7 @@
 - If samples arrive during a search, it begins again, so a field that's uploaded to without a pause may never get a fit.
 - If several fits have no error, the one with the largest scale is chosen, and its offset is the lowest sample. A field whose samples are all equal gets a scale of 1. Other ties go to the fit that's found first.
 - No stored sample lies exactly halfway between two steps, so it doesn't matter which way firmware rounds a tie.
-- Teams take turns with the workers, but a search that has begun isn't interrupted. So a team may wait for one search of each other team that has some waiting.
+- Teams take turns with the workers, and a team that's alone can use them all, but a search that has begun isn't interrupted. So a team may wait for one search of each other team that has some waiting.
 - An upload that repeats an `idempotency-key` adds nothing, and gets 409 `already_done`.
 - A search that fails is logged and tried again for as long as it takes, and its fit stays `waiting`.
 - A team with 100,000 searches outstanding, counting those of fits that it has deleted, gets 429 for another.

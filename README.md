@@ -56,18 +56,33 @@ A file may have 48 MiB, and a field 1,000,000 samples. A team may have 1,000 fie
 
 ## What's proved, and what isn't
 
-**Proved,** for every history and width, of any fit that the fitter returns:
+**Proved of the fitter,** for every width and every history of 1 to 2^30 samples (src/fit.stet):
+- It always returns a fit. It never panics, overflows or runs forever, though it could run out of memory.
 - Each sample that it was given encodes to an integer from 0 to 2^width - 1, and no other integer decodes closer to it.
 - The worst error equals the largest difference between a sample and its decoded value, and is less than half a step. So no sample lies halfway between two steps.
-- That error is no more than if the range were cut into 2^width equal parts, give or take 10^-21.
+- No scale and offset of up to 21 places has a worst error under the lower bound, or beats a fit that's called optimal. That holds even if the search runs out of work.
+- If the width can hold the samples exactly, the error is 0. Otherwise it's no more than if the range were cut into 2^width equal parts, give or take 10^-21.
 
-The search itself isn't proved. What it finds is checked on every call, by proved code that measures it against every sample, and a fit that fails is never returned.
+Those proofs stop at the fitter's own input and answer. They don't say how long it takes, how often a fit is optimal, or how close the lower bound is.
 
-It's also proved that a field has no finished fit just after an upload, and that a search's answer is only recorded for the revision that it names.
+**Proved of every route and job,** and also checked at every write (src/state.stet):
+- Only a team's members change its data. The exceptions are work that has no caller, which can only finish a waiting fit, and someone who joins by using up an invitation.
+- A change to a field's samples withdraws its fits.
 
-**Checked at every write:** a saved fit holds its field's lowest and highest samples, a change to a history withdraws its fits, only a team's members change its data (apart from its searches, and someone who joins by invitation), and the limits on fields, samples and teams.
+It's also proved that a search's answer is only recorded for the revision of the history that it names.
+
+**Proved of each GET under /teams** (src/privacy.stet): its reply or refusal is the same whatever the teams that you aren't in hold, and whether or not they exist. That trusts sign-in, and each handler to pass on its real caller. It leaves out timing, the replies to writes, and looking up the names in a list of members.
+
+The proofs about stored data assume that Stet's store works as its authors say.
+
+**Checked at every write,** which saves nothing if the check fails:
+- A fit is measured against every stored sample of its field as it's saved. None may need clamping, and the largest error has to be the one that's reported, and under half a step.
+- A field's count, lowest and highest are those of its stored samples. A stored sample never changes, and is only deleted with its field.
+- The limits on fields, samples and teams.
 
 **Only tested:**
-- That a fit is always found, and that `optimal` and `error_lower_bound` are right. They're compared with trying every scale and offset, on thousands of small histories.
-- Reading, storing and printing numbers exactly, and giving a search the field's whole history.
-- That uploads and waiting fits survive crashes and disk faults, that one team can't see another's data, and that a backlog doesn't block another team.
+- Reading and printing numbers exactly, storing all that was uploaded, and giving a search the field's whole history. The check above doesn't work out `optimal` or `error_lower_bound` again, so for a saved fit, those rest on the last.
+- That searches of a real size finish with `optimal` true, and which fit wins a tie.
+- That uploads and waiting fits survive crashes and disk faults, and that a search that's stopped is tried again.
+- That teams take fair turns, with up to 15 workers or 80 busy teams in simulation, and up to 3 workers on the built server.
+- That an invitation needs its code and expires, that the reply to a write gives nothing away about another team, and that valid requests are accepted.
