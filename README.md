@@ -81,7 +81,7 @@ The proofs about stored data assume that Stet's store works as its authors say.
 - The limits on fields, samples and teams.
 
 **Only tested:**
-- Reading and printing numbers exactly, storing all that was uploaded, and giving a search the field's whole history. The check above doesn't work out `optimal` or `error_lower_bound` again, so for a saved fit, those rest on the last.
+- Reading and printing numbers exactly, storing all that was uploaded, and giving a search the field's whole history. The check above doesn't work out `optimal` or `error_lower_bound` again, so they're only right if the search was given all of the samples.
 - That searches of a real size finish with `optimal` true, and which fit wins a tie.
 - That uploads and waiting fits survive crashes and disk faults, and that a search that's stopped is tried again.
 - That teams take fair turns, with up to 15 workers or 80 busy teams in simulation, and up to 3 workers on the built server.
