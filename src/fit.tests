@@ -106,6 +106,19 @@ test "a converter's own step is found, even with bits to spare" {
   expect fit.worst_error <= numbers.one / 2_000_000
 }
 
+test "a 16-bit converter's step is found when its readings are logged to every digit" {
+  set_time_limit(120s)
+  samples: List<Sample> = List.filled_by(65_536, code => {
+    Sample(i128(code) * 3_300_000_000_000_000 / 65_535 * 1_000_000)  // Volts, to 15 places.
+  })
+
+  fit = best_fit(samples, 16)
+  expect fit.is_optimal()
+
+  // Half of the readings' last place, and a little for rounding the step to 21 places.
+  expect fit.worst_error <= 500_000 + 65_536 / 4
+}
+
 test "a search that runs out of work says so" {
   var rng = random.new(3)
   samples: List<Sample> = List.filled_by(50, _ => Sample(rng.below(1 << 60)))

@@ -90,6 +90,16 @@ def largest_history(team):
     assert team.call("DELETE", "/fields/long")[0] == 204
 
 
+def longest_converter_log(team):
+    samples = [repr(rng.randrange(2**24) * 3.3 / (2**24 - 1)) for _ in range(10**6)]
+    assert team.upload("converter", samples) == 201
+    team.ask("converter", 24)
+    fit = team.wait_for("converter", 24)
+    check(fit, samples)
+    assert fit["optimal"] and Decimal(fit["worst_error"]) < Decimal("1e-14"), fit
+    assert team.call("DELETE", "/fields/converter")[0] == 204
+
+
 def upload_during_search(team):
     samples = noisy_volts(1000)
     assert team.upload("late", samples) == 201
@@ -131,6 +141,7 @@ server = start(workers=1)  # The order of searches is then the same on any machi
 try:
     busy, quiet = Team("ann"), Team("bob")
     largest_history(quiet)
+    longest_converter_log(quiet)
     upload_during_search(quiet)
     samples = backlog_beside_one_fit(busy, quiet)
 
