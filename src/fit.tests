@@ -211,3 +211,26 @@ test "a hidden encoding never beats the lower bound, at 8 to 24 bits" {
 
   expect settled >= 50  // A search that always gave up would pass the rest.
 }
+
+// The claims let a search give up whenever it likes. If the work of following the right codes grew
+// faster than the history, it would give up on any long one, and return little more than equal
+// parts.
+test "a hidden encoding is matched with work that's in proportion to the history" {
+  set_time_limit(120s)
+  var rng = random.new(7)
+  for _ in 0..16 {
+    (count, spare_bits) = (3_000 + rng.below(3_000), rng.below(3))
+    bits = 11 + rng.below(7)
+    scale = (numbers.one + draw(edit rng, 400 * numbers.one)) >> bits
+    offset = draw(edit rng, 100 * numbers.one) - 50 * numbers.one
+
+    // With much more noise than this, equal parts would be as good as the hidden encoding.
+    noise = scale >> (spare_bits + 3 + rng.below(45))
+    samples: List<Sample> = List.filled_by(count, _ => {
+      Sample(offset + rng.below(1 << bits) * scale + draw(edit rng, 2 * noise + 1) - noise)
+    })
+
+    fit = best_fit(samples, Width(bits + spare_bits), work: 100 * count)
+    expect fit.worst_error <= noise and fit.is_optimal()
+  }
+}
