@@ -35,14 +35,6 @@ pub spec fn Envelope.is_modest(self, scale: Int) -> Bool {
   @lines.size > 0 and every line in @lines { line.is_modest(scale) }
 }
 
-fn Envelope.top(self, scale: i128) -> Line {
-  proved require @is_modest(scale)
-  claim never panics
-  claim @lines.has(result) and result.height(scale) == @height(scale)
-
-  @lines.max_by(line => line.at(scale)) else panic("an envelope always has a line")
-}
-
 pub fn Envelope.at(self, scale: i128) -> i128 {
   proved require @is_modest(scale)
   claim never panics
@@ -63,16 +55,13 @@ pub fn Envelope.hides(self, line: Line, scale: i128) -> Bool {
   scale.checked_mul(-line.code) is some(rise) and rise <= @at(scale) - line.value
 }
 
-// Adds a line, and drops those that are hidden at every scale from `from` to `to` by the line
-// that's on top at one end. That usually leaves a few, however many samples have been
-// placed.
+// Adds a line, and drops those that aren't on top at any scale from `from` to `to`. Lines come in
+// the order of their codes, so only a line's two neighbors can hide it. A million samples on a grid
+// leave a few dozen, and each step of a search looks at all that are left.
 pub fn Envelope.add(edit self, added: Line, from: i128, to: i128) {
-  proved require @is_modest(from)
-    and @is_modest(to)
-    and added.is_modest(from)
-    and added.is_modest(to)
-  proved require @lines.size < 1 << 40
+  proved require 1 <= @lines.size < 1 << 40
   claim never panics
+  claim terminates
   claim 1 <= @lines.size <= old @lines.size + 1
   claim every line in @lines { line == added or (old @lines).has(line) }
 
@@ -82,22 +71,54 @@ pub fn Envelope.add(edit self, added: Line, from: i128, to: i128) {
   }
 
   @lines.push(added)
+  while @lines.size > 1 and @drop_if_hidden(@lines.size - 2, from, to) {}
+  while @lines.size > 1 and @drop_if_hidden(0, from, to) {}
+}
+
+// Drops a line that's never above both of its neighbors, and returns whether it did.
+fn Envelope.drop_if_hidden(edit self, at: Size, from: i128, to: i128) -> Bool {
+  proved require at + 1 < @lines.size
+  claim never panics
+  claim @lines.size == old @lines.size - if result { 1 } else { 0 }
+  claim every line in @lines { (old @lines).has(line) }
+  claim every scale in from..=to { @height(scale) == (old self).height(scale) }
+
+  above_next = @lines[at].above(@lines[at + 1], Scales { from, to })
+  showing = if at > 0 { @lines[at].above(@lines[at - 1], above_next) } else { above_next }
+  if showing.from <= showing.to { return false }
+
   spec all = @lines
-  prove @is_modest(from) and @is_modest(to)
-  (first, last) = (@top(from), @top(to))
-  prove first.is_modest(to) and last.is_modest(from)
-  @lines.retain(line => {
-    line == first or line == last or (line.at(to) > first.at(to) and line.at(from) > last.at(from))
-  })
-
-  prove every line in @lines { all.has(line) }
-  prove every line in all { @lines.has(line) or not line.may_show(first, last, from, to) } by {
-    prove line.is_modest(from) and line.is_modest(to)
-    prove line.at(to) == line.height(to) and first.at(to) == first.height(to)
-    prove line.at(from) == line.height(from) and last.at(from) == last.height(from)
-  }
-
+  _ = @lines.remove(at)
   prove every scale in from..=to { highest_of(all, scale) == @height(scale) } by {
-    dropped_lines_are_hidden(all, @lines, first, last, from, to, scale)
+    prove not showing.has(scale)
+    prove above_next.has(scale) == (all[at].height(scale) > all[at + 1].height(scale))
+    prove @lines == all[..at] + all[at + 1..]
+    dropped_line_is_hidden(all, @lines, at, scale)
   }
+
+  true
+}
+
+// There are none if `from` is greater.
+data Scales { from: i128, to: i128 }
+
+spec fn Scales.has(self, scale: Int) -> Bool { @from <= scale <= @to }
+
+// Returns those of the scales at which this line is above the other.
+fn Line.above(self, other: Line, scales: Scales) -> Scales {
+  claim never panics
+  claim every scale in scales.from..=scales.to {
+    result.has(scale) == (@height(scale) > other.height(scale))
+  }
+
+  (lead, steps) = (@value - other.value, @code - other.code)
+  if steps > 0 {
+    return Scales { ..scales, to: min(scales.to, (lead - 1).floor_div(steps)) }
+  }
+
+  if steps < 0 {
+    return Scales { ..scales, from: max(scales.from, lead.floor_div(steps) + 1) }
+  }
+
+  if lead > 0 { scales } else { Scales { from: 1, to: 0 } }
 }

@@ -1,39 +1,18 @@
 // Facts about lines and envelopes.
 part of envelope
 
-spec fn Line.may_show(self, first: Line, last: Line, from: Int, to: Int) -> Bool {
-  self == first
-    or self == last
-    or (@height(to) > first.height(to) and @height(from) > last.height(from))
-}
-
-proof fn dropped_lines_are_hidden(
-  all: [Line],
-  kept: [Line],
-  first: Line,
-  last: Line,
-  from: Int,
-  to: Int,
-  scale: Int,
-) {
-  require from <= scale <= to
-  require all.has(first) and first.height(from) == highest_of(all, from)
-  require all.has(last) and last.height(to) == highest_of(all, to)
-  require every line in kept { all.has(line) }
-  require every line in all { kept.has(line) or not line.may_show(first, last, from, to) }
+proof fn dropped_line_is_hidden(all: [Line], kept: [Line], at: Size, scale: Int) {
+  require at + 1 < all.size and kept == all[..at] + all[at + 1..]
+  require all[at].height(scale) <= all[at + 1].height(scale)
+    or (at > 0 and all[at].height(scale) <= all[at - 1].height(scale))
   claim highest_of(kept, scale) == highest_of(all, scale)
 
-  prove every line in all { line.height(scale) <= highest_of(kept, scale) } by {
-    stays_under(line, first, from, to, scale)
-    stays_under(line, last, from, to, scale)
-  }
-}
-
-// A line that's under another at two scales is under it between them.
-proof fn stays_under(line: Line, other: Line, from: Int, to: Int, scale: Int) {
-  require from <= scale <= to
-  claim if line.height(from) <= other.height(from) and line.height(to) <= other.height(to) {
-    line.height(scale) <= other.height(scale)
+  prove every line in kept { all.has(line) }
+  prove every i in 0..all.size { all[i].height(scale) <= highest_of(kept, scale) } by {
+    prove kept[at] == all[at + 1]
+    prove if at > 0 { kept[at - 1] == all[at - 1] }
+    prove if i < at { kept[i] == all[i] }
+    prove if i > at { kept[i - 1] == all[i] }
   }
 }
 
