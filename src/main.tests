@@ -102,12 +102,11 @@ test "when both members leave at once, one has to stay" with scenarios {
 
 // Sends samples, which are given with spaces between them, as a form file.
 fn upload(client: TestClient, field: Str, samples: Str) -> Reply {
-  form = multipart.encode([
-    :file("samples", "log.txt", "text/plain", samples.replace(" ", "\n")),
-  ]) catch _ {
-    panic("the form can't be encoded")
-  }
+  send_form(client, field, [:file("samples", "log.txt", "text/plain", samples.replace(" ", "\n"))])
+}
 
+fn send_form(client: TestClient, field: Str, parts: [multipart.Part]) -> Reply {
+  form = multipart.encode(parts) catch _ { panic("the form can't be encoded") }
   client.with_header("content-type", form.content_type)
     .call_with_bytes("POST", "{field}/samples", form.body)
 }
@@ -131,6 +130,16 @@ test "uploads add up to a history, and a bad one adds nothing" with scenarios {
     expect ann.delete(volts).status() == 204
     expect ann.get(volts).status() == 404
     expect stored_rows("batches").is_empty()
+  })
+}
+
+test "samples that are sent as text beside a file aren't dropped in silence" with scenarios {
+  with_server(() => {
+    ann = sign_up("ann")
+    volts = "{make_team(ann)}/fields/volts"
+    file: multipart.Part = :file("samples", "log.txt", "text/plain", "1")
+    expect send_form(ann, volts, [file, :field("samples", "2\n3")]).status() == 400
+    expect ann.get(volts).status() == 404
   })
 }
 
