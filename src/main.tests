@@ -143,6 +143,37 @@ test "samples that are sent as text beside a file aren't dropped in silence" wit
   })
 }
 
+test "whatever parts a form has, all of its samples are kept or none" with scenarios {
+  set_time_limit(120s)
+  with_server(() => {
+    ann = sign_up("ann")
+    team = make_team(ann)
+
+    // Each kind of part, and how many samples its sender would expect it to add.
+    kinds: List<(multipart.Part, Int)> = [
+      (:file("samples", "log.txt", "text/plain", "1"), 1),
+      (:file("more", "more.txt", "text/plain", "2"), 1),
+      (:field("samples", "3"), 1),
+      (:field("submit", "Upload"), 0),
+    ]
+
+    for i, first in kinds {
+      for j, second in kinds {
+        field = "{team}/fields/f{i}_{j}"
+        reply = send_form(ann, field, [first.0, second.0])
+        if reply.status() == 201 {
+          expect ann.get(field).int_at("samples") == first.1 + second.1
+        } else {
+          expect reply.status() == 400 and ann.get(field).status() == 404
+        }
+      }
+    }
+
+    // A browser's button doesn't get in the way.
+    expect send_form(ann, "{team}/fields/volts", [kinds[0].0, kinds[3].0]).status() == 201
+  })
+}
+
 // This runs many times, each with a different crash or disk fault, and another order of events.
 test "whatever fails, an upload is kept whole or not at all, and a retry doesn't repeat it"
     with scenarios {
