@@ -79,7 +79,10 @@ fn upload(
     "must begin with a letter or _, and have at most 100 letters, digits, _, - and .",
   )
   file = form.file("samples") else fail error.bad_request("send a file in the form field `samples`")
-  if form.files.size > 1 { fail error.bad_request("send one file at a time") }
+  if form.files.size > 1 or not form.fields.get_all("samples").is_empty() {
+    fail error.bad_request("send all of the samples in one file")
+  }
+
   samples = request.compute(() => Frozen.of(history_file.read(file.content, max_samples_per_field)))
 
   database.write(request, caller, (state, tx) => {
