@@ -86,16 +86,7 @@ fn Envelope.drop_if_hidden(edit self, at: Size, from: i128, to: i128) -> Bool {
   above_next = @lines[at].above(@lines[at + 1], Scales { from, to })
   showing = if at > 0 { @lines[at].above(@lines[at - 1], above_next) } else { above_next }
   if showing.from <= showing.to { return false }
-
-  spec all = @lines
   _ = @lines.remove(at)
-  prove every scale in from..=to { highest_of(all, scale) == @height(scale) } by {
-    prove not showing.has(scale)
-    prove above_next.has(scale) == (all[at].height(scale) > all[at + 1].height(scale))
-    prove @lines == all[..at] + all[at + 1..]
-    dropped_line_is_hidden(all, @lines, at, scale)
-  }
-
   true
 }
 

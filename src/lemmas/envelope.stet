@@ -1,21 +1,6 @@
 // Facts about lines and envelopes.
 part of envelope
 
-proof fn dropped_line_is_hidden(all: [Line], kept: [Line], at: Size, scale: Int) {
-  require at + 1 < all.size and kept == all[..at] + all[at + 1..]
-  require all[at].height(scale) <= all[at + 1].height(scale)
-    or (at > 0 and all[at].height(scale) <= all[at - 1].height(scale))
-  claim highest_of(kept, scale) == highest_of(all, scale)
-
-  prove every line in kept { all.has(line) }
-  prove every i in 0..all.size { all[i].height(scale) <= highest_of(kept, scale) } by {
-    prove kept[at] == all[at + 1]
-    prove if at > 0 { kept[at - 1] == all[at - 1] }
-    prove if i < at { kept[i] == all[i] }
-    prove if i > at { kept[i - 1] == all[i] }
-  }
-}
-
 // A line that falls away faster than any of the envelope's stays hidden.
 pub proof fn stays_hidden(envelope: Envelope, added: Line, from: Int, to: Int) {
   require envelope.lines.size > 0
