@@ -46,13 +46,14 @@ The last line prints:
 
 A file has one number on each line, such as `3.3` or `-1.2e-05`, and no header. A number may have 15 digits before the point and 21 after it. One that would need rounding is refused, with its line number. A field's name has up to 100 letters, digits, `_`, `-` and `.`, and begins with a letter or `_`.
 
-A file may have 48 MiB, and a field 1,000,000 samples. A team may have 1,000 fields, 20,000,000 samples and 200 members, and an account may make 10 teams.
+An upload may have 48 MiB, counting the form around its file, and a field 1,000,000 samples. A team may have 1,000 fields, 20,000,000 samples and 200 members, and an account may make 10 teams.
 
 ## Reading a fit
 
 - **The numbers are exact decimals** of up to 21 places, which JSON sends as strings. Keep every digit: a best fit often leaves a sample close to the edge of the first or last code, so rounding the scale, as a spreadsheet or a 32-bit float does, can push it over. Nor does a fit leave room for readings outside the history.
-- **`optimal` is true** if no scale and offset of up to 21 places has a smaller error. A search stops after a fixed amount of work, which takes 5 to 15 seconds. If it hasn't ruled everything out by then, `optimal` is false, and the least possible error is between `error_lower_bound` and `worst_error`.
-- A search finishes at once if the width can hold the samples exactly. For noise with no grid to it, it finishes for about 1,000 samples at 16 bits, or 10,000 at 8. Longer histories came within 1% of the least possible error at up to 16 bits. Toward 32 bits, the lower bound may say very little.
+- **`optimal` is true** if no scale and offset of up to 21 places has a smaller error. A search stops after a fixed amount of work, which takes 3 to 25 seconds. If it hasn't ruled everything out by then, `optimal` is false, and the least possible error is between `error_lower_bound` and `worst_error`.
+- **Readings on a grid,** such as a converter's, usually get an optimal fit within seconds, even if there are a million, and at once if the width can hold them exactly. Two kinds can get a far larger error than they need to, with `optimal` false: a few readings on a very fine grid, such as 100 at 32 bits, and tens of thousands on a grid that's slightly bent, logged to every digit.
+- **For noise** with no grid to it, a search finishes for about 1,000 samples at 16 bits, or 10,000 at 8. Longer histories of noise came within 1% of the least possible error at up to 16 bits. Toward 32 bits, the lower bound may say very little.
 
 ## What's proved, and what isn't
 
@@ -82,7 +83,7 @@ The proofs about stored data assume that Stet's store works as its authors say.
 
 **Only tested:**
 - Reading and printing numbers exactly, storing all that was uploaded, and giving a search the field's whole history. The check above doesn't work out `optimal` or `error_lower_bound` again, so they're only right if the search was given all of the samples.
-- That searches of a real size finish with `optimal` true, and which fit wins a tie.
+- That searches of a real size finish with `optimal` true, that their work on a grid stays in proportion to the history, and which fit wins a tie.
 - That uploads and waiting fits survive crashes and disk faults, and that a search that's stopped is tried again.
 - That teams take fair turns, with up to 15 workers or 80 busy teams in simulation, and up to 3 workers on the built server.
 - That an invitation needs its code and expires, that the reply to a write gives nothing away about another team, and that valid requests are accepted.
