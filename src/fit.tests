@@ -3,7 +3,7 @@ import random
 // Fits samples that are written as a user would, and returns the scale, offset and worst error.
 fn fit_of(history: Str, width: Width) -> Text {
   fit = best_fit(
-    history.words().map(word => numbers.read_sample(word) catch _ { panic("bad sample") }),
+    history.words().map(word => numbers.read_sample(word).sample catch _ { panic("bad sample") }),
     width,
   )
   [fit.encoding.scale, fit.encoding.offset, fit.worst_error].map(n => numbers.text_of(n)).join(" ")

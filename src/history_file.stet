@@ -13,11 +13,11 @@ pub fn read(file: [u8], max_samples: Int) -> List<Sample> {
     line_number += 1
     text = line.trim()
     if text.is_empty() { continue }
-    sample = numbers.read_sample(text) catch misreading {
+    reading = numbers.read_sample(text) catch misreading {
       fail error.bad_request("line {line_number} {misreading.advice}", code: "bad_sample")
     }
 
-    samples.push(sample)
+    samples.push(reading.sample)
     if samples.size > max_samples {
       fail error.new(413, "the file has more than {max_samples} samples")
     }

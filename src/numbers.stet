@@ -1,5 +1,5 @@
 // Exact decimal numbers. Samples, scales, offsets and errors are all whole counts of one small
-// unit, 10^-21, so that nothing is rounded on the way in or out, or in between.
+// unit, 10^-21, so that nothing is rounded once a reading has become a sample.
 
 const places = 21
 pub const one: i128 = 1_000_000_000_000_000_000_000
@@ -14,16 +14,18 @@ pub type Sample = i128 where -sample_limit < it < sample_limit
 pub table Misreading | advice: Literal {
   not_a_number       | "isn't a number"
   too_large          | "has more than 15 digits before the point"
-  too_many_places    | "has more than 21 digits after the point"
 }
+
+// `is_rounded` is true if the sample isn't the value that was written.
+pub data Reading { sample: Sample, is_rounded: Bool }
 
 fn split_sign(text: [u8]) -> (Bool, [u8]) {
   if text.strip_prefix("-") is some(rest) { return (true, rest) }
   (false, text.strip_prefix("+") else text)
 }
 
-// Reads a number such as 3.3, -40, .5 or 1.2e-05. One that a Sample can't hold exactly is refused.
-pub fn read_sample(text: [u8]) -> Sample {
+// Reads a number such as 3.3, -40, .5 or 1.2e-05. One with too many places is rounded.
+pub fn read_sample(text: [u8]) -> Reading {
   (is_negative, unsigned) = split_sign(text)
   mark = unsigned.find_where(byte => byte is 'e' | 'E')
   exponent = if mark is some(at) { read_exponent(unsigned[at + 1..]) } else { 0 }
@@ -32,21 +34,21 @@ pub fn read_sample(text: [u8]) -> Sample {
   if whole.is_empty() and fraction.is_empty() { fail Misreading.not_a_number }
   if not (is_digits(whole) and is_digits(fraction)) { fail Misreading.not_a_number }
 
-  var units: i128 = 0
-  for at, digit in whole { units += units_of(digit, whole.size - 1 - at + exponent) }
-  for at, digit in fraction { units += units_of(digit, -1 - at + exponent) }
-
-  if is_negative { -units } else { units }
+  size = nearest_sample(whole, fraction, exponent)
+  if is_negative { Reading { ..size, sample: -size.sample } } else { size }
 }
 
 fn is_digits(text: [u8]) -> Bool { text.all(byte => byte.is_digit()) }
 
+// No text is long enough to bring a digit back into a sample's places from this far away, so any
+// larger exponent reads the same.
+const far_exponent = 1 << 60
+
 fn read_exponent(text: [u8]) -> Int {
   (is_negative, digits) = split_sign(text)
   if digits.is_empty() or not is_digits(digits) { fail Misreading.not_a_number }
-  too_far = if is_negative { Misreading.too_many_places } else { Misreading.too_large }
-  size = u32.of(digits.to_u64() else fail too_far) else fail too_far
-  if is_negative { -Int(size) } else { size }
+  size = min(digits.to_int() else far_exponent, far_exponent)
+  if is_negative { -size } else { size }
 }
 
 const powers_of_ten = list_powers_of_ten()
@@ -58,12 +60,27 @@ fn list_powers_of_ten() -> List<i128> {
   powers
 }
 
-// Returns what a digit is worth in the place for 10^power. A zero may be in any place.
-fn units_of(digit: u8, power: Int) -> i128 {
-  if digit == '0' { return 0 }
-  if power < -places { fail Misreading.too_many_places }
-  if power + places >= max_digits { fail Misreading.too_large }
-  powers_of_ten[power + places] * (digit - '0')
+// Returns the sample that's nearest to whole.fraction * 10^exponent. A tie goes to the even one.
+fn nearest_sample(whole: [u8], fraction: [u8], exponent: Int) -> Reading {
+  // Past the whole units, all that matters is the next digit, and whether any other isn't 0.
+  var units: i128 = 0, tenths = 0, has_more = false
+  for at in 0..whole.size + fraction.size {
+    digit = Int(if at < whole.size { whole[at] } else { fraction[at - whole.size] }) - '0'
+    if digit == 0 { continue }                       // A zero may be in any place.
+    power = whole.size - 1 - at + exponent + places  // The digit counts 10^power units.
+    if power >= max_digits { fail Misreading.too_large }
+    if power >= 0 {
+      units += powers_of_ten[power] * digit
+    } else if power == -1 {
+      tenths = digit
+    } else {
+      has_more = true
+    }
+  }
+
+  if tenths > 5 or (tenths == 5 and (has_more or units % 2 == 1)) { units += 1 }
+  sample = Sample.of(units) else fail Misreading.too_large
+  Reading { sample, is_rounded: tenths > 0 or has_more }
 }
 
 // Writes a number in full, with no exponent and no trailing zeros.
