@@ -1,5 +1,6 @@
 // The routes for a team's fields and their samples.
 import error
+import format { Flat }
 import json { Json }
 import multipart
 import server/http { Created, Reply, Request, Response, SignedIn }
@@ -13,7 +14,7 @@ import ./numbers { Sample }
 import ./searches { Wanted }
 import ./state { batch_size, database, State, max_samples_per_field }
 
-// This has room for a whole field of the longest numbers.
+// This has room for a whole field of the longest samples, or of floats printed to every digit.
 const upload_limits = http.Options { max_body: 48 << 20, cpu: 2s }
 
 pub fn add_routes(edit router: http.Router<Text>) {
@@ -63,6 +64,8 @@ fn delete(caller: SignedIn<Text>, request: Request, team: Str, name: Str) -> Res
   })
 }
 
+data Uploaded is Json { field: Flat<FieldView>, rounded: Int }
+
 // Adds samples to the end of a field's history, and makes the field if it's new. Its fits are
 // withdrawn, and searched for again.
 fn upload(
@@ -83,13 +86,13 @@ fn upload(
     fail error.bad_request("send all of the samples in one file")
   }
 
-  samples = request.compute(() => Frozen.of(history_file.read(file.content, max_samples_per_field)))
+  parsed = request.compute(() => Frozen.of(history_file.read(file.content, max_samples_per_field)))
 
   database.write(request, caller, (state, tx) => {
     viewer = access.writer_for(state, tx, team)
     earlier = viewer.field(state, name)
-    updated = Field.with_samples(earlier, samples, tx.new_id())
-    append_samples(edit state, viewer, name, earlier?.sample_count else 0, samples)
+    updated = Field.with_samples(earlier, parsed.samples, tx.new_id())
+    append_samples(edit state, viewer, name, earlier?.sample_count else 0, parsed.samples)
     state.fields.put((team, name), Private(team, updated))
 
     // A fit that was already waiting has a job, which will see the new samples.
@@ -99,7 +102,7 @@ fn upload(
       }
     }
 
-    Created(view(name, updated)).respond()
+    Created(Uploaded { field: Flat(view(name, updated)), rounded: parsed.rounded }).respond()
   })
 }
 

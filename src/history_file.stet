@@ -4,11 +4,14 @@ import ./numbers { Sample }
 
 const byte_order_mark = "\u{feff}"
 
-// Blank lines are skipped. Any other line that isn't a sample fails the whole file.
-pub fn read(file: [u8], max_samples: Int) -> List<Sample> {
-  claim if succeeds { 1 <= result.size <= max_samples }
+// `rounded` counts the readings whose sample has a different value.
+pub data Contents { samples: List<Sample>, rounded: Int }
 
-  var samples = List<Sample>(), line_number = 0
+// Blank lines are skipped. Any other line that isn't a sample fails the whole file.
+pub fn read(file: [u8], max_samples: Int) -> Contents {
+  claim if succeeds { 1 <= result.samples.size <= max_samples }
+
+  var samples = List<Sample>(), rounded = 0, line_number = 0
   for line in (file.strip_prefix(byte_order_mark) else file).split('\n') {
     line_number += 1
     text = line.trim()
@@ -18,11 +21,12 @@ pub fn read(file: [u8], max_samples: Int) -> List<Sample> {
     }
 
     samples.push(reading.sample)
+    if reading.is_rounded { rounded += 1 }
     if samples.size > max_samples {
       fail error.new(413, "the file has more than {max_samples} samples")
     }
   }
 
   if samples.is_empty() { fail error.bad_request("the file has no samples") }
-  samples
+  Contents { samples, rounded }
 }

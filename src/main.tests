@@ -133,6 +133,52 @@ test "uploads add up to a history, and a bad one adds nothing" with scenarios {
   })
 }
 
+test "an upload's reply counts the readings that were rounded, and shows the samples"
+    with scenarios {
+  set_time_limit(120s)
+  with_server(() => {
+    ann = sign_up("ann")
+    team = make_team(ann)
+    (one_unit, two_units) = ("0.000000000000000000001", "0.000000000000000000002")
+    largest = "999999999999999.999999999999999999999"
+
+    // Each file, with its `samples`, `rounded`, `min` and `max`.
+    cases: List<(Text, Text)> = [
+      ("1 0.5 6.123233995736766e-17 -0.5 -1", "5 1 -1 1"),
+      (
+        "6.123233995736766e-17 1.234567890123456789e-04",
+        "2 2 0.000000000000000061232 0.000123456789012345679",
+      ),
+      ("5e-22", "1 1 0 0"),
+      ("5.0000000001e-22", "1 1 {one_unit} {one_unit}"),
+      ("1.5e-21", "1 1 {two_units} {two_units}"),
+      ("2.5e-21", "1 1 {two_units} {two_units}"),
+      ("-1.5e-21", "1 1 -{two_units} -{two_units}"),
+      ("-5e-324 1e-99999999999999999999", "2 2 0 0"),
+      ("3.30000000000000000000000000 1e-21", "2 0 {one_unit} 3.3"),
+      ("1 {largest}4", "2 1 1 {largest}"),
+    ]
+
+    for at, (readings, expected) in cases {
+      reply = upload(ann, "{team}/fields/f{at}", readings)
+      expect reply.status() == 201
+      shown = ["samples", "rounded", "min", "max"].map(name => reply.text_at(name))
+      expect shown.join(" ") == expected
+    }
+  })
+}
+
+test "a reading that rounds up to 16 digits refuses its whole file" with scenarios {
+  with_server(() => {
+    ann = sign_up("ann")
+    volts = "{make_team(ann)}/fields/volts"
+    reply = upload(ann, volts, "1 999999999999999.9999999999999999999995")
+    expect reply.status() == 400 and reply.text_at("error") == "bad_sample"
+    expect reply.text_at("message") == "line 2 has more than 15 digits before the point"
+    expect ann.get(volts).status() == 404 and stored_rows("batches").is_empty()
+  })
+}
+
 test "samples that are sent as text beside a file aren't dropped in silence" with scenarios {
   with_server(() => {
     ann = sign_up("ann")
@@ -243,6 +289,23 @@ test "an upload withdraws a fit, and the next one holds the new samples too" wit
     expect fitted(ann, volts, 8) == "1 1 0"
     expect upload(ann, volts, "-0.5").text_at("fits.0.status") == "waiting"
     expect fitted(ann, volts, 8) == "0.5 -0.5 0"
+  })
+}
+
+test "a fit is for the rounded samples, and only an upload's reply has its count" with scenarios {
+  with_server(() => {
+    ann = sign_up("ann")
+    team = make_team(ann)
+    volts = "{team}/fields/volts"
+    expect upload(ann, volts, "0 1.0000000000000000000004 2 2.9999999999999999999996").body
+      == `{"name":"volts","samples":4,"min":"0","max":"3","fits":[],"rounded":2}`
+    _ = ask(ann, volts, 2)
+    expect fitted(ann, volts, 2) == "1 0 0"
+    expect ann.get("{volts}/fits/2").text_at("optimal") == "true"
+
+    again = upload(ann, volts, "1")
+    expect again.int_at("samples") == 5 and again.int_at("rounded") == 0
+    for path in [volts, "{team}/fields"] { expect not ann.get(path).contains("rounded") }
   })
 }
 
