@@ -10,7 +10,7 @@ import subprocess
 import time
 import urllib.error
 import urllib.request
-from decimal import Decimal, getcontext
+from decimal import ROUND_HALF_EVEN, Decimal, getcontext
 
 getcontext().prec = 60
 rng = random.Random(1)
@@ -43,11 +43,14 @@ class Team:
     def post(self, path, value):
         return self.call("POST", path, json.dumps(value).encode())
 
-    def upload(self, field, samples):
+    def send(self, field, samples):
         head = '--cut\r\ncontent-disposition: form-data; name="samples"; filename="log"\r\n\r\n'
         body = (head + "\r\n".join(samples) + "\r\n--cut--\r\n").encode()
         form = "multipart/form-data; boundary=cut"
-        return self.call("POST", f"/fields/{field}/samples", body, form)[0]
+        return self.call("POST", f"/fields/{field}/samples", body, form)
+
+    def upload(self, field, samples):
+        return self.send(field, samples)[0]
 
     def ask(self, field, width):
         assert self.post(f"/fields/{field}/fits", {"width": width})[0] == 202
@@ -100,6 +103,37 @@ def longest_converter_log(team):
     assert team.call("DELETE", "/fields/converter")[0] == 204
 
 
+def nearest_sample(reading):
+    return Decimal(reading).quantize(Decimal("1e-21"), ROUND_HALF_EVEN)
+
+
+def upload_and_compare(team, field, readings):
+    samples = [nearest_sample(reading) for reading in readings]
+    status, reply = team.send(field, readings)
+    assert status == 201 and reply["samples"] == len(readings), reply
+    assert reply["rounded"] == sum(Decimal(text) != it for text, it in zip(readings, samples)), reply
+    assert (Decimal(reply["min"]), Decimal(reply["max"])) == (min(samples), max(samples)), reply
+    return samples
+
+
+def longest_gyro_log(team):
+    upload_and_compare(team, "gyro", [f"{rng.gauss(0, 0.05):.18e}" for _ in range(10**6)])
+    assert team.call("DELETE", "/fields/gyro")[0] == 204
+
+
+def fit_of_rounded_readings(team):
+    readings = [repr(rng.gauss(0, 1e-6)) for _ in range(1000)]
+    samples = upload_and_compare(team, "drift", readings)
+    team.ask("drift", 8)
+    check(team.wait_for("drift", 8), samples)
+
+
+def longest_reading(team):
+    zeros = "0" * (47 << 20)
+    status, reply = team.send("digits", [f"2.5{zeros}1e-21"])
+    assert status == 201 and reply["rounded"] == 1 and Decimal(reply["max"]) == Decimal("3e-21"), reply
+
+
 def upload_during_search(team):
     samples = noisy_volts(1000)
     assert team.upload("late", samples) == 201
@@ -142,6 +176,9 @@ try:
     busy, quiet = Team("ann"), Team("bob")
     largest_history(quiet)
     longest_converter_log(quiet)
+    longest_gyro_log(quiet)
+    fit_of_rounded_readings(quiet)
+    longest_reading(quiet)
     upload_during_search(quiet)
     samples = backlog_beside_one_fit(busy, quiet)
 
