@@ -66,14 +66,14 @@ fn nearest_sample(whole: [u8], fraction: [u8], exponent: Int) -> Reading {
   var units: i128 = 0, tenths = 0, has_more = false
   for at in 0..whole.size + fraction.size {
     digit = Int(if at < whole.size { whole[at] } else { fraction[at - whole.size] }) - '0'
-    if digit == 0 { continue }                       // A zero may be in any place.
     power = whole.size - 1 - at + exponent + places  // The digit counts 10^power units.
-    if power >= max_digits { fail Misreading.too_large }
-    if power >= 0 {
+    if power >= max_digits {
+      if digit != 0 { fail Misreading.too_large }
+    } else if power >= 0 {
       units += powers_of_ten[power] * digit
     } else if power == -1 {
       tenths = digit
-    } else {
+    } else if digit != 0 {
       has_more = true
     }
   }
