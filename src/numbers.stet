@@ -1,5 +1,6 @@
 // Exact decimal numbers. Samples, scales, offsets and errors are all whole counts of one small
 // unit, 10^-21, so that nothing is rounded once a reading has become a sample.
+part lemmas/numbers
 
 const places = 21
 pub const one: i128 = 1_000_000_000_000_000_000_000
@@ -60,16 +61,66 @@ fn list_powers_of_ten() -> List<i128> {
   powers
 }
 
+// This is 1 for a negative power, so 10^power is always ten_to(power) / ten_to(-power).
+spec fn ten_to(power: Int) -> Int {
+  claim result >= 1
+
+  if power <= 0 { 1 } else { 10 * ten_to(power - 1) }
+}
+
+spec fn value_of(digits: [u8]) -> Int {
+  last = digits.last() else return 0
+  10 * value_of(digits[..digits.size - 1]) + (Int(last) - '0')
+}
+
+// Whether `units` is the integer that's nearest to top / bottom, or the even one of two.
+spec fn is_nearest(units: Int, top: Int, bottom: Int) -> Bool {
+  miss = (units * bottom - top).abs()
+  2 * miss < bottom or (2 * miss == bottom and units % 2 == 0)
+}
+
 // Returns the sample that's nearest to whole.fraction * 10^exponent. A tie goes to the even one.
 fn nearest_sample(whole: [u8], fraction: [u8], exponent: Int) -> Reading {
+  proved require every byte in whole + fraction { '0' <= byte <= '9' }
+  proved require -far_exponent <= exponent <= far_exponent
+  claim never panics
+
+  // The number that was written is exactly top / bottom units.
+  spec digits = whole + fraction
+  spec shift = exponent - fraction.size + 21
+  spec top = value_of(digits) * ten_to(shift)
+  spec bottom = ten_to(-shift)
+  claim if succeeds { is_nearest(result.sample, top, bottom) }
+  claim if succeeds { result.is_rounded == (result.sample * bottom != top) }
+
+  // It's refused just when it's at least halfway from the largest sample to the limit.
+  claim fails == (2 * top >= (2 * sample_limit - 1) * bottom)
+
   // Past the whole units, all that matters is the next digit, and whether any other isn't 0.
   var units: i128 = 0, tenths = 0, has_more = false
+  spec kept = whole.size + exponent + places  // how many digits count whole units
+  spec var rest = 0                           // the value of the digits after the tenths
   for at in 0..whole.size + fraction.size {
+    invariant units == 0 or 0 < units <= sample_limit - ten_to(kept - at)
+    invariant 0 <= tenths <= 9
+    invariant if at <= kept {
+      units == value_of(digits[..at]) * ten_to(kept - at) and tenths == 0 and rest == 0
+    } else {
+      value_of(digits[..at]) == (10 * units + tenths) * ten_to(at - kept - 1) + rest
+    }
+
+    invariant 0 <= rest < ten_to(at - kept - 1) and has_more == (rest > 0)
+
     digit = Int(if at < whole.size { whole[at] } else { fraction[at - whole.size] }) - '0'
     power = whole.size - 1 - at + exponent + places  // The digit counts 10^power units.
+    prove value_of(digits[..at + 1]) == 10 * value_of(digits[..at]) + digit
+    spec rest = if power < -1 { 10 * rest + digit } else { rest }
     if power >= max_digits {
+      proof far_digit_is_too_large(digits, at, shift)
       if digit != 0 { fail Misreading.too_large }
     } else if power >= 0 {
+      proof power_is_listed(power)
+      prove ten_to(kept - at) == 10 * ten_to(power)
       units += powers_of_ten[power] * digit
     } else if power == -1 {
       tenths = digit
