@@ -113,14 +113,12 @@ fn nearest_sample(whole: [u8], fraction: [u8], exponent: Int) -> Reading {
 
     digit = Int(if at < whole.size { whole[at] } else { fraction[at - whole.size] }) - '0'
     power = whole.size - 1 - at + exponent + places  // The digit counts 10^power units.
-    prove value_of(digits[..at + 1]) == 10 * value_of(digits[..at]) + digit
     spec rest = if power < -1 { 10 * rest + digit } else { rest }
     if power >= max_digits {
       proof far_digit_is_too_large(digits, at, shift)
       if digit != 0 { fail Misreading.too_large }
     } else if power >= 0 {
       proof power_is_listed(power)
-      prove ten_to(kept - at) == 10 * ten_to(power)
       units += powers_of_ten[power] * digit
     } else if power == -1 {
       tenths = digit

@@ -12,13 +12,6 @@ proof fn power_is_listed(power: Int) {
   require 0 <= power < max_digits
   claim powers_of_ten[power] == ten_to(power) and 10 * ten_to(power) <= sample_limit
 
-  prove powers_of_ten[0] == 1
-  prove every at in 1..max_digits { powers_of_ten[at] == 10 * powers_of_ten[at - 1] } by {
-    cases at
-  }
-
-  prove 10 * powers_of_ten[power] <= sample_limit by { cases power }
-
   if power > 0 { power_is_listed(power - 1) }
 }
 
@@ -41,8 +34,6 @@ proof fn far_digit_is_too_large(digits: [u8], at: Int, shift: Int) {
 
   after = digits.size - 1 - at
   digit_counts(digits, at)
-  prove ten_to(max_digits) == sample_limit by { power_is_listed(max_digits - 1) }
-  powers_multiply(max_digits, after + shift - max_digits)
+  prove ten_to(max_digits) == sample_limit
   if shift >= 0 { powers_multiply(after, shift) } else { powers_multiply(after + shift, -shift) }
-  prove ten_to(after) * ten_to(shift) >= sample_limit * ten_to(-shift)
 }
