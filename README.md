@@ -12,6 +12,8 @@ An HTTP service for firmware teams who pack telemetry into small packets. Upload
 
 It listens on 127.0.0.1:8080 and keeps its data in data/. HOST, PORT and DATA change those. Samples are also held in memory, at about 25 bytes each.
 
+A search of a million samples needs about 65 MB more while it runs, and each core but one may be running a search. With too little memory, the search is logged and tried again, and its fit stays `waiting`. STET_MEMORY sets the server's limit, which needs room to spare: with just that field stored, one such search finished under `160M`, and not under `128M`.
+
     api=http://127.0.0.1:8080
     token=$(curl -s $api/join --json '{"name": "ann", "password": "a long password"}' | sed 's/.*"token":"\([^"]*\)".*/\1/')
     call() { curl -s -H "Authorization: Bearer $token" "$@"; }
@@ -37,16 +39,22 @@ The last line prints:
 | `POST /teams/TEAM/invitations` | Returns a `{"code"}` to pass to a colleague |
 | `POST /teams/TEAM/members` | Joins the team, given that `{"code"}` |
 | `GET /teams/TEAM/members`, `DELETE /teams/TEAM/members/ID` | List the members, or remove one |
-| `POST /teams/TEAM/fields/NAME/samples` | Adds the form file `samples` to the field's history. Its fits are searched for again |
+| `POST /teams/TEAM/fields/NAME/samples` | Adds the form file `samples` to the field's history, and returns the field with a count of the readings that were `rounded`. Its fits are searched for again |
 | `GET /teams/TEAM/fields` | Lists the fields, each with its sample count, range and fits |
 | `GET` or `DELETE /teams/TEAM/fields/NAME` | Shows or deletes one field |
 | `POST /teams/TEAM/fields/NAME/fits` | Asks for a fit at `{"width"}`, from 1 to 32. It gives 202 while the fit is `waiting`, and 200 once it's `done` |
 | `GET` or `DELETE /teams/TEAM/fields/NAME/fits/WIDTH` | Shows or deletes one fit |
 | `GET /teams/TEAM/fits.csv` | Downloads the team's fits, or with `?width=12`, those of one width |
 
-A file has one number on each line, such as `3.3` or `-1.2e-05`, and no header. A number may have 15 digits before the point and 21 after it. One that would need rounding is refused, with its line number. A field's name has up to 100 letters, digits, `_`, `-` and `.`, and begins with a letter or `_`.
+A file has one number on each line, such as `3.3` or `-1.2e-05`, and no header. A field's name has up to 100 letters, digits, `_`, `-` and `.`, and begins with a letter or `_`.
+
+A reading of up to 21 places is stored exactly. Any other is stored as the nearest number of 21 places, and a tie goes to the one whose last digit is even. The reply's `rounded` says how many of that file's readings were stored as a different value. **The stored sample is the rounded one.** A field's `min` and `max`, and all that a fit says, are about stored samples, and a reading as it was written may be up to 5e-22 from its sample. A reading that has more than 15 digits before the point once it's rounded refuses the whole file, with its line number.
 
 An upload may have 48 MiB, counting the form around its file, and a field 1,000,000 samples. A team may have 1,000 fields, 20,000,000 samples and 200 members, and an account may make 10 teams.
+
+An upload withdraws the field's fits, and a search that's under way begins again. So the promise that a fit gets done holds once uploads to its field pause.
+
+If you send an `idempotency-key`, give each upload a key of its own. A key that has been used gets 409 `already_done`, even with another file or field, so that reply doesn't show that this file was stored.
 
 ## Reading a fit
 
@@ -66,6 +74,11 @@ An upload may have 48 MiB, counting the form around its file, and a field 1,000,
 
 Those proofs stop at the fitter's own input and answer. They don't say how long it takes, how often a fit is optimal, or how close the lower bound is.
 
+**Proved of rounding,** for any number of digits, once a reading has been split into its digits and an exponent of up to 2^60 either way (src/numbers.stet):
+- The result is the nearest number of 21 places, or the even one in a tie. So a reading that has no more places is unchanged.
+- It's marked as rounded just when its value changed.
+- It's refused just when it would round to more than 15 digits before the point, and rounding never panics.
+
 **Proved of every route and job,** and also checked at every write (src/state.stet):
 - Only a team's members change its data. The exceptions are work that has no caller, which can only finish a waiting fit, and someone who joins by using up an invitation.
 - A change to a field's samples withdraws its fits.
@@ -82,7 +95,8 @@ The proofs about stored data assume that Stet's store works as its authors say.
 - The limits on fields, samples and teams.
 
 **Only tested:**
-- Reading and printing numbers exactly, storing all that was uploaded, and giving a search the field's whole history. The check above doesn't work out `optimal` or `error_lower_bound` again, so they're only right if the search was given all of the samples.
+- Splitting a line into its sign, digits and exponent, applying the sign, reading an exponent past 2^60, and adding up `rounded`.
+- Printing numbers exactly, storing all that was uploaded, and giving a search the field's whole history. The check above doesn't work out `optimal` or `error_lower_bound` again, so they're only right if the search was given all of the samples.
 - That searches of a real size finish with `optimal` true, that their work on a grid stays in proportion to the history, and which fit wins a tie.
 - That uploads and waiting fits survive crashes and disk faults, and that a search that's stopped is tried again.
 - That teams take fair turns, with up to 15 workers or 80 busy teams in simulation, and up to 3 workers on the built server.
