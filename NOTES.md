@@ -3,10 +3,11 @@
 ## Rules that must always hold
 1. With the scale and offset that I'm given, every stored sample encodes to an integer from 0 to 2^width - 1, without clamping. The width is from 1 to 32.
 2. The worst-case error that I'm told is the largest difference between a stored sample and the decoded value of its encoding. It's never more than half a step.
-3. If I'm told that a fit is the best, no other scale and offset has a smaller error. None gets under the lower bound that I'm told.
+3. If I'm told that a fit is the best, no other scale and offset that holds the field's range, if it has one, has a smaller error. None gets under the lower bound that I'm told.
 4. A reading of up to 21 places is stored exactly as I wrote it. Any other is stored as the nearest number of 21 places, and the reply counts it. An upload is kept whole, or not at all.
-5. A fit that I asked for gets done once uploads to its field pause, even if the server restarts, and another team's backlog doesn't block it.
-6. Only my team can see or change its samples and fits.
+5. A fit that I asked for gets done once uploads to its field and changes to its range pause, even if the server restarts, and another team's backlog doesn't block it.
+6. Only my team can see or change its samples, ranges and fits.
+7. With any fit that I'm shown, every value in the field's current range, ends included, encodes from 0 to 2^width - 1, without clamping, whichever way firmware rounds a tie.
 
 ## Other rules
 - Any member of a team may do anything with it, including inviting and removing members.
@@ -18,12 +19,17 @@
 - A reading that's too small to reach the last place is stored as 0, whatever its exponent, and is never shown as `-0`. That includes a zero with a huge exponent, such as `0e99999999999`.
 - A reading that has more than 15 digits before the point once it's rounded refuses its whole file, with its line number.
 - Only the reply to an upload has `rounded`: how many readings of that file were stored as a different value. Trailing zeros change no value.
-- A field's `min` and `max`, and all that a fit says, are about the stored samples.
+- A field's `samples`, `min` and `max`, and a fit's `worst_error`, are about the stored samples. A range's ends aren't samples.
+- Each end of a range is a string with one reading in it, and no spaces around it. An end that's too large or would have to be rounded gets 400, and so does a `min` that isn't below `max`.
+- A range outlasts uploads and restarts, and is deleted with its field.
+- Samples outside the range are accepted, and fits hold them too. A range that lies between the lowest and highest samples gives the same fits as none.
 - A scale is any positive decimal, and not only a power of two.
 - A search has a fixed amount of work. If that runs out, it returns the best fit that it found, says that it may not be the best, and gives an error that no fit can get below. That goes for the two kinds of grid that README.md names, too.
-- An upload withdraws the field's fits, and they're searched for again. A search that's under way begins again too.
-- A field has one fit for each width. Asking again starts no new search, and the same history always gets the same fit.
-- If several fits have no error, the one with the largest scale is chosen, and its offset is the lowest sample. A field whose samples are all equal gets a scale of 1. Other ties go to the fit that's found first.
+- A fit's error is never more than if all that it must hold were cut into 2^width equal parts, give or take 1e-21.
+- An upload withdraws the field's fits, and they're searched for again. So does setting, changing or removing its range, but not setting the same values again, however they're spelled. A search that's under way begins again too.
+- A field has one fit for each width. Asking again starts no new search, and the same history and range always get the same fit.
+- If several fits have no error, the one with the largest scale is chosen, with the highest offset that holds the samples and the range. Other ties go to the fit that's found first.
+- But a fit that gives all of the samples one code has the smallest scale that does so with that error and holds the range, and then the highest offset. With no range, equal samples get a scale of 1.
 - No stored sample lies exactly halfway between two steps, so it doesn't matter which way firmware rounds a tie.
 - Teams take turns with the workers, and a team that's alone can use them all, but a search that has begun isn't interrupted. So a team may wait for one search of each other team that has some waiting.
 - Turns are exact while the busy teams times the workers is at most 512. Past that, a team still gets its turn, but may wait for several searches of some of the others.
