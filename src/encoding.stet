@@ -1,6 +1,7 @@
 // How a reading becomes an integer and back, and how far off that leaves it. Every fit that a user
 // sees is measured here, whichever way it was found.
 import ./numbers { Sample, sample_limit }
+import ./range { Range }
 
 pub type Width = Int where 1 <= it <= 32
 
@@ -30,6 +31,19 @@ pub spec fn holds_all(encoding: Encoding, samples: [Sample]) -> Bool {
   }
 }
 
+// Like `nearest_code`, for firmware that rounds a tie down.
+pub spec fn nearest_code_below(encoding: Encoding, value: Int) -> Int {
+  (2 * (value - encoding.offset) + encoding.scale - 1).floor_div(2 * encoding.scale)
+}
+
+// Whether every value in the range gets a code that the width has, whichever way a tie is rounded.
+pub spec fn holds_range(encoding: Encoding, range: Range) -> Bool {
+  every value in range.low..=range.high {
+    0 <= nearest_code(encoding, value) <= (1 << encoding.width) - 1
+      and 0 <= nearest_code_below(encoding, value) <= (1 << encoding.width) - 1
+  }
+}
+
 pub spec fn is_worst_error(encoding: Encoding, samples: [Sample], worst: Int) -> Bool {
   (every sample in samples { error_of(encoding, sample) <= worst })
     and (any sample in samples { error_of(encoding, sample) == worst })
@@ -40,6 +54,16 @@ pub fn Encoding.encode(self, sample: Sample) -> i128 {
   claim result == nearest_code(self, sample)
 
   (sample - @offset + @scale / 2).floor_div(@scale)
+}
+
+// How far a value can be from its step without being halfway to the next.
+pub fn reach(scale: i128) -> i128 { (scale - 1) / 2 }
+
+pub fn Encoding.holds(self, range: Range) -> Bool {
+  claim never panics
+  claim result == holds_range(self, range)
+
+  @offset - reach(@scale) <= range.low and @encode(range.high) <= largest_code(@width)
 }
 
 // Returns the largest error of any sample, or none if one of them would need clamping.

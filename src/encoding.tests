@@ -12,3 +12,13 @@ test "the worst error is that of the sample farthest from its step" {
 test "an encoding that would need clamping is rejected" {
   expect tens.worst_error([0, each(-16, 25)]) is none
 }
+
+test "a range isn't held if an end is halfway to a code that the width doesn't have" {
+  expect tens.holds(Range { low: -14, high: 24 })
+  expect not tens.holds(Range { low: each(-16, -15), high: 24 })
+  expect not tens.holds(Range { low: -14, high: each(25, 26) })
+
+  elevens = Encoding { ..tens, scale: 11 }
+  expect elevens.holds(Range { low: -15, high: 28 })
+  expect not elevens.holds(each(Range { low: -16, high: 28 }, Range { low: -15, high: 29 }))
+}
