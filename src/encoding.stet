@@ -1,7 +1,7 @@
 // How a reading becomes an integer and back, and how far off that leaves it. Every fit that a user
 // sees is measured here, whichever way it was found.
 import ./numbers { Sample, sample_limit }
-import ./range { Range }
+import ./range { Range, reach }
 
 pub type Width = Int where 1 <= it <= 32
 
@@ -56,14 +56,29 @@ pub fn Encoding.encode(self, sample: Sample) -> i128 {
   (sample - @offset + @scale / 2).floor_div(@scale)
 }
 
-// How far a value can be from its step without being halfway to the next.
-pub fn reach(scale: i128) -> i128 { (scale - 1) / 2 }
-
 pub fn Encoding.holds(self, range: Range) -> Bool {
   claim never panics
   claim result == holds_range(self, range)
 
   @offset - reach(@scale) <= range.low and @encode(range.high) <= largest_code(@width)
+}
+
+// Moves the offset by whole steps, which changes no sample's error, to the highest place that holds
+// the range. Returns none if the range needs more codes than there are.
+pub fn Encoding.moved_to_hold(self, range: Range) -> Encoding? {
+  claim never panics
+  claim (result is not none) == range.has_room(@scale, @offset, (1 << @width) - 1)
+  claim if result is some(moved) {
+    moved.width == @width and moved.scale == @scale and holds_range(moved, range)
+  }
+
+  claim if result is some(moved) {
+    every sample: Sample { error_of(moved, sample) == error_of(self, sample) }
+  }
+
+  steps = (range.low + reach(@scale) - @offset).floor_div(@scale)
+  moved = Encoding { ..self, offset: @offset + steps * @scale }
+  if moved.holds(range) { moved } else { none }
 }
 
 // Returns the largest error of any sample, or none if one of them would need clamping.

@@ -22,3 +22,10 @@ test "a range isn't held if an end is halfway to a code that the width doesn't h
   expect elevens.holds(Range { low: -15, high: 28 })
   expect not elevens.holds(each(Range { low: -16, high: 28 }, Range { low: -15, high: 29 }))
 }
+
+test "an encoding is moved by whole steps, to the highest offset that holds a range" {
+  expect tens.moved_to_hold(Range { low: -14, high: 0 }) == tens
+  expect tens.moved_to_hold(Range { low: -15, high: 14 })?.offset == -20
+  expect tens.moved_to_hold(Range { low: 26, high: 30 })?.offset == 30
+  expect tens.moved_to_hold(Range { low: -15, high: 15 }) is none
+}

@@ -1,5 +1,49 @@
 // The values that a fit has to have codes for, whether or not any sample is near them.
-import ./numbers { Sample }
+import ./numbers { Sample, sample_limit }
 
 // Both ends are included.
 pub data Range { low: Sample, high: Sample } where low < high
+
+pub fn Range.span(self) -> i128 { @high - @low }
+
+// How far a value can be from its step without being halfway to the next.
+pub fn reach(scale: i128) -> i128 { (scale - 1) / 2 }
+
+// How many steps there have to be on one side of a step, to reach a value that's `distance` away.
+pub spec fn steps_for(distance: Int, scale: Int) -> Int {
+  if scale >= 1 { (2 * distance + scale).floor_div(2 * scale) } else { 0 }
+}
+
+// Whether there are enough codes to hold the range, if one of them decodes to `step`.
+pub spec fn Range.has_room(self, scale: Int, step: Int, largest_code: Int) -> Bool {
+  steps_for(step - @low, scale) + steps_for(@high - step, scale) <= largest_code
+}
+
+// Returns the nearest places for a step that leave room for the range, at or under `step` and at or
+// over it. Returns none if the scale is too fine for any.
+pub fn Range.steps_around(self, scale: i128, step: i128, largest_code: Int) -> (i128, i128)? {
+  proved require 1 <= scale <= 4 * sample_limit and step.abs() <= 4 * sample_limit
+  proved require 1 <= largest_code < 1 << 32
+  claim never panics
+  claim if result is some((under, over)) {
+    step - scale <= under <= step <= over <= step + scale
+      and @has_room(scale, under, largest_code)
+      and @has_room(scale, over, largest_code)
+  }
+
+  claim every other: i128 {
+    if @has_room(scale, other, largest_code) {
+      result is some((under, over)) and (other <= under or over <= other)
+    }
+  }
+
+  covered = scale.checked_mul(largest_code) else return (step, step)
+  if covered > @span() { return (step, step) }
+
+  // The steps can go up by `rise` before the low end needs another, and down from there by `slack`
+  // before the high end does.
+  slack = covered + 2 * reach(scale) - @span()
+  if slack < 0 { return none }
+  rise = (@low + reach(scale) - step).floor_mod(scale)
+  if rise <= slack { (step, step) } else { (step + rise - scale, step + rise - slack) }
+}
