@@ -3,6 +3,7 @@ part lemmas/fit
 
 import ./encoding { Encoding, Width, holds_all, is_worst_error, largest_code }
 import ./numbers { Sample, sample_limit }
+import ./range { Range }
 import ./rival { Rival, is_lower_bound }
 import ./search
 
@@ -37,9 +38,9 @@ pub fn best_fit(samples: [Sample], width: Width, work: Size = usual_work) -> Fit
   }
 
   // No scale and offset gets under the lower bound, or beats a fit that's called optimal.
-  claim is_lower_bound(result.lower_bound, samples, (1 << width) - 1)
+  claim is_lower_bound(result.lower_bound, samples, none, (1 << width) - 1)
   claim if result.is_optimal() {
-    is_lower_bound(result.worst_error, samples, (1 << width) - 1)
+    is_lower_bound(result.worst_error, samples, none, (1 << width) - 1)
   }
 
   // So if the width can hold the samples exactly, the fit does.
@@ -57,7 +58,7 @@ pub fn best_fit(samples: [Sample], width: Width, work: Size = usual_work) -> Fit
   sorted = samples.sorted()
   proof order_is_ignored(samples, sorted, largest_code(width))
   prove 2 * (even_error - 1) * (1 << width) < high - low
-  outcome = search.improve(sorted, largest_code(width), even_error, work)
+  outcome = search.improve(sorted, Range { low, high }, largest_code(width), even_error, work)
   found = outcome.better
     else return Fit { encoding: even, worst_error: even_error, lower_bound: outcome.lower_bound }
 
@@ -79,7 +80,7 @@ fn exact_encoding(samples: [Sample], low: Sample, high: Sample, width: Width) ->
   claim if result is some(exact) {
     exact.width == width and holds_all(exact, samples) and is_worst_error(exact, samples, 0)
   } else {
-    low < high and is_lower_bound(1, samples, (1 << width) - 1)
+    low < high and is_lower_bound(1, samples, none, (1 << width) - 1)
   }
 
   if low == high { return Encoding { width, scale: numbers.one, offset: low } }

@@ -8,6 +8,7 @@ part lemmas/placement
 
 import ./envelope { Envelope, Line }
 import ./numbers { Sample, sample_limit }
+import ./range { Range }
 import ./rival { Rival }
 
 // Neighboring samples that get the same code. Only the two ends matter.
@@ -328,41 +329,83 @@ pub spec fn Solution.as_rival(self) -> Rival {
   Rival { scale: @scale, offset: @offset, error: @worst_error }
 }
 
-// Whether it's an encoding that keeps every sample within its error.
-pub spec fn Solution.is_for(self, samples: [Sample], largest_code: Int) -> Bool {
-  @scale <= 4 * sample_limit
+// Whether it's an encoding, and one that holds the range once its offset is moved by whole steps.
+pub spec fn Solution.has_room(self, range: Range, largest_code: Int) -> Bool {
+  1 <= @scale <= 4 * sample_limit
     and -4 * sample_limit <= @offset <= 4 * sample_limit
-    and @as_rival().covers(samples, largest_code)
+    and range.has_room(@scale, @offset, largest_code)
 }
 
-// Returns the scale and offset with the least error for these codes. The spread is convex in the
-// scale, so a binary search finds where it stops falling.
-pub fn Placement.solve(self) -> Solution {
-  proved require @is_valid()
+// Whether it also keeps every sample within its error.
+pub spec fn Solution.is_for(self, samples: [Sample], range: Range, largest_code: Int) -> Bool {
+  @has_room(range, largest_code) and @as_rival().covers(samples, largest_code)
+}
+
+// Whether it allows the rival, and the codes that it hasn't used are enough for that to hold a
+// range.
+pub spec fn Placement.allows_holding(self, rival: Rival, range: Range, largest_code: Int) -> Bool {
+  @allows(rival)
+    and any below in 0..=largest_code - @last_code { rival.holds(range, largest_code, below) }
+}
+
+// Returns the offset with the least error at this scale, of those that leave room for the range. If
+// none does, a finer scale has none either.
+fn Placement.solve_at(self, scale: i128, range: Range, largest_code: Int) -> Solution? {
+  proved require @is_valid() and @has_scale(scale) and 1 <= largest_code < 1 << 32
+  claim never panics
+  claim if result is some(found) {
+    found.scale == scale and @allows(found.as_rival()) and found.has_room(range, largest_code)
+  }
+
+  claim every rival: Rival {
+    if @allows_holding(rival, range, largest_code) and rival.scale <= scale {
+      result is some(found)
+        and (found.worst_error <= rival.error or 2 * found.worst_error <= @spread_at(scale) + 1)
+    }
+  }
+
+  (highest, lowest) = (@highs.at(scale), -@lows.at(scale))
+  (under, over) = try range.steps_around(scale, ceil_div(highest + lowest, 2), largest_code)
+  offset = if highest - under < over - lowest { under } else { over }
+  worst_error = max(highest - offset, offset - lowest)
+  if 2 * worst_error > @max_spread { return none }
+  Solution { scale, offset, worst_error }
+}
+
+// Returns the scale and offset with the least error for these codes, of those that leave room for
+// the range. The spread is convex in the scale, and what the range adds to the error only falls as
+// the scale grows. So a binary search finds where the error stops falling.
+pub fn Placement.solve(self, range: Range, largest_code: Int) -> Solution? {
+  proved require @is_valid() and 1 <= largest_code < 1 << 32
   claim never panics
   claim terminates
-  claim 1 <= result.scale <= 4 * sample_limit
-    and -4 * sample_limit <= result.offset <= 4 * sample_limit
-  claim @allows(result.as_rival()) and 0 <= 2 * result.worst_error <= @max_spread
+  claim if result is some(found) {
+    @allows(found.as_rival())
+      and 0 <= 2 * found.worst_error <= @max_spread
+      and found.has_room(range, largest_code)
+  }
+
   claim every rival: Rival {
-    if @allows(rival) { result.worst_error <= rival.error }
-  }
-
-  var scale = @min_scale, limit = @max_scale
-  while scale < limit {
-    invariant @min_scale <= scale <= limit <= @max_scale
-    invariant every other in @min_scale..=@max_scale {
-      (other >= scale or @spread_at(other) >= @spread_at(scale))
-        and (other <= limit or @spread_at(other) >= @spread_at(limit))
+    if @allows_holding(rival, range, largest_code) {
+      result is some(found) and found.worst_error <= rival.error
     }
-
-    middle = scale + (limit - scale) / 2
-    proof spread_is_convex(self, middle)
-    if @spread(middle + 1) < @spread(middle) { scale = middle + 1 } else { limit = middle }
   }
 
-  worst_error = ceil_div(@spread(scale), 2)
-  Solution { scale, offset: worst_error - @lows.at(scale), worst_error }
+  var scale = @min_scale, best = try @solve_at(@max_scale, range, largest_code)
+  while scale < best.scale {
+    middle = scale + (best.scale - scale) / 2
+    proof spread_is_convex(self, middle)
+    next_spread = @spread(middle + 1)
+    if next_spread >= @spread(middle)
+        and @solve_at(middle, range, largest_code) is some(finer)
+        and 2 * finer.worst_error <= next_spread + 1 {
+      best = finer
+    } else {
+      scale = middle + 1
+    }
+  }
+
+  best
 }
 
 pub fn ceil_div(number: i128, divisor: i128) -> i128 { -(-number).floor_div(divisor) }

@@ -6,6 +6,10 @@ pub data Range { low: Sample, high: Sample } where low < high
 
 pub fn Range.span(self) -> i128 { @high - @low }
 
+pub spec fn Range.includes(self, samples: [Sample]) -> Bool {
+  every sample in samples { @low <= sample <= @high }
+}
+
 // How far a value can be from its step without being halfway to the next.
 pub fn reach(scale: i128) -> i128 { (scale - 1) / 2 }
 

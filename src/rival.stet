@@ -1,5 +1,6 @@
 // For proofs only: any scale and offset at all, which the search's answer is compared with.
 import ./numbers { Sample }
+import ./range { Range }
 
 // A scale and offset of any size, and an error that they may or may not keep within.
 pub spec data Rival { scale: Int, offset: Int, error: Int }
@@ -16,9 +17,25 @@ pub spec fn Rival.covers(self, samples: [Sample], largest_code: Int) -> Bool {
   }
 }
 
-// Whether no scale and offset has a worst error under `bound`.
-pub spec fn is_lower_bound(bound: Int, samples: [Sample], largest_code: Int) -> Bool {
+// Whether the range is less than half a step from the codes, if `below` of them are under the
+// offset.
+pub spec fn Rival.holds(self, range: Range, largest_code: Int, below: Int) -> Bool {
+  2 * (@offset - below * @scale - range.low) < @scale
+    and 2 * (range.high - @offset - (largest_code - below) * @scale) < @scale
+}
+
+// Whether no scale and offset that holds the range, if there is one, has a worst error under
+// `bound`.
+pub spec fn is_lower_bound(
+  bound: Int,
+  samples: [Sample],
+  range: Range?,
+  largest_code: Int,
+) -> Bool {
   every rival: Rival {
-    if rival.covers(samples, largest_code) { bound <= rival.error }
+    if rival.covers(samples, largest_code)
+        and (if range is some(held) { rival.holds(held, largest_code, 0) } else { true }) {
+      bound <= rival.error
+    }
   }
 }

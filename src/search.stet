@@ -1,9 +1,11 @@
 // The search for an encoding with less error than a given one. It tries every way of giving codes
-// to the samples, from the lowest sample up, and drops a way as soon as no scale suits it.
+// to the samples, from the lowest sample up, and drops a way as soon as no scale suits it. Codes
+// are counted from the lowest sample's, and those that are left over have to hold a range.
 part lemmas/search
 
 import ./numbers { Sample, sample_limit }
 import ./placement { Placement, Run, Solution, ceil_div }
+import ./range { Range }
 import ./rival { Rival, is_lower_bound }
 
 // `better` is the best encoding that was found, if any was. None has an error under `lower_bound`.
@@ -22,21 +24,37 @@ const least_work_left = -6 * max_samples * max_samples
 // `samples` is sorted, and no encoding of it is exact. `work` counts the lines of the placements
 // that are looked at, so the same input always gives the same outcome.
 //
-// `error_to_beat` can't be more than an even encoding's. Any smaller error is then under half of
-// its scale, so the codes that the search gives are the ones that rounding will.
-pub fn improve(samples: [Sample], largest_code: Int, error_to_beat: i128, work: Size) -> Outcome {
+// `held` is all that an encoding must hold, including the samples. `error_to_beat` can't be more
+// than an even encoding of that would have. Any smaller error is then under half of its scale, so
+// the codes that the search gives are the ones that rounding will. Nor can it be more than with one
+// code for all of the samples.
+pub fn improve(
+  samples: [Sample],
+  held: Range,
+  largest_code: Int,
+  error_to_beat: i128,
+  work: Size,
+) -> Outcome {
   require 2 <= samples.size <= max_samples and 1 <= largest_code < 1 << 32
   require 1 <= error_to_beat <= sample_limit
-  proved require 2 * (error_to_beat - 1) * (largest_code + 1) < span_of(samples)
-  proved require is_rising(samples) and is_lower_bound(1, samples, largest_code)
+  proved require 2 * (error_to_beat - 1) * (largest_code + 1) < held.high - held.low
+  proved require 2 * (error_to_beat - 1) < span_of(samples) and held.includes(samples)
+  proved require is_rising(samples) and is_lower_bound(1, samples, held, largest_code)
   claim never panics
   claim terminates
-  claim result.lower_bound >= 1 and is_lower_bound(result.lower_bound, samples, largest_code)
+  claim result.lower_bound >= 1 and is_lower_bound(result.lower_bound, samples, held, largest_code)
   claim if result.better is some(found) {
-    found.worst_error < error_to_beat and found.is_for(samples, largest_code)
+    found.worst_error < error_to_beat and found.is_for(samples, held, largest_code)
   }
 
-  var search = Search { samples, largest_code, error: error_to_beat, work_left: work - work / 8 }
+  var search = Search {
+    samples,
+    held,
+    largest_code,
+    error: error_to_beat,
+    work_left: work - work / 8,
+  }
+
   for round in 1..=early_rounds {
     goal = error_to_beat - ceil_div(error_to_beat, 1 << round)
     if search.look_for(goal, :coarse_first) is :out_of_work { break }
@@ -59,6 +77,7 @@ pub spec fn span_of(samples: [Sample]) -> Int { (samples.last() else 0) - (sampl
 // `error` is that of the best encoding so far.
 type Search {
   samples: [Sample],
+  held: Range,
   largest_code: Int,
   error: i128,
   work_left: Int,
@@ -67,10 +86,11 @@ type Search {
 }
   claim 2 <= @samples.size <= max_samples and is_rising(@samples) and 1 <= @largest_code < 1 << 32
   claim 1 <= @lower_bound <= @error <= sample_limit and @work_left >= least_work_left
-  claim 2 * (@error - 1) * (@largest_code + 1) < span_of(@samples)
-  claim is_lower_bound(@lower_bound, @samples, @largest_code)
+  claim 2 * (@error - 1) * (@largest_code + 1) < @held.high - @held.low
+  claim 2 * (@error - 1) < span_of(@samples) and @held.includes(@samples)
+  claim is_lower_bound(@lower_bound, @samples, @held, @largest_code)
   claim if @better is some(found) {
-    found.worst_error == @error and found.is_for(@samples, @largest_code)
+    found.worst_error == @error and found.is_for(@samples, @held, @largest_code)
   }
 
 // Which scales to try first.
@@ -123,7 +143,8 @@ fn Search.look_for(edit self, goal: i128, order: Order) -> Ending {
 
   max_spread = 2 * min(goal, @error - 1)
   span = @samples[@samples.size - 1] - @samples[0]
-  min_scale = ceil_div(span - max_spread, @largest_code)
+  min_scale =
+    max(ceil_div(span - max_spread, @largest_code), @held.span() / (@largest_code + 1) + 1)
   proof scales_to_try(self, max_spread, min_scale)
   runs = @join_neighbors(min_scale - max_spread)
   if runs.all(run => run.high - run.low <= max_spread) {
@@ -132,11 +153,12 @@ fn Search.look_for(edit self, goal: i128, order: Order) -> Ending {
     prove every rival: Rival {
       if @lower_bound != @error
           and rival.covers(@samples, @largest_code)
+          and rival.holds(@held, @largest_code, 0)
           and 2 * rival.error <= max_spread {
         @error <= rival.error
       }
     } by {
-      first_code_may_be_zero(runs, @largest_code, rival, @error)
+      first_code_may_be_zero(runs, @held, @largest_code, rival, @error)
     }
   }
 
@@ -184,7 +206,9 @@ fn Search.explore(edit self, runs: [Run], take start: Placement, order: Order) -
   // It misses nothing.
   claim if result is :finished and @lower_bound != @error {
     every rival: Rival {
-      if start.allows(rival) and suits_all(runs, rival, @largest_code) { @error <= rival.error }
+      if start.allows(rival) and is_wanted(rival, runs, @held, @largest_code) {
+        @error <= rival.error
+      }
     }
   }
 
@@ -194,7 +218,7 @@ fn Search.explore(edit self, runs: [Run], take start: Placement, order: Order) -
     invariant forks.are_open(runs, @largest_code)
     invariant every rival: Rival {
       if (old start).allows(rival)
-          and suits_all(runs, rival, @largest_code)
+          and is_wanted(rival, runs, @held, @largest_code)
           and rival.error < @error {
         forks.lead_to(rival, runs)
       }
@@ -218,7 +242,7 @@ inline fn Search.follow(edit self, take fork: Fork, edit forks: Forks, runs: [Ru
   claim @comes_after(old self) and @lower_bound == old @lower_bound and @work_left < old @work_left
   claim forks.are_open(runs, @largest_code)
   claim every rival: Rival {
-    if suits_all(runs, rival, @largest_code)
+    if is_wanted(rival, runs, @held, @largest_code)
         and rival.error < @error
         and ((old fork).leads_to(rival, runs) or (old forks).lead_to(rival, runs)) {
       forks.lead_to(rival, runs)
@@ -257,7 +281,7 @@ inline fn Search.place_next(
   claim @comes_after(old self) and @lower_bound == old @lower_bound
   claim forks.are_open(runs, @largest_code)
   claim every rival: Rival {
-    if suits_all(runs, rival, @largest_code)
+    if is_wanted(rival, runs, @held, @largest_code)
         and rival.error < @error
         and (((old next).allows(rival) and runs[(old next).runs_placed].suits(rival, code))
           or (old forks).lead_to(rival, runs)) {
@@ -289,7 +313,8 @@ fn Search.fork_at(self, take placement: Placement, runs: [Run]) -> Fork {
   Fork { placement, least, greatest }
 }
 
-// A whole placement is always an improvement, as its spread was limited to make it one.
+// A whole placement that can hold the range is an improvement, as its spread was limited to make it
+// one.
 fn Search.keep(edit self, whole: Placement) {
   proved require whole.is_valid() and whole.runs_placed <= max_samples and @can_pay_to_solve()
   proved require whole.max_spread <= 2 * (@error - 1)
@@ -301,10 +326,10 @@ fn Search.keep(edit self, whole: Placement) {
   claim terminates
   claim @comes_after(old self) and @lower_bound == old @lower_bound
   claim every rival: Rival {
-    if whole.allows(rival) { @error <= rival.error }
+    if whole.allows_holding(rival, @held, @largest_code) { @error <= rival.error }
   }
 
-  solution = whole.solve()
+  solution = whole.solve(@held, @largest_code) else return
   @work_left -= 100 * whole.size()
   @error = solution.worst_error
   @better = solution

@@ -23,7 +23,7 @@ proof fn no_grid_has_room(
     if is_grid_of(step, low, samples) { divides(step, coarsest) }
   }
 
-  claim is_lower_bound(1, samples, largest_code)
+  claim is_lower_bound(1, samples, none, largest_code)
 
   prove every rival: Rival {
     every first in 0..=largest_code {

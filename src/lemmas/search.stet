@@ -4,6 +4,7 @@ part of search
 // Whether it's the same search, with no more work left, and either no news or a better encoding.
 spec fn Search.comes_after(self, before: Search) -> Bool {
   @samples == before.samples
+    and @held == before.held
     and @largest_code == before.largest_code
     and @work_left <= before.work_left
     and (if @error == before.error {
@@ -32,6 +33,13 @@ spec fn suits_all(runs: [Run], rival: Rival, largest_code: Int) -> Bool {
   every run in runs {
     any code in 0..=largest_code { run.suits(rival, code) }
   }
+}
+
+// Whether the rival has a code for each run, and holds the range once it's moved down by whole
+// steps.
+spec fn is_wanted(rival: Rival, runs: [Run], held: Range, largest_code: Int) -> Bool {
+  suits_all(runs, rival, largest_code)
+    and any below in 0..=largest_code { rival.holds(held, largest_code, below) }
 }
 
 // Whether whatever the placement allows is right for the runs that it has placed.
@@ -88,16 +96,23 @@ proof fn scales_to_try(search: Search, max_spread: Int, min_scale: Int) {
 }
 
 // Moving a rival's offset up to its first code changes none of its errors.
-proof fn first_code_may_be_zero(runs: [Run], largest_code: Int, rival: Rival, bound: Int) {
+proof fn first_code_may_be_zero(
+  runs: [Run],
+  held: Range,
+  largest_code: Int,
+  rival: Rival,
+  bound: Int,
+) {
   require runs.size >= 1 and every run in runs { runs[0].low <= run.high }
   require suits_all(runs, rival, largest_code)
+    and rival.holds(held, largest_code, 0)
     and 2 * rival.error < rival.scale
     and rival.scale >= 1
   require every moved: Rival {
     if moved.scale == rival.scale
         and moved.error == rival.error
         and runs[0].suits(moved, 0)
-        and suits_all(runs, moved, largest_code) {
+        and is_wanted(moved, runs, held, largest_code) {
       bound <= moved.error
     }
   }
