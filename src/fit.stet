@@ -1,7 +1,7 @@
 // Chooses the scale and offset for a history.
 part lemmas/fit
 
-import ./encoding { Encoding, Width, holds_all, is_worst_error, largest_code }
+import ./encoding { Encoding, Scale, Width, holds_all, holds_range, is_worst_error, largest_code }
 import ./numbers { Sample, sample_limit }
 import ./range { Range }
 import ./rival { Rival, is_lower_bound }
@@ -16,8 +16,14 @@ pub fn Fit.is_optimal(self) -> Bool { @lower_bound == @worst_error }
 // A search stops after this much work, which takes several seconds.
 const usual_work = 250_000_000
 
-// Returns the fit with the least worst error, or if `work` runs out, the best that was found.
-pub fn best_fit(samples: [Sample], width: Width, work: Size = usual_work) -> Fit {
+// Returns the fit with the least worst error, of those that hold the range if there is one. If
+// `work` runs out, it's the best that was found.
+pub fn best_fit(
+  samples: [Sample],
+  width: Width,
+  range: Range? = none,
+  work: Size = usual_work,
+) -> Fit {
   require 1 <= samples.size <= search.max_samples
 
   // A fit is always found.
@@ -26,64 +32,121 @@ pub fn best_fit(samples: [Sample], width: Width, work: Size = usual_work) -> Fit
 
   claim result.encoding.width == width
   claim holds_all(result.encoding, samples)
+  claim if range is some(declared) { holds_range(result.encoding, declared) }
   claim is_worst_error(result.encoding, samples, result.worst_error)
 
   // The error is under half a step, so no sample is halfway between two.
   claim 2 * result.worst_error < result.encoding.scale
 
   // A huge scale would meet all of those and tell the receiver nothing. So the error is also never
-  // more than if the range were cut into equal parts, give or take a unit.
+  // more than if all that it must hold were cut into equal parts, give or take a unit.
   claim any low in samples {
-    any high in samples { 2 * (result.worst_error - 1) * (1 << width) < high - low }
+    any high in samples {
+      2 * (result.worst_error - 1) * (1 << width)
+        < max(high, range?.high else high) - min(low, range?.low else low)
+    }
   }
 
-  // No scale and offset gets under the lower bound, or beats a fit that's called optimal.
-  claim is_lower_bound(result.lower_bound, samples, none, (1 << width) - 1)
+  // No scale and offset that holds the range gets under the lower bound, or beats a fit that's
+  // called optimal.
+  claim is_lower_bound(result.lower_bound, samples, range, (1 << width) - 1)
   claim if result.is_optimal() {
-    is_lower_bound(result.worst_error, samples, none, (1 << width) - 1)
+    is_lower_bound(result.worst_error, samples, range, (1 << width) - 1)
   }
 
-  // So if the width can hold the samples exactly, the fit does.
+  // So if the width can hold the samples exactly, and the range too, the fit does.
   claim result.worst_error == 0 or result.lower_bound >= 1
 
   low = samples.min() else panic("there are samples")
   high = samples.max() else panic("there are samples")
-  if exact_encoding(samples, low, high, width) is some(exact) {
+  if low == high and range is none {
+    constant = Encoding { width, scale: numbers.one, offset: low }
+    return Fit { encoding: constant, worst_error: 0, lower_bound: 0 }
+  }
+
+  held = Range { low: min(low, range?.low else low), high: max(high, range?.high else high) }
+  fit = best_holding(samples, low, high, held, width, work)
+  proof samples_are_held_anyway(
+    fit.lower_bound,
+    samples,
+    low,
+    high,
+    range,
+    held,
+    largest_code(width),
+  )
+  fit
+}
+
+// `held` reaches over both the samples and the field's range.
+fn best_holding(
+  samples: [Sample],
+  low: Sample,
+  high: Sample,
+  held: Range,
+  width: Width,
+  work: Size,
+) -> Fit {
+  proved require samples.size <= search.max_samples and are_ends_of(low, high, samples)
+  proved require held.low <= low and high <= held.high
+  claim never panics
+  claim terminates
+  claim result.encoding.width == width and holds_range(result.encoding, held)
+  claim is_worst_error(result.encoding, samples, result.worst_error)
+  claim 2 * result.worst_error < result.encoding.scale
+  claim 2 * (result.worst_error - 1) * (1 << width) < held.high - held.low
+  claim is_lower_bound(result.lower_bound, samples, held, (1 << width) - 1)
+  claim result.worst_error == 0 or result.lower_bound >= 1
+
+  if exact_encoding(samples, low, high, held, width) is some(exact) {
     return Fit { encoding: exact, worst_error: 0, lower_bound: 0 }
   }
 
-  even = even_encoding(low, high, width)
-  even_error = even.worst_error(samples) else panic("an even encoding holds its range")
-  proof is_a_rival(even, samples, even_error)
+  // The search only has to beat the better of two plain encodings.
+  var plain = even_encoding(held, width)
+  var plain_error = plain.worst_error(samples) else panic("an even encoding holds its range")
+  if (high - low + 1) / 2 <= plain_error {
+    plain = one_code_encoding(low, high, held, width)
+    plain_error = plain.worst_error(samples) else panic("one code holds the samples")
+  }
+
+  proof is_a_rival(plain, samples, held, plain_error)
   sorted = samples.sorted()
   proof order_is_ignored(samples, sorted, largest_code(width))
-  prove 2 * (even_error - 1) * (1 << width) < high - low
-  outcome = search.improve(sorted, Range { low, high }, largest_code(width), even_error, work)
+  prove 2 * (plain_error - 1) * (1 << width) < held.high - held.low
+  outcome = search.improve(sorted, held, largest_code(width), plain_error, work)
   found = outcome.better
-    else return Fit { encoding: even, worst_error: even_error, lower_bound: outcome.lower_bound }
+    else return Fit { encoding: plain, worst_error: plain_error, lower_bound: outcome.lower_bound }
 
-  better = Encoding { width, scale: found.scale, offset: found.offset }
+  unmoved = Encoding { width, scale: found.scale, offset: found.offset }
   prove found.as_rival().covers(samples, largest_code(width))
-  prove 2 * found.worst_error * (1 << width) < high - low
-  proof rounding_finds_the_codes(better, samples, low, high, found.worst_error)
+  prove 2 * found.worst_error * (1 << width) < held.high - held.low
+  proof rounding_finds_the_codes(unmoved, samples, held, found.worst_error)
+  better = unmoved.moved_to_hold(held) else panic("the search's fit has room for the range")
   worst_error = better.worst_error(samples) else panic("the search's fit needs no clamping")
-  proof is_a_rival(better, samples, worst_error)
+  proof is_a_rival(better, samples, held, worst_error)
   Fit { encoding: better, worst_error, lower_bound: outcome.lower_bound }
 }
 
-// Returns the coarsest encoding that has no error, if the width has room for one.
-fn exact_encoding(samples: [Sample], low: Sample, high: Sample, width: Width) -> Encoding? {
-  proved require samples.has(low) and samples.has(high)
-  proved require every sample in samples { low <= sample <= high }
+// Returns the coarsest encoding that has no error, if the width has room for one. Equal samples
+// have no coarsest, and get the finest.
+fn exact_encoding(
+  samples: [Sample],
+  low: Sample,
+  high: Sample,
+  held: Range,
+  width: Width,
+) -> Encoding? {
+  proved require are_ends_of(low, high, samples) and held.low <= low and high <= held.high
   claim never panics
   claim terminates
   claim if result is some(exact) {
-    exact.width == width and holds_all(exact, samples) and is_worst_error(exact, samples, 0)
+    exact.width == width and holds_range(exact, held) and is_worst_error(exact, samples, 0)
   } else {
-    low < high and is_lower_bound(1, samples, none, (1 << width) - 1)
+    low < high and is_lower_bound(1, samples, held, (1 << width) - 1)
   }
 
-  if low == high { return Encoding { width, scale: numbers.one, offset: low } }
+  if low == high { return one_code_encoding(low, high, held, width) }
 
   var scale = high - low
   for at, sample in samples {
@@ -98,13 +161,13 @@ fn exact_encoding(samples: [Sample], low: Sample, high: Sample, width: Width) ->
     scale = greatest_common_divisor(sample - low, scale)
   }
 
-  if (high - low) / scale > largest_code(width) {
-    proof no_grid_has_room(samples, low, high, scale, largest_code(width))
+  coarsest = Encoding { width, scale, offset: low }
+  exact = coarsest.moved_to_hold(held) else {
+    proof no_grid_has_room(samples, low, high, held, scale, largest_code(width))
     return none
   }
 
-  exact = Encoding { width, scale, offset: low }
-  proof grid_is_exact(exact, samples, high)
+  proof grid_is_exact(coarsest, samples)
   exact
 }
 
@@ -139,18 +202,47 @@ fn greatest_common_divisor(first: i128, second: i128) -> i128 {
 
 // Cuts the range into equal parts, one for each code, with a step in the middle of each. The scale
 // is odd, so that no sample is exactly halfway between two steps.
-fn even_encoding(low: Sample, high: Sample, width: Width) -> Encoding {
-  proved require low <= high
-  claim result.width == width and result.scale % 2 == 1
-  claim every sample: Sample {
-    if low <= sample <= high {
-      0 <= encoding.nearest_code(result, sample) <= (1 << width) - 1
+fn even_encoding(held: Range, width: Width) -> Encoding {
+  claim result.width == width and result.scale % 2 == 1 and holds_range(result, held)
+  claim (result.scale - 2) * (1 << width) <= held.high - held.low
+
+  part = held.span() / (1 << width) + 1
+  half = part / 2
+  Encoding { width, scale: 2 * half + 1, offset: held.low + half }
+}
+
+// Gives one code to all from `low` to `high`, with a step in the middle of them, and the finest
+// scale that then holds the range. A coarser scale never needs more codes, so a binary search finds
+// it.
+fn one_code_encoding(low: Sample, high: Sample, held: Range, width: Width) -> Encoding {
+  proved require held.low <= low <= high <= held.high
+  claim never panics
+  claim terminates
+  claim result.width == width and holds_range(result, held)
+  claim 2 * ((high - low + 1) / 2) < result.scale
+  claim every sample in low..=high { encoding.error_of(result, sample) <= (high - low + 1) / 2 }
+
+  error = (high - low + 1) / 2
+  var scale = 2 * error + 1, limit = 2 * held.span() + 1
+  while scale < limit {
+    middle = scale + (limit - scale) / 2
+    if centered(low, high, held, width, middle) is none {
+      scale = middle + 1
+    } else {
+      limit = middle
     }
   }
 
-  claim (result.scale - 2) * (1 << width) <= high - low
+  centered(low, high, held, width, scale) else panic("one step can span the whole range")
+}
 
-  part = (high - low) / (1 << width) + 1
-  half = part / 2
-  Encoding { width, scale: 2 * half + 1, offset: low + half }
+// Returns the highest offset that holds the range with a step in the middle of `low` and `high`.
+// They have two middles if they're an odd number of units apart.
+fn centered(low: Sample, high: Sample, held: Range, width: Width, scale: Scale) -> Encoding? {
+  proved require low <= high
+
+  half = (high - low) / 2
+  lower = Encoding { width, scale, offset: low + half }.moved_to_hold(held)
+  upper = Encoding { width, scale, offset: high - half }.moved_to_hold(held) else return lower
+  if lower is some(other) and other.offset > upper.offset { other } else { upper }
 }

@@ -1,11 +1,18 @@
 import random
 
+fn samples_of(text: Str) -> List<Sample> {
+  text.words().map(word => numbers.read_sample(word).sample catch _ { panic("bad sample") })
+}
+
+fn range_of(ends: Str) -> Range? {
+  [low, high] = samples_of(ends) else return none
+  Range { low, high }
+}
+
 // Fits samples that are written as a user would, and returns the scale, offset and worst error.
-fn fit_of(history: Str, width: Width) -> Text {
-  fit = best_fit(
-    history.words().map(word => numbers.read_sample(word).sample catch _ { panic("bad sample") }),
-    width,
-  )
+fn fit_of(history: Str, width: Width, range: Str = "") -> Text {
+  fit = best_fit(samples_of(history), width, range_of(range))
+  expect fit.is_optimal()
   [fit.encoding.scale, fit.encoding.offset, fit.worst_error].map(n => numbers.text_of(n)).join(" ")
 }
 
@@ -232,5 +239,153 @@ test "a hidden encoding is matched with work that's in proportion to the history
 
     fit = best_fit(samples, Width(bits + spare_bits), work: 100 * count)
     expect fit.worst_error <= noise and fit.is_optimal()
+  }
+}
+
+// The tests below are of fields that have a range.
+
+test "an exact fit keeps its scale, with the highest offset that holds the range" {
+  expect fit_of("20 20.5 21 22", 9, each("-40 125", "-40.2 125.2")) == "0.5 -40 0"
+  expect fit_of("20 20.5 21 22", 9, "-40.25 125") == "0.5 -40.5 0"  // -40.25 would be a tie.
+  expect fit_of("0 1 2", 2, "-0.4 3.4") == "1 0 0"
+}
+
+test "a fit gives up as little as it can to hold the range" {
+  expect fit_of("0 1 2", 2, "0 4") == "1.2 -0.199999999999999999999 0.200000000000000000001"
+
+  clusters = "0 0.2 9.9 10.1 19.8 20 29.7 29.9"
+  expect fit_of(clusters, 2, each("5 6", "-4 34")) == "9.9 0.1 0.1"
+  expect fit_of(clusters, 2, "0 36") == "10.525 -0.837499999999999999999 1.037500000000000000001"
+}
+
+test "a fit that gives the samples one code doesn't waste the width" {
+  finest = "3.333333333333333333334 1.666666666666666666666"
+  expect fit_of("4.9 5.1", 2, "0 10") == "{finest} 0.1"
+  expect fit_of("5", 2, "0 10") == "{finest} 0"
+}
+
+// The codes that a value may get, if a tie is rounded down and if it's rounded up.
+fn codes_by_trial(value: Int, scale: Int, offset: Int) -> [Int; 2] {
+  [
+    (2 * (value - offset) - scale).ceil_div(2 * scale),
+    (2 * (value - offset) + scale).floor_div(2 * scale),
+  ]
+}
+
+data Trial { scale: Int, offset: Int, error: Int, has_one_code: Bool }
+
+// Measures a scale and offset, unless it leaves a sample on a tie or fails to hold something.
+fn trial(samples: [Int], ends: [Int], width: Int, scale: Int, offset: Int) -> Trial? {
+  for value in ends {
+    if codes_by_trial(value, scale, offset).any(code => code < 0 or code >= 2.pow(width)) {
+      return none
+    }
+  }
+
+  var error = 0, has_one_code = true
+  for sample in samples {
+    [down, up] = codes_by_trial(sample, scale, offset)
+    if down != up or up < 0 or up >= 2.pow(width) { return none }
+    error = max(error, (sample - offset - up * scale).abs())
+    if up != codes_by_trial(samples[0], scale, offset)[1] { has_one_code = false }
+  }
+
+  Trial { scale, offset, error, has_one_code }
+}
+
+// Every scale and offset that holds the range with the least error, found by trying them all. It's
+// written from the ticket, and shares nothing with the code.
+fn best_by_trial(samples: [Int], ends: [Int], width: Int) -> List<Trial> {
+  all = samples + ends
+  (low, high) = (all.min() else panic("no samples"), all.max() else panic("no samples"))
+  var best = List<Trial>()
+  for scale in 1..=2 * (high - low) + 2 {
+    for offset in low - scale..=low + scale {
+      tried = trial(samples, ends, width, scale, offset) else continue
+      if best.first() is some(first) and tried.error != first.error {
+        if tried.error > first.error { continue }
+        best.clear()
+      }
+
+      best.push(tried)
+    }
+  }
+
+  best
+}
+
+fn expect_best_in_range(samples: [Int], low: Int, high: Int, width: Width, cut_short_at: Size) {
+  best = best_by_trial(samples, [low, high], width)
+  history: List<Sample> = samples.map(sample => Sample(sample))
+  fit = best_fit(history, width, Range { low, high })
+  (scale, offset) = (Int(fit.encoding.scale), Int(fit.encoding.offset))
+  chosen = trial(samples, [low, high], width, scale, offset) else panic("the fit doesn't hold")
+  expect chosen.error == best[0].error and fit.worst_error == chosen.error and fit.is_optimal()
+  if chosen.has_one_code {
+    expect best.filter(it => it.has_one_code).min_by(it => (it.scale, -it.offset)) == chosen
+  } else if chosen.error == 0 {
+    expect best.max_by(it => (it.scale, it.offset)) == chosen
+  }
+
+  hurried = best_fit(history, width, Range { low, high }, work: cut_short_at)
+  expect hurried.lower_bound <= chosen.error <= hurried.worst_error
+  expect hurried.encoding.holds(Range { low, high })
+}
+
+test "no scale and offset that holds the range beats the fit, for every small history" {
+  set_time_limit(120s)
+  for bits in 0..1 << 6 {
+    samples: List<Int> =
+      [0] + List.filled_by(6, at => at + 1).filter(at => (bits >> (at - 1)) % 2 == 1)
+    for low in -7..=2 {
+      for high in low + 1..=12 {
+        for width in 1..=3 {
+          expect_best_in_range(samples, low, high, width, cut_short_at: bits % 20)
+        }
+      }
+    }
+  }
+}
+
+test "no scale and offset that holds the range beats the fit, for random histories" {
+  set_time_limit(120s)
+  var rng = random.new(8)
+  for _ in 0..600 {
+    (span, grid, margin) = (2 + rng.below(200), 1 + rng.below(40), 1 + rng.below(100))
+    noise = 1 + rng.below(grid)
+    samples =
+      List.filled_by(1 + rng.below(12), _ => rng.below(span) / grid * grid + rng.below(noise))
+    low = span / 4 - rng.below(span / 4 + margin)
+    high = span - span / 4 + rng.below(span / 4 + margin)
+    expect_best_in_range(samples, low, high, 1 + rng.below(5), cut_short_at: rng.below(1_000))
+  }
+}
+
+test "a range between the lowest and highest samples changes nothing" (
+  ends: Range,
+  rest: List<Sample>,
+  width: Width,
+) {
+  samples = [ends.low, ends.high] + rest
+  expect best_fit(samples, width, ends, work: 5_000) == best_fit(samples, width, work: 5_000)
+}
+
+test "the most extreme ranges are held at every width" {
+  most = numbers.sample_limit - 1
+  width = Width.of(each(1..33)) else panic("that's a width")
+  histories: List<List<Sample>> = [
+    [0],
+    [most],
+    [-most],
+    [0, 1, 3],
+    [most, most - 3],
+    [-most, 7, most / 3],
+  ]
+  for samples in histories {
+    for (low, high) in [(-most, most), (-most, 1 - most), (most - 1, most)] {
+      fit = best_fit(samples, width, Range { low, high }, work: 20_000)
+      expect fit.encoding.holds(Range { low, high })
+      expect fit.encoding.worst_error(samples) == fit.worst_error
+    }
   }
 }

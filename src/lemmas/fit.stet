@@ -1,6 +1,10 @@
 // Facts that the proofs in fit.stet use.
 part of fit
 
+spec fn are_ends_of(low: Sample, high: Sample, samples: [Sample]) -> Bool {
+  samples.has(low) and samples.has(high) and every sample in samples { low <= sample <= high }
+}
+
 spec fn divides(divisor: Int, number: Int) -> Bool {
   divisor >= 1 and number.floor_mod(divisor) == 0
 }
@@ -14,16 +18,17 @@ proof fn no_grid_has_room(
   samples: [Sample],
   low: Sample,
   high: Sample,
+  held: Range,
   coarsest: Int,
   largest_code: Int,
 ) {
   require samples.has(low) and samples.has(high) and low < high
-  require coarsest >= 1 and (high - low) / coarsest > largest_code and largest_code >= 1
+  require coarsest >= 1 and not held.has_room(coarsest, low, largest_code) and largest_code >= 1
   require every step in 1..=2 * sample_limit {
     if is_grid_of(step, low, samples) { divides(step, coarsest) }
   }
 
-  claim is_lower_bound(1, samples, none, largest_code)
+  claim is_lower_bound(1, samples, held, largest_code)
 
   prove every rival: Rival {
     every first in 0..=largest_code {
@@ -49,11 +54,9 @@ proof fn no_grid_has_room(
   }
 }
 
-proof fn grid_is_exact(exact: Encoding, samples: [Sample], high: Sample) {
-  require samples.size >= 1 and every sample in samples { exact.offset <= sample <= high }
-  require is_grid_of(exact.scale, exact.offset, samples)
-  require (high - exact.offset) / exact.scale < 1 << exact.width
-  claim holds_all(exact, samples) and is_worst_error(exact, samples, 0)
+proof fn grid_is_exact(exact: Encoding, samples: [Sample]) {
+  require samples.size >= 1 and is_grid_of(exact.scale, exact.offset, samples)
+  claim is_worst_error(exact, samples, 0)
 }
 
 spec fn rival_of(chosen: Encoding, error: Int) -> Rival {
@@ -61,8 +64,10 @@ spec fn rival_of(chosen: Encoding, error: Int) -> Rival {
 }
 
 // An encoding that has been measured is one of the rivals, so a lower bound applies to it.
-proof fn is_a_rival(chosen: Encoding, samples: [Sample], worst: Int) {
+proof fn is_a_rival(chosen: Encoding, samples: [Sample], held: Range, worst: Int) {
   require holds_all(chosen, samples) and is_worst_error(chosen, samples, worst)
+  require holds_range(chosen, held)
+  claim rival_of(chosen, worst).holds(held, (1 << chosen.width) - 1, 0)
   claim rival_of(chosen, worst).covers(samples, (1 << chosen.width) - 1)
 
   prove every sample in samples {
@@ -79,27 +84,32 @@ proof fn order_is_ignored(samples: [Sample], sorted: [Sample], largest_code: Int
 
 // An error that beats cutting the range into equal parts is under half a step. So the codes that
 // keep within it are the ones that rounding gives.
-proof fn rounding_finds_the_codes(
-  chosen: Encoding,
+proof fn rounding_finds_the_codes(chosen: Encoding, samples: [Sample], held: Range, error: Int) {
+  spec largest = (1 << chosen.width) - 1
+
+  require rival_of(chosen, error).covers(samples, largest)
+  require held.has_room(chosen.scale, chosen.offset, largest)
+  require 2 * error * (1 << chosen.width) < held.high - held.low
+
+  claim 2 * error < chosen.scale
+  claim every sample in samples { encoding.error_of(chosen, sample) <= error }
+}
+
+// A rival that covers the samples holds them too, unless its error is half a step or more. It's
+// then no better than equal parts.
+proof fn samples_are_held_anyway(
+  bound: Int,
   samples: [Sample],
   low: Sample,
   high: Sample,
-  error: Int,
+  range: Range?,
+  held: Range,
+  largest_code: Int,
 ) {
-  spec largest = (1 << chosen.width) - 1
-  spec found = rival_of(chosen, error)
-
-  require found.covers(samples, largest) and samples.has(low) and samples.has(high)
-  require 2 * error * (1 << chosen.width) < high - low
-
-  claim 2 * error < chosen.scale and holds_all(chosen, samples)
-  claim every sample in samples { encoding.error_of(chosen, sample) <= error }
-
-  prove every first in 0..=largest {
-    every last in 0..=largest {
-      if found.is_near(low, first) and found.is_near(high, last) { 2 * error < chosen.scale }
-    }
-  }
-
-  prove 2 * error < chosen.scale
+  require samples.has(low) and samples.has(high) and largest_code >= 1
+  require held.low == min(low, range?.low else low)
+    and held.high == max(high, range?.high else high)
+  require 2 * (bound - 1) * (largest_code + 1) < held.high - held.low
+  require is_lower_bound(bound, samples, held, largest_code)
+  claim is_lower_bound(bound, samples, range, largest_code)
 }
