@@ -389,3 +389,14 @@ test "the most extreme ranges are held at every width" {
     }
   }
 }
+
+// Most ways of placing the first few samples leave no room for the range. A search that only found
+// that out at the last sample would run out of work.
+test "a long history of noise is settled at a few bits, with a range as without" {
+  set_time_limit(120s)
+  var rng = random.new(9)
+  samples: List<Sample> =
+    List.filled_by(10_000, _ => Sample(draw(edit rng, 2 * numbers.one) - numbers.one))
+  expect best_fit(samples, Width(each(2, 4)), range_of(each("", "-2 2")), work: 2_000_000)
+    .is_optimal()
+}

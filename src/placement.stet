@@ -372,6 +372,18 @@ fn Placement.solve_at(self, scale: i128, range: Range, largest_code: Int) -> Sol
   Solution { scale, offset, worst_error }
 }
 
+// Whether the runs that have been placed leave room for the range.
+pub fn Placement.has_room(self, range: Range, largest_code: Int) -> Bool {
+  proved require @is_valid() and 1 <= largest_code < 1 << 32
+  claim never panics
+  claim every rival: Rival {
+    if @allows_holding(rival, range, largest_code) { result }
+  }
+
+  range.has_room_anywhere(@max_scale, largest_code)
+    or @solve_at(@max_scale, range, largest_code) is not none
+}
+
 // Returns the scale and offset with the least error for these codes, of those that leave room for
 // the range. The spread is convex in the scale, and what the range adds to the error only falls as
 // the scale grows. So a binary search finds where the error stops falling.

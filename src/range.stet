@@ -23,6 +23,11 @@ pub spec fn Range.has_room(self, scale: Int, step: Int, largest_code: Int) -> Bo
   steps_for(step - @low, scale) + steps_for(@high - step, scale) <= largest_code
 }
 
+// Whether the codes reach so far that it doesn't matter where their steps fall.
+pub fn Range.has_room_anywhere(self, scale: i128, largest_code: Int) -> Bool {
+  (scale.checked_mul(largest_code) else return true) > @span()
+}
+
 // Returns the nearest places for a step that leave room for the range, at or under `step` and at or
 // over it. Returns none if the scale is too fine for any.
 pub fn Range.steps_around(self, scale: i128, step: i128, largest_code: Int) -> (i128, i128)? {
@@ -41,12 +46,11 @@ pub fn Range.steps_around(self, scale: i128, step: i128, largest_code: Int) -> (
     }
   }
 
-  covered = scale.checked_mul(largest_code) else return (step, step)
-  if covered > @span() { return (step, step) }
+  if @has_room_anywhere(scale, largest_code) { return (step, step) }
 
   // The steps can go up by `rise` before the low end needs another, and down from there by `slack`
   // before the high end does.
-  slack = covered + 2 * reach(scale) - @span()
+  slack = scale * largest_code + 2 * reach(scale) - @span()
   if slack < 0 { return none }
   rise = (@low + reach(scale) - step).floor_mod(scale)
   if rise <= slack { (step, step) } else { (step + rise - scale, step + rise - slack) }

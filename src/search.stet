@@ -294,7 +294,14 @@ inline fn Search.place_next(
   }
 
   prove is_placing(next, runs, @largest_code)
+  if @needs_spare_codes() and not next.has_room(@held, @largest_code) { return }
   if next.runs_placed < runs.size { forks.push(@fork_at(next, runs)) } else { @keep(next) }
+}
+
+// Placing a sample makes sure of its code, so it only pays to look for room if there's more to
+// hold.
+fn Search.needs_spare_codes(self) -> Bool {
+  @held.low < @samples[0] or @samples[@samples.size - 1] < @held.high
 }
 
 fn Search.fork_at(self, take placement: Placement, runs: [Run]) -> Fork {
