@@ -400,3 +400,40 @@ test "a long history of noise is settled at a few bits, with a range as without"
   expect best_fit(samples, Width(each(2, 4)), range_of(each("", "-2 2")), work: 2_000_000)
     .is_optimal()
 }
+
+test "a converter's own step is found if it can hold the range, even only just" {
+  set_time_limit(120s)
+  samples: List<Sample> = List.filled_by(20_000, at => {
+    Sample(i128(((1_500 + at / 20) * 3_300_000 + 2048) / 4096) * (numbers.one / 1_000_000))
+  })
+
+  fit = best_fit(samples, Width(each(12, 16)), range_of(each("0.1 3.2", "-0.0004 3.29959")))
+  expect fit.is_optimal() and fit.worst_error <= numbers.one / 2_000_000
+}
+
+// The readings only use some of the hidden encoding's codes, and the range takes all that it holds.
+test "a hidden encoding is matched when the range leaves it no room at all" {
+  set_time_limit(120s)
+  var rng = random.new(10)
+  for width in 4..=20 {
+    for _ in 0..3 {
+      (codes, count) = (1 << width, 100 + rng.below(1_000))
+      scale = (numbers.one + draw(edit rng, 400 * numbers.one)) >> width
+      offset = draw(edit rng, 100 * numbers.one) - 50 * numbers.one
+      (noise, first) = (scale >> (3 + rng.below(40)), rng.below(codes / 2))
+      samples: List<Sample> = List.filled_by(count, _ => {
+        Sample(
+          offset + (first + rng.below(codes / 2)) * scale + draw(edit rng, 2 * noise + 1) - noise
+        )
+      })
+
+      range = Range {
+        low: offset - (scale - 1) / 2,
+        high: offset + (codes - 1) * scale + (scale - 1) / 2,
+      }
+
+      fit = best_fit(samples, width, range, work: 2_000_000)
+      expect fit.is_optimal() and fit.worst_error <= noise and fit.encoding.holds(range)
+    }
+  }
+}
