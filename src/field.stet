@@ -2,6 +2,7 @@
 import ./encoding { Width }
 import ./fit { Fit }
 import ./numbers { Sample }
+import ./range { Range }
 
 // A name suits a path and a packet definition, and a spreadsheet can't take it for a formula.
 pub type FieldName = Text where is_name(it)
@@ -14,19 +15,21 @@ fn is_name(text: Str) -> Bool {
 
 pub type Progress = waiting | done(Fit)
 
-// Each upload gives the field a new `revision`, which no other history has ever had.
+// Each upload or change of range gives the field a new `revision`, which no field has ever had.
+// `low` and `high` are samples, and `range` is what its team has declared.
 pub data Field {
   revision: Text,
   sample_count: Size,
   low: Sample,
   high: Sample,
   fits: Map<Width, Progress> = Map(),
+  range: Range? = none,
 }
 
 // Returns the field as it is after an upload. `earlier` is none for a new field.
 pub fn Field.with_samples(earlier: Field?, samples: [Sample], revision: Str) -> Field {
   require not samples.is_empty()
-  claim result.revision == revision
+  claim result.revision == revision and result.range == earlier?.range
 
   // No fit outlasts the history that it was made for.
   claim every _, progress in result.fits { progress is :waiting }
@@ -35,17 +38,32 @@ pub fn Field.with_samples(earlier: Field?, samples: [Sample], revision: Str) -> 
   high = samples.max() else panic("there are samples")
   field = earlier else return Field { revision, sample_count: samples.size, low, high }
   Field {
-    revision,
+    ..field.revised(revision),
     sample_count: field.sample_count + samples.size,
     low: min(field.low, low),
     high: max(field.high, high),
-    fits: Map.of(field.fits.keys(), width => (width, Progress.waiting)),
   }
+}
+
+// Returns the field with its range set or removed. If that's no change, it keeps its fits.
+pub fn Field.with_range(self, range: Range?, revision: Str) -> Field {
+  claim result.range == range
+  claim if range == @range {
+    identical(result, self)
+  } else {
+    result.revision == revision and every _, progress in result.fits { progress is :waiting }
+  }
+
+  if range == @range { self } else { Field { ..@revised(revision), range } }
+}
+
+fn Field.revised(self, revision: Str) -> Field {
+  Field { ..self, revision, fits: Map.of(@fits.keys(), width => (width, Progress.waiting)) }
 }
 
 pub fn Field.is_waiting(self, width: Width) -> Bool { @fits.get(width) is some(:waiting) }
 
-// Keeps a fit that was found for `revision`, if that's still the history and the fit is wanted.
+// Keeps a fit that was found for `revision`, if the field is still at it and the fit is wanted.
 pub fn Field.record(edit self, revision: Str, found: Fit) {
   claim if revision == old @revision and (old self).is_waiting(found.encoding.width) {
     @fits.get(found.encoding.width) == some(Progress.done(found))

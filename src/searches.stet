@@ -21,7 +21,7 @@ import ./turns
 pub data Wanted { team_id: Text, field_name: Text, width: Width }
 pub Wanted is Json { is_saved = true }
 
-// A fit, and the revision of the history that it's for.
+// A fit, and the revision of the field that it's for.
 pub data Answer { revision: Text, fit: Fit }
 
 data Searches {}
@@ -79,14 +79,14 @@ fn wait_for_worker(job: jobs.Job<Wanted>) -> Answer? {
 }
 
 fn search(wanted: Wanted) -> Answer? {
-  (revision, samples) = try store.read_state(database.state(), state => {
+  (revision, range, samples) = try store.read_state(database.state(), state => {
     viewer = access.searcher_for(wanted.team_id)
     field = try viewer.field(state, wanted.field_name)
     if not field.is_waiting(wanted.width) { return none }
-    (field.revision, Frozen.of(viewer.samples(state, wanted.field_name)))
+    (field.revision, field.range, Frozen.of(viewer.samples(state, wanted.field_name)))
   })
 
-  found = cores.compute(() => fit.best_fit(samples, wanted.width))
+  found = cores.compute(() => fit.best_fit(samples, wanted.width, range))
     else fail error.unavailable("the server is stopping")
 
   Answer { revision, fit: found }
@@ -97,7 +97,7 @@ fn save(edit state: State, edit tx: Tx, wanted: Wanted, answer: Answer?) {
   var field = access.searcher_for(wanted.team_id).field(state, wanted.field_name) else return
   field.record(revision, found)
 
-  // If samples came during the search, its answer is of no use.
+  // If the samples or the range changed during the search, its answer is of no use.
   if field.is_waiting(wanted.width) { return add(edit tx, wanted) }
   state.fields.put((wanted.team_id, wanted.field_name), Private(wanted.team_id, field))
 }

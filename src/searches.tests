@@ -2,6 +2,7 @@ import sim
 import server/rules
 import server/scenarios
 import ./field { Field }
+import ./range { Range }
 
 const wanted = Wanted { team_id: "red", field_name: "volts", width: 8 }
 
@@ -22,6 +23,19 @@ test "an answer for the current history is kept" { expect after_saving("new") ==
 
 test "if samples came during a search, its answer is dropped and it's run again" {
   expect after_saving("old") == (true, 1)
+}
+
+test "if the range changed during a search, its answer is dropped, even if the range has come back" {
+  var state = State {}, tx = saved_state.fake_tx("", Moment.epoch())
+  var field = Field.with_samples(none, [1, 2], "old")
+  field.fits[8] = :waiting
+  field = field.with_range(Range { low: 0, high: 9 }, "newer")
+  if each(false, true) { field = field.with_range(none, "newest") }
+  state.fields.put(("red", "volts"), Private("red", field))
+
+  save(edit state, edit tx, wanted, Answer { revision: "old", fit: fit.best_fit([1, 2], 8) })
+  expect access.searcher_for("red").field(state, "volts") == field
+  expect Searches {}.count_for(tx, "red") == 1
 }
 
 test "an answer doesn't bring back a field that was deleted during its search" {

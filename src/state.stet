@@ -232,6 +232,29 @@ pub State is saved_state.Stored {
 
     tx.guard_rule("a fit holds its field's lowest and highest samples", no_overflow)
 
+    ranges_held = fields.all_changes(before.fields, ((team_id, _), _, row) => {
+      field = row?.read(private_rows.read_as(team_id)) else return true
+      range = field.range else return true
+      field.fits.all((_, progress) => match progress {
+        :waiting => true
+        :done(fit) => fit.encoding.holds(range)
+      })
+    })
+
+    tx.guard_rule("a fit holds its field's range", ranges_held)
+
+    // A fit may hold the new range too, and yet not be the best one for it.
+    fits_follow_range = fields.all_changes(before.fields, ((team_id, _), old_row, new_row) => {
+      reader = private_rows.read_as(team_id)
+      earlier = old_row?.read(reader) else return true
+      field = new_row?.read(reader) else return true
+      field.range == earlier.range or field.fits.all((_, progress) => progress is :waiting)
+    })
+
+    kept_fits_follow_range =
+      tx.keeps_rule("a change of range withdraws its fits", fits_follow_range)
+    proved require kept_fits_follow_range
+
     no_stale_fits = batches.all_changes(before.batches, ((team_id, name, _), _, _) => {
       field = fields.get((team_id, name))?.read(private_rows.read_as(team_id)) else return true
       field.fits.all((_, progress) => progress is :waiting)
@@ -260,7 +283,7 @@ pub State is saved_state.Stored {
       after.describes_samples(reader, name, old_row?.read(reader), field)
     })
 
-    tx.guard_rule("a field's count and range are those of its samples", summaries_match)
+    tx.guard_rule("a field's count, lowest and highest are those of its samples", summaries_match)
 
     // A search may have been given the wrong samples, or its answer saved under the wrong field.
     true_errors = fields.all_changes(before.fields, ((team_id, name), old_row, new_row) => {

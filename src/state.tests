@@ -3,6 +3,7 @@
 import ./encoding { Scale, Width }
 import ./field { Progress }
 import ./fit { Fit }
+import ./range { Range }
 
 fn put_team(edit state: State, id: Str, members: [Text]) {
   state.teams.put(id, Private(id, Team { name: id, creator: members[0], members }))
@@ -89,6 +90,7 @@ test "a search can only finish a fit that's waiting" {
   expect only_finishes_fits(before, after)
   expect not only_finishes_fits(after, before)
   expect not only_finishes_fits(before, Field { ..after, high: 1 })
+  expect not only_finishes_fits(before, Field { ..after, range: Range { low: 0, high: 1 } })
   expect not only_finishes_fits(before, Field { ..after, fits: Map() })
   expect breaks(own_fields, "", state => state.fields.remove(("red", "volts")))
 }
@@ -110,6 +112,23 @@ test "a change to a history withdraws its fits" {
     put_field(edit state, "red", "volts", [0, 1])
     put_fit(edit state)
   })
+}
+
+// Returns the rule that's broken by giving "volts" this range, and a fit with the steps 0 and 1.
+fn saving_range(low: Sample, high: Sample) -> Text? {
+  broken_rule("ann", [0, 1], state => {
+    change_volts(edit state, field => field = field.with_range(Range { low, high }, "new"))
+    put_fit(edit state)
+  })
+}
+
+test "a fit holds its field's range" {
+  expect saving_range(each(-1, 0), 2) == "a fit holds its field's range"
+  expect saving_range(-1, 1) == "a fit holds its field's range"
+}
+
+test "a change of range withdraws its fits, even those that hold it" {
+  expect saving_range(0, 1) == "a change of range withdraws its fits"
 }
 
 fn count_up(size: Size) -> List<Sample> { List.filled_by(size, at => Sample(at)) }
@@ -164,7 +183,7 @@ test "a stored sample can't be changed, lost or left without its field" {
   })
 }
 
-const true_summary = "a field's count and range are those of its samples"
+const true_summary = "a field's count, lowest and highest are those of its samples"
 
 test "a field can't misstate its samples" {
   (name, error) = (each("volts", "amps"), each(-1, 1))
