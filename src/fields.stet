@@ -1,16 +1,18 @@
-// The routes for a team's fields and their samples.
+// The routes for a team's fields, and their samples and ranges.
 import error
 import format { Flat }
 import json { Json }
 import multipart
 import server/http { Created, Reply, Request, Response, SignedIn }
 import server/private_rows { Private }
+import server/saved_state { Tx }
 import server/verbs { Verbs }
 import ./access { Viewer }
 import ./field { Field, FieldName }
 import ./fits { FitView }
 import ./history_file
 import ./numbers { Sample }
+import ./range { Range }
 import ./searches { Wanted }
 import ./state { batch_size, database, State, max_samples_per_field }
 
@@ -22,10 +24,21 @@ pub fn add_routes(edit router: http.Router<Text>) {
   router.read("GET /teams/:team/fields/:name", show)
   router.write("DELETE /teams/:team/fields/:name", delete)
   router.with(upload_limits, group => group.write("POST /teams/:team/fields/:name/samples", upload))
+  router.write("PUT /teams/:team/fields/:name/range", set_range)
+  router.write("DELETE /teams/:team/fields/:name/range", remove_range)
 }
 
 // Numbers are sent as text, since many readers of JSON would round them.
-pub data FieldView is Json { name: Text, samples: Int, min: Text, max: Text, fits: List<FitView> }
+pub data FieldView is Json {
+  name: Text,
+  samples: Int,
+  min: Text,
+  max: Text,
+  range: RangeText?,
+  fits: List<FitView>,
+}
+
+pub data RangeText is Json { min: Text, max: Text }
 
 fn view(name: Str, field: Field) -> FieldView {
   FieldView {
@@ -33,6 +46,10 @@ fn view(name: Str, field: Field) -> FieldView {
     samples: field.sample_count,
     min: numbers.text_of(field.low),
     max: numbers.text_of(field.high),
+    range: field.range.map(range => RangeText {
+      min: numbers.text_of(range.low),
+      max: numbers.text_of(range.high),
+    }),
     fits: field.sorted_fits().map(((width, progress)) => fits.view(width, progress)),
   }
 }
@@ -94,16 +111,19 @@ fn upload(
     updated = Field.with_samples(earlier, parsed.samples, tx.new_id())
     append_samples(edit state, viewer, name, earlier?.sample_count else 0, parsed.samples)
     state.fields.put((team, name), Private(team, updated))
-
-    // A fit that was already waiting has a job, which will see the new samples.
-    for width, _ in updated.fits {
-      if earlier is some(field) and not field.is_waiting(width) {
-        searches.add(edit tx, Wanted { team_id: team, field_name: name, width })
-      }
-    }
-
+    if earlier is some(field) { search_again(edit tx, team, name, field, updated) }
     Created(Uploaded { field: Flat(view(name, updated)), rounded: parsed.rounded }).respond()
   })
+}
+
+// Starts a search for each fit that a change has withdrawn. A fit that was already waiting has a
+// job, which will see the change.
+fn search_again(edit tx: Tx, team: Str, name: Str, earlier: Field, updated: Field) {
+  for width, progress in updated.fits {
+    if progress is :waiting and not earlier.is_waiting(width) {
+      searches.add(edit tx, Wanted { team_id: team, field_name: name, width })
+    }
+  }
 }
 
 // Fills up the field's last batch, and then adds more. `stored` is how many samples it has so far.
@@ -115,4 +135,53 @@ fn append_samples(edit state: State, viewer: Viewer, name: Str, stored: Size, sa
     state.batches.put((team, name, position), Private(team, copy batch))
     position += 1
   }
+}
+
+fn set_range(
+  caller: SignedIn<Text>,
+  request: Request,
+  team: Str,
+  name: Str,
+  ends: RangeText,
+) -> Response {
+  database.write(request, caller, (state, tx) => {
+    earlier = error.found(access.writer_for(state, tx, team).field(state, name))
+    updated = earlier.with_range(read_range(ends), tx.new_id())
+    state.fields.put((team, name), Private(team, updated))
+    search_again(edit tx, team, name, earlier, updated)
+    http.json_of(200, view(name, updated))
+  })
+}
+
+fn remove_range(caller: SignedIn<Text>, request: Request, team: Str, name: Str) -> Response {
+  database.write(request, caller, (state, tx) => {
+    earlier = error.found(access.writer_for(state, tx, team).field(state, name))
+    _ = error.found(earlier.range)
+    updated = earlier.with_range(none, tx.new_id())
+    state.fields.put((team, name), Private(team, updated))
+    search_again(edit tx, team, name, earlier, updated)
+    http.empty(204)
+  })
+}
+
+fn read_range(ends: RangeText) -> Range {
+  (low, high) = (read_end("min", ends.min), read_end("max", ends.max))
+  if low >= high {
+    fail error.bad_request("min must be below max", code: "bad_range")
+  }
+
+  Range { low, high }
+}
+
+// Unlike a sample, an end is never rounded, as a fit might then miss the value that was written.
+fn read_end(label: Literal, text: Str) -> Sample {
+  reading = numbers.read_sample(text) catch misreading {
+    fail error.bad_request("{label} {misreading.advice}", code: "bad_range")
+  }
+
+  if reading.is_rounded {
+    fail error.bad_request("{label} has more than 21 places", code: "bad_range")
+  }
+
+  reading.sample
 }

@@ -371,6 +371,127 @@ test "a fit is for the final history, however colleagues' requests overlap" with
   })
 }
 
+fn set_range(client: TestClient, field: Str, low: Str, high: Str) -> Reply {
+  client.put("{field}/range", json.object().put("min", low).put("max", high).finish())
+}
+
+test "setting, changing or removing a range withdraws the fits, and repeating it doesn't"
+    with scenarios {
+  with_server(() => {
+    ann = sign_up("ann")
+    team = make_team(ann)
+    temp = "{team}/fields/temp"
+    _ = upload(ann, temp, "20 20.5 21 22")
+    _ = ask(ann, temp, 9)
+    expect fitted(ann, temp, 9) == "0.5 20 0"
+
+    set = set_range(ann, temp, "-4e1", "125.0")
+    expect set.status() == 200
+    expect set.body
+      == `{"name":"temp","samples":4,"min":"20","max":"22","range":{"min":"-40","max":"125"},"fits":[{"width":9,"status":"waiting"}]}`
+    expect fitted(ann, temp, 9) == "0.5 -40 0"
+    expect ann.get("{team}/fields").json_at("fields.0.range") == `{"min":"-40","max":"125"}`
+
+    again = set_range(ann, temp, "-40", "125")
+    expect again.status() == 200 and again.text_at("fits.0.status") == "done"
+
+    expect set_range(ann, temp, "-40.2", "125.2").text_at("fits.0.status") == "waiting"
+    expect fitted(ann, temp, 9) == "0.5 -40 0"
+    _ = set_range(ann, temp, "-40.25", "125")
+    expect fitted(ann, temp, 9) == "0.5 -40.5 0"
+
+    expect ann.delete("{temp}/range").status() == 204
+    expect fitted(ann, temp, 9) == "0.5 20 0"
+    expect not ann.get(temp).contains("range")
+    expect ann.delete("{temp}/range").status() == 404
+  })
+}
+
+test "a range outlasts uploads and restarts, and is deleted with its field" with scenarios {
+  with_server(() => {
+    ann = sign_up("ann")
+    volts = "{make_team(ann)}/fields/volts"
+    _ = upload(ann, volts, "0 0.2 9.9 10.1 19.8 20 29.7 29.9")
+    _ = set_range(ann, volts, "0", "36")
+    _ = ask(ann, volts, 2)
+    expect fitted(ann, volts, 2) == "10.525 -0.837499999999999999999 1.037500000000000000001"
+
+    outside = upload(ann, volts, "50")
+    expect outside.status() == 201 and outside.json_at("range") == `{"min":"0","max":"36"}`
+    power_loss()
+    start([])
+    expect ann.get(volts).json_at("range") == `{"min":"0","max":"36"}`
+    expect fitted(ann, volts, 2) == "13.3 5.05 5.05"  // The last step is 44.95.
+
+    expect ann.delete(volts).status() == 204
+    expect not upload(ann, volts, "1").contains("range")
+  })
+}
+
+test "a range that's refused changes nothing" with scenarios {
+  with_server(() => {
+    (ann, bo) = (sign_up("ann"), sign_up("bo"))
+    team = make_team(ann)
+    volts = "{team}/fields/volts"
+    _ = upload(ann, volts, "5")
+    _ = set_range(ann, volts, "0", "10")
+    _ = ask(ann, volts, 2)
+    expect fitted(ann, volts, 2) == "3.333333333333333333334 1.666666666666666666666 0"
+    before = ann.get(volts).body
+
+    for (low, high, message) in [
+      ("5", "5", "min must be below max"),
+      ("6", "5", "min must be below max"),
+      ("-0", "0e9", "min must be below max"),
+      ("0", "1e15", "max has more than 15 digits before the point"),
+      ("1e-22", "1", "min has more than 21 places"),
+      ("cold", "1", "min isn't a number"),
+      ("0", "", "max isn't a number"),
+      ("0", " 1", "max isn't a number"),
+    ] {
+      reply = set_range(ann, volts, low, high)
+      expect reply.status() == 400 and reply.text_at("message") == message
+    }
+
+    for body in [`{"min":"0"}`, `{"min":0,"max":1}`, `{"min":null,"max":"1"}`] {
+      expect ann.put("{volts}/range", body).status() == 400
+    }
+
+    for (client, field) in [(bo, volts), (ann, "{team}/fields/amps")] {
+      expect set_range(client, field, "0", "1").status() == 404
+      expect client.delete("{field}/range").status() == 404
+    }
+
+    expect ann.get(volts).body == before and ann.get("{team}/fields").int_at("fields.size") == 1
+  })
+}
+
+test "whatever fails, a fit is for the range that its field ends up with" with scenarios {
+  with_server(() => {
+    (ann, bo) = (sign_up("ann"), sign_up("bo"))
+    team = make_team(ann)
+    _ = add_member(ann, team, bo)
+    volts = "{team}/fields/volts"
+    _ = upload(ann, volts, "1 2 3")
+    _ = ask(ann, volts, 8)
+    expect fitted(ann, volts, 8) == "1 1 0"
+
+    replies = simulate(() => {
+      both = tasks.map(
+        [(ann, "-10"), (bo, "-20")],
+        ((client, low)) => set_range(client, volts, low, "9"),
+      )
+      wait(1s)
+      both
+    })
+
+    field = ann.get(volts)
+    expect field.contains("range") or replies.all(reply => reply.end is not :status(200))
+    low = if field.contains("range") { field.text_at("range.min") } else { "1" }
+    expect fitted(ann, volts, 8) == "1 {low} 0"
+  })
+}
+
 test "the sheet has each of the team's fits, with every digit" with scenarios {
   with_server(() => {
     ann = sign_up("ann")
@@ -416,6 +537,7 @@ fn set_up_customer(name: Str) -> Customer {
 
   // The test knows a leak by a value that only one team has.
   expect upload(owner, volts, "0 {fnv.hash_32(name)}.0123456789").status() == 201
+  expect set_range(owner, volts, "-{fnv.hash_32(name)}.9876543210", "1").status() == 200
   _ = ask(owner, volts, 2)
   _ = fitted(owner, volts, 2)
   Customer {
