@@ -10,6 +10,7 @@ import ./access
 import ./encoding { Width }
 import ./field { Field, Progress }
 import ./numbers
+import ./range { Range }
 import ./searches { Wanted }
 import ./state { database, State }
 
@@ -100,6 +101,7 @@ data SheetFilter is http.Query { width: Width? }
 
 const columns: List<Text> = [
   "field", "width", "status", "scale", "offset", "worst_error", "optimal", "error_lower_bound",
+  "range_min", "range_max",
 ]
 
 fn download(caller: SignedIn<Text>, request: Request, team: Str, filter: SheetFilter) -> Response {
@@ -123,7 +125,7 @@ fn sheet_of(fields: [(Text, Field)], only_width: Width?) -> Response {
   for (name, field) in fields {
     for (width, progress) in field.sorted_fits() {
       if only_width is none or only_width == width {
-        sheet.write_row(view(width, progress).cells(name))
+        sheet.write_row(view(width, progress).cells(name, field.range))
       }
     }
   }
@@ -131,7 +133,7 @@ fn sheet_of(fields: [(Text, Field)], only_width: Width?) -> Response {
   sheets.download("fits.csv", sheet)
 }
 
-fn FitView.cells(self, field_name: Str) -> List<Text> {
+fn FitView.cells(self, field_name: Str, range: Range?) -> List<Text> {
   [
     field_name,
     "{@width}",
@@ -141,5 +143,7 @@ fn FitView.cells(self, field_name: Str) -> List<Text> {
     @worst_error else "",
     @optimal.map(optimal => "{optimal}") else "",
     @error_lower_bound else "",
+    range.map(it => numbers.text_of(it.low)) else "",
+    range.map(it => numbers.text_of(it.high)) else "",
   ]
 }

@@ -390,6 +390,7 @@ test "setting, changing or removing a range withdraws the fits, and repeating it
     expect set.body
       == `{"name":"temp","samples":4,"min":"20","max":"22","range":{"min":"-40","max":"125"},"fits":[{"width":9,"status":"waiting"}]}`
     expect fitted(ann, temp, 9) == "0.5 -40 0"
+    expect ann.get("{team}/fits.csv").body.lines()[1] == "temp,9,done,0.5,-40,0,true,0,-40,125"
     expect ann.get("{team}/fields").json_at("fields.0.range") == `{"min":"-40","max":"125"}`
 
     again = set_range(ann, temp, "-40", "125")
@@ -403,6 +404,7 @@ test "setting, changing or removing a range withdraws the fits, and repeating it
     expect ann.delete("{temp}/range").status() == 204
     expect fitted(ann, temp, 9) == "0.5 20 0"
     expect not ann.get(temp).contains("range")
+    expect ann.get("{team}/fits.csv").body.lines()[1] == "temp,9,done,0.5,20,0,true,0,,"
     expect ann.delete("{temp}/range").status() == 404
   })
 }
@@ -507,13 +509,14 @@ test "the sheet has each of the team's fits, with every digit" with scenarios {
     sheet = ann.get("{team}/fits.csv")
     expect sheet.header("content-type") == "text/csv; charset=utf-8"
     expect sheet.body.lines() == [
-      "field,width,status,scale,offset,worst_error,optimal,error_lower_bound",
-      "cold,2,done,1.000000000000000000001,-40.000000000000000000001,0,true,0",
-      "volts,2,done,9.9,0.1,0.1,true,0.1",
-      "volts,12,done,0.1,0,0,true,0",
+      "field,width,status,scale,offset,worst_error,optimal,error_lower_bound,range_min,range_max",
+      "cold,2,done,1.000000000000000000001,-40.000000000000000000001,0,true,0,,",
+      "volts,2,done,9.9,0.1,0.1,true,0.1,,",
+      "volts,12,done,0.1,0,0,true,0,,",
     ]
 
-    expect ann.get("{team}/fits.csv?width=12").body.lines()[1..] == ["volts,12,done,0.1,0,0,true,0"]
+    expect ann.get("{team}/fits.csv?width=12").body.lines()[1..]
+      == ["volts,12,done,0.1,0,0,true,0,,"]
     expect ann.get("{team}/fits.csv?width=33").status() == 400
   })
 }
