@@ -3,7 +3,7 @@ part lemmas/fit
 
 import ./encoding { Encoding, Scale, Width, holds_all, holds_range, is_worst_error, largest_code }
 import ./numbers { Sample, sample_limit }
-import ./range { Range }
+import ./range { Range, coarser_holds_too, held_has_room, room_holds }
 import ./rival { Rival, is_lower_bound }
 import ./search
 
@@ -224,7 +224,12 @@ fn one_code_encoding(low: Sample, high: Sample, held: Range, width: Width) -> En
 
   error = (high - low + 1) / 2
   var scale = 2 * error + 1, limit = 2 * held.span() + 1
+  proof held_has_room(held, limit, low + (high - low) / 2, largest_code(width), 0)
   while scale < limit {
+    invariant 2 * error < scale <= limit <= 4 * sample_limit
+    invariant held.has_room(limit, low + (high - low) / 2, largest_code(width))
+      or held.has_room(limit, high - (high - low) / 2, largest_code(width))
+
     middle = scale + (limit - scale) / 2
     if centered(low, high, held, width, middle) is none {
       scale = middle + 1
@@ -240,6 +245,17 @@ fn one_code_encoding(low: Sample, high: Sample, held: Range, width: Width) -> En
 // They have two middles if they're an odd number of units apart.
 fn centered(low: Sample, high: Sample, held: Range, width: Width, scale: Scale) -> Encoding? {
   proved require low <= high
+  claim never panics
+  claim (result is not none)
+    == (held.has_room(scale, low + (high - low) / 2, largest_code(width))
+      or held.has_room(scale, high - (high - low) / 2, largest_code(width)))
+  claim if result is some(found) {
+    found.width == width and found.scale == scale and holds_range(found, held)
+  }
+
+  claim if result is some(found) {
+    every sample in low..=high { encoding.error_of(found, sample) <= (high - low + 1) / 2 }
+  }
 
   half = (high - low) / 2
   lower = Encoding { width, scale, offset: low + half }.moved_to_hold(held)

@@ -8,7 +8,7 @@ part lemmas/placement
 
 import ./envelope { Envelope, Line }
 import ./numbers { Sample, sample_limit }
-import ./range { Range }
+import ./range { Range, held_has_room }
 import ./rival { Rival }
 
 // Neighboring samples that get the same code. Only the two ends matter.
@@ -365,6 +365,22 @@ fn Placement.solve_at(self, scale: i128, range: Range, largest_code: Int) -> Sol
   }
 
   (highest, lowest) = (@highs.at(scale), -@lows.at(scale))
+  prove every rival: Rival {
+    every below in 0..=largest_code - @last_code {
+      if @allows(rival) and rival.holds(range, largest_code, below) and rival.scale <= scale {
+        any step: i128 {
+          range.has_room(scale, step, largest_code)
+            and max(highest - step, step - lowest) <= max(rival.error, (highest - lowest + 1) / 2)
+        }
+      }
+    }
+  } by {
+    spec error = max(rival.error, (highest - lowest + 1) / 2)
+    spec step = min(lowest + error, range.low + (scale - 1) / 2 + below * scale)
+    coarser_has_room(self, rival, range, largest_code, below, scale, error, step)
+    prove range.has_room(scale, step, largest_code)
+  }
+
   (under, over) = try range.steps_around(scale, ceil_div(highest + lowest, 2), largest_code)
   offset = if highest - under < over - lowest { under } else { over }
   worst_error = max(highest - offset, offset - lowest)
@@ -405,6 +421,24 @@ pub fn Placement.solve(self, range: Range, largest_code: Int) -> Solution? {
 
   var scale = @min_scale, best = try @solve_at(@max_scale, range, largest_code)
   while scale < best.scale {
+    invariant @min_scale <= scale <= best.scale
+    invariant @allows(best.as_rival()) and best.has_room(range, largest_code)
+
+    // The finer scales that have been ruled out have no less error than the spread here allows.
+    invariant every rival: Rival {
+      if @allows_holding(rival, range, largest_code) and rival.scale < scale {
+        @spread_at(scale) <= 2 * rival.error
+      }
+    }
+
+    // `best` beats the coarser ones, and the rest too unless its own spread is what limits it.
+    invariant every rival: Rival {
+      if @allows_holding(rival, range, largest_code) {
+        best.worst_error <= rival.error
+          or (rival.scale <= best.scale and 2 * best.worst_error <= @spread_at(best.scale) + 1)
+      }
+    }
+
     middle = scale + (best.scale - scale) / 2
     proof spread_is_convex(self, middle)
     next_spread = @spread(middle + 1)

@@ -1,4 +1,6 @@
 // The values that a fit has to have codes for, whether or not any sample is near them.
+part lemmas/range
+
 import ./numbers { Sample, sample_limit }
 
 // Both ends are included.
@@ -46,12 +48,30 @@ pub fn Range.steps_around(self, scale: i128, step: i128, largest_code: Int) -> (
     }
   }
 
+  spec below = -(@low + reach(scale) - step).floor_div(scale)
+  proof room_repeats(self, scale, step, largest_code, below)
   if @has_room_anywhere(scale, largest_code) { return (step, step) }
 
   // The steps can go up by `rise` before the low end needs another, and down from there by `slack`
   // before the high end does.
   slack = scale * largest_code + 2 * reach(scale) - @span()
+  prove every other: i128 {
+    if @has_room(scale, other, largest_code) { slack >= 0 }
+  } by {
+    room_needs_slack(self, scale, other, largest_code)
+  }
+
   if slack < 0 { return none }
   rise = (@low + reach(scale) - step).floor_mod(scale)
+  prove step + rise == @low + reach(scale) + below * scale
+  proof room_repeats(self, scale, step + rise - scale, largest_code, below - 1)
+  prove every other: i128 {
+    if step + rise - scale < other <= step + rise {
+      @has_room(scale, other, largest_code) == (step + rise - other <= slack)
+    }
+  } by {
+    room_repeats(self, scale, other, largest_code, below)
+  }
+
   if rise <= slack { (step, step) } else { (step + rise - scale, step + rise - slack) }
 }

@@ -5,7 +5,7 @@ part lemmas/search
 
 import ./numbers { Sample, sample_limit }
 import ./placement { Placement, Run, Solution, ceil_div }
-import ./range { Range }
+import ./range { Range, room_holds, steps_for }
 import ./rival { Rival, is_lower_bound }
 
 // `better` is the best encoding that was found, if any was. None has an error under `lower_bound`.
@@ -143,9 +143,10 @@ fn Search.look_for(edit self, goal: i128, order: Order) -> Ending {
 
   max_spread = 2 * min(goal, @error - 1)
   span = @samples[@samples.size - 1] - @samples[0]
-  min_scale =
-    max(ceil_div(span - max_spread, @largest_code), @held.span() / (@largest_code + 1) + 1)
-  proof scales_to_try(self, max_spread, min_scale)
+  for_samples = ceil_div(span - max_spread, @largest_code)
+  for_range = @held.span() / (@largest_code + 1) + 1
+  proof scales_to_try(self, max_spread, for_samples, for_range)
+  min_scale = max(for_samples, for_range)
   runs = @join_neighbors(min_scale - max_spread)
   if runs.all(run => run.high - run.low <= max_spread) {
     start = Placement(runs[0], max_spread, min_scale, max_scale: span + max_spread)
@@ -170,6 +171,7 @@ fn Search.look_for(edit self, goal: i128, order: Order) -> Ending {
 fn Search.join_neighbors(self, min_gap: i128) -> List<Run> {
   claim never panics
   claim are_runs_of(result, @samples)
+  claim result.size == 1 or min_gap <= span_of(@samples)
   claim every rival: Rival {
     if rival.covers(@samples, @largest_code) and min_gap <= rival.scale - 2 * rival.error {
       suits_all(result, rival, @largest_code)
@@ -179,6 +181,7 @@ fn Search.join_neighbors(self, min_gap: i128) -> List<Run> {
   var runs = List<Run>()
   for at, sample in @samples {
     invariant if at == 0 { runs.is_empty() } else { are_runs_of(runs, @samples[..at]) }
+    invariant runs.size <= 1 or min_gap <= span_of(@samples)
     invariant every rival: Rival {
       if rival.covers(@samples, @largest_code) and min_gap <= rival.scale - 2 * rival.error {
         suits_all(runs, rival, @largest_code)
@@ -294,6 +297,7 @@ inline fn Search.place_next(
   }
 
   prove is_placing(next, runs, @largest_code)
+  proof codes_are_left(next, runs, @held, @largest_code)
   if @needs_spare_codes() and not next.has_room(@held, @largest_code) { return }
   if next.runs_placed < runs.size { forks.push(@fork_at(next, runs)) } else { @keep(next) }
 }
@@ -326,7 +330,9 @@ fn Search.keep(edit self, whole: Placement) {
   proved require whole.is_valid() and whole.runs_placed <= max_samples and @can_pay_to_solve()
   proved require whole.max_spread <= 2 * (@error - 1)
   proved require every rival: Rival {
-    if whole.allows(rival) { rival.covers(@samples, @largest_code) }
+    if whole.allows(rival) {
+      rival.covers(@samples, @largest_code) and 2 * rival.error < rival.scale
+    }
   }
 
   claim never panics
@@ -337,6 +343,7 @@ fn Search.keep(edit self, whole: Placement) {
   }
 
   solution = whole.solve(@held, @largest_code) else return
+  proof bound_applies(@lower_bound, @samples, @held, @largest_code, solution.as_rival())
   @work_left -= 100 * whole.size()
   @error = solution.worst_error
   @better = solution

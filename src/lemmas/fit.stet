@@ -34,6 +34,7 @@ proof fn no_grid_has_room(
     every first in 0..=largest_code {
       every last in 0..=largest_code {
         if rival.covers(samples, largest_code)
+            and rival.holds(held, largest_code, 0)
             and rival.is_near(low, first)
             and rival.is_near(high, last) {
           rival.error >= 1
@@ -50,6 +51,8 @@ proof fn no_grid_has_room(
 
       prove is_grid_of(rival.scale, low, samples)
       prove high - low == (last - first) * rival.scale
+      prove rival.scale <= coarsest
+      coarser_holds_too(held, rival.scale, coarsest, low, largest_code, first)
     }
   }
 }
@@ -93,6 +96,9 @@ proof fn rounding_finds_the_codes(chosen: Encoding, samples: [Sample], held: Ran
 
   claim 2 * error < chosen.scale
   claim every sample in samples { encoding.error_of(chosen, sample) <= error }
+
+  room_holds(held, chosen.scale, chosen.offset, largest)
+  prove 2 * error < chosen.scale
 }
 
 // A rival that covers the samples holds them too, unless its error is half a step or more. It's

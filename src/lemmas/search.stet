@@ -77,21 +77,93 @@ spec fn Forks.lead_to(self, rival: Rival, runs: [Run]) -> Bool {
   any fork in @stack { fork.leads_to(rival, runs) }
 }
 
-// A smaller scale wouldn't reach from the lowest sample to the highest, and a larger one would step
-// over them.
-proof fn scales_to_try(search: Search, max_spread: Int, min_scale: Int) {
+// A smaller scale wouldn't reach from the lowest sample to the highest, or across the range, and a
+// larger one would step over the samples.
+proof fn scales_to_try(search: Search, max_spread: Int, for_samples: Int, for_range: Int) {
   spec span = span_of(search.samples)
+  spec min_scale = max(for_samples, for_range)
 
   require 0 <= max_spread <= 2 * (search.error - 1)
-  require (min_scale - 1) * search.largest_code
+  require (for_samples - 1) * search.largest_code
     < span - max_spread
-    <= min_scale * search.largest_code
+    <= for_samples * search.largest_code
+  require for_range == (search.held.high - search.held.low) / (search.largest_code + 1) + 1
 
-  claim max_spread < min_scale <= span - max_spread
+  claim max_spread < min_scale and for_samples <= span - max_spread
   claim every rival: Rival {
-    if rival.covers(search.samples, search.largest_code) and 2 * rival.error <= max_spread {
+    if rival.covers(search.samples, search.largest_code)
+        and rival.holds(search.held, search.largest_code, 0)
+        and 2 * rival.error <= max_spread {
       min_scale <= rival.scale <= span + max_spread
     }
+  }
+}
+
+// A rival with room for the range holds it once it's moved down, and so a lower bound applies to
+// it.
+proof fn bound_applies(
+  bound: Int,
+  samples: [Sample],
+  held: Range,
+  largest_code: Int,
+  rival: Rival,
+) {
+  require is_lower_bound(bound, samples, held, largest_code) and held.includes(samples)
+  require rival.covers(samples, largest_code) and 2 * rival.error < rival.scale
+  require held.has_room(rival.scale, rival.offset, largest_code)
+  claim bound <= rival.error
+
+  room_holds(held, rival.scale, rival.offset, largest_code)
+  spec below = steps_for(rival.offset - held.low, rival.scale)
+  spec moved = Rival { ..rival, offset: rival.offset - below * rival.scale }
+  prove moved.holds(held, largest_code, 0)
+  prove every sample in samples {
+    every code in 0..=largest_code {
+      if rival.is_near(sample, code) {
+        any more in 0..=largest_code { moved.is_near(sample, more) }
+      }
+    }
+  } by {
+    prove moved.is_near(sample, code + below)
+    code_is_in_range(moved, held, largest_code, 0, sample, code + below)
+  }
+
+  prove moved.covers(samples, largest_code)
+}
+
+// A value in the range that's less than half a step from a code has one that the width has.
+proof fn code_is_in_range(
+  rival: Rival,
+  held: Range,
+  largest_code: Int,
+  below: Int,
+  value: Int,
+  code: Int,
+) {
+  require rival.holds(held, largest_code, below) and held.low <= value <= held.high
+  require rival.is_near(value, code) and 2 * rival.error < rival.scale
+  claim 0 <= code + below <= largest_code
+}
+
+// A rival that holds the range has codes left for it, whatever has been placed.
+proof fn codes_are_left(placement: Placement, runs: [Run], held: Range, largest_code: Int) {
+  require is_placing(placement, runs, largest_code)
+  require runs[placement.runs_placed - 1].low <= held.high
+  claim every rival: Rival {
+    if placement.allows(rival) and is_wanted(rival, runs, held, largest_code) {
+      placement.allows_holding(rival, held, largest_code)
+    }
+  }
+
+  prove every rival: Rival {
+    every below in 0..=largest_code {
+      if placement.allows(rival) and rival.holds(held, largest_code, below) {
+        placement.last_code + below <= largest_code
+      }
+    }
+  } by {
+    prove runs[placement.runs_placed - 1].suits(rival, placement.last_code)
+    prove (placement.last_code + below - largest_code) * rival.scale < rival.scale
   }
 }
 
@@ -132,5 +204,7 @@ proof fn first_code_may_be_zero(
     } by {
       prove run.suits(moved, code - first)
     }
+
+    prove moved.holds(held, largest_code, first)
   }
 }
