@@ -78,7 +78,6 @@ pub fn Encoding.moved_to_hold(self, range: Range) -> Encoding? {
 
   steps = (range.low + reach(@scale) - @offset).floor_div(@scale)
   moved = Encoding { ..self, offset: @offset + steps * @scale }
-  proof moving_keeps_errors(self, moved, steps)
   proof room_repeats(range, @scale, @offset, (1 << @width) - 1, -steps)
   if moved.holds(range) { moved } else { none }
 }
@@ -108,11 +107,4 @@ pub fn Encoding.worst_error(self, samples: [Sample]) -> i128? {
 pub proof fn no_code_is_nearer(encoding: Encoding, sample: Sample, other: Int) {
   spec decoded = encoding.offset + other * encoding.scale
   claim error_of(encoding, sample) <= max(sample - decoded, decoded - sample)
-}
-
-proof fn moving_keeps_errors(before: Encoding, moved: Encoding, steps: Int) {
-  require moved.scale == before.scale and moved.offset == before.offset + steps * before.scale
-  claim every sample: Sample { error_of(moved, sample) == error_of(before, sample) } by {
-    prove nearest_code(moved, sample) == nearest_code(before, sample) - steps
-  }
 }

@@ -3,11 +3,11 @@ part lemmas/fit
 
 import ./encoding { Encoding, Scale, Width, holds_all, holds_range, is_worst_error, largest_code }
 import ./numbers { Sample, sample_limit }
-import ./range { Range, coarser_holds_too, held_has_room, room_holds }
+import ./range { Range, coarser_holds_too, held_has_room }
 import ./rival { Rival, is_lower_bound }
 import ./search
 
-// No encoding of the same width has a worst error under `lower_bound`.
+// No encoding of the same width that holds the field's range has a worst error under `lower_bound`.
 pub data Fit { encoding: Encoding, worst_error: i128, lower_bound: i128 }
   where 0 <= lower_bound <= worst_error
 
@@ -119,8 +119,6 @@ fn best_holding(
     else return Fit { encoding: plain, worst_error: plain_error, lower_bound: outcome.lower_bound }
 
   unmoved = Encoding { width, scale: found.scale, offset: found.offset }
-  prove found.as_rival().covers(samples, largest_code(width))
-  prove 2 * found.worst_error * (1 << width) < held.high - held.low
   proof rounding_finds_the_codes(unmoved, samples, held, found.worst_error)
   better = unmoved.moved_to_hold(held) else panic("the search's fit has room for the range")
   worst_error = better.worst_error(samples) else panic("the search's fit needs no clamping")
@@ -150,8 +148,6 @@ fn exact_encoding(
 
   var scale = high - low
   for at, sample in samples {
-    invariant 1 <= scale <= high - low
-
     // The steps that suit the samples so far are just those that divide `scale`.
     invariant every divisor in 1..=2 * sample_limit {
       divides(divisor, scale)
@@ -226,7 +222,6 @@ fn one_code_encoding(low: Sample, high: Sample, held: Range, width: Width) -> En
   var scale = 2 * error + 1, limit = 2 * held.span() + 1
   proof held_has_room(held, limit, low + (high - low) / 2, largest_code(width), 0)
   while scale < limit {
-    invariant 2 * error < scale <= limit <= 4 * sample_limit
     invariant held.has_room(limit, low + (high - low) / 2, largest_code(width))
       or held.has_room(limit, high - (high - low) / 2, largest_code(width))
 

@@ -378,7 +378,6 @@ fn Placement.solve_at(self, scale: i128, range: Range, largest_code: Int) -> Sol
     spec error = max(rival.error, (highest - lowest + 1) / 2)
     spec step = min(lowest + error, range.low + (scale - 1) / 2 + below * scale)
     coarser_has_room(self, rival, range, largest_code, below, scale, error, step)
-    prove range.has_room(scale, step, largest_code)
   }
 
   (under, over) = try range.steps_around(scale, ceil_div(highest + lowest, 2), largest_code)

@@ -63,7 +63,6 @@ pub fn Range.steps_around(self, scale: i128, step: i128, largest_code: Int) -> (
 
   if slack < 0 { return none }
   rise = (@low + reach(scale) - step).floor_mod(scale)
-  prove step + rise == @low + reach(scale) + below * scale
   proof room_repeats(self, scale, step + rise - scale, largest_code, below - 1)
   prove every other: i128 {
     if step + rise - scale < other <= step + rise {

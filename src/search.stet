@@ -5,7 +5,7 @@ part lemmas/search
 
 import ./numbers { Sample, sample_limit }
 import ./placement { Placement, Run, Solution, ceil_div }
-import ./range { Range, room_holds, steps_for }
+import ./range { Range, steps_for }
 import ./rival { Rival, is_lower_bound }
 
 // `better` is the best encoding that was found, if any was. None has an error under `lower_bound`.
@@ -182,6 +182,8 @@ fn Search.join_neighbors(self, min_gap: i128) -> List<Run> {
   for at, sample in @samples {
     invariant if at == 0 { runs.is_empty() } else { are_runs_of(runs, @samples[..at]) }
     invariant runs.size <= 1 or min_gap <= span_of(@samples)
+
+    // A rival's codes are at least `min_gap` apart, so it gives one code to a whole run.
     invariant every rival: Rival {
       if rival.covers(@samples, @largest_code) and min_gap <= rival.scale - 2 * rival.error {
         suits_all(runs, rival, @largest_code)

@@ -43,15 +43,7 @@ proof fn no_grid_has_room(
     }
   } by {
     if rival.error == 0 {
-      prove every sample in samples {
-        every code in 0..=largest_code {
-          if rival.is_near(sample, code) { divides(rival.scale, sample - low) }
-        }
-      }
-
       prove is_grid_of(rival.scale, low, samples)
-      prove high - low == (last - first) * rival.scale
-      prove rival.scale <= coarsest
       coarser_holds_too(held, rival.scale, coarsest, low, largest_code, first)
     }
   }
@@ -96,9 +88,6 @@ proof fn rounding_finds_the_codes(chosen: Encoding, samples: [Sample], held: Ran
 
   claim 2 * error < chosen.scale
   claim every sample in samples { encoding.error_of(chosen, sample) <= error }
-
-  room_holds(held, chosen.scale, chosen.offset, largest)
-  prove 2 * error < chosen.scale
 }
 
 // A rival that covers the samples holds them too, unless its error is half a step or more. It's

@@ -44,8 +44,6 @@ proof fn coarser_has_room(
 
   envelope.moves_by_at_most(placement.highs, -below, rival.scale, scale)
   envelope.moves_by_at_most(placement.lows, below - largest_code, rival.scale, scale)
-  prove largest_code * rival.scale <= largest_code * scale
-  prove placement.highs.height(scale) - error <= step
   held_has_room(range, scale, step, largest_code, below)
 }
 

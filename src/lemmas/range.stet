@@ -7,29 +7,9 @@ pub spec fn Range.is_held(self, scale: Int, step: Int, largest_code: Int, below:
     and 2 * (@high - step - (largest_code - below) * scale) < scale
 }
 
-proof fn steps_reach(distance: Int, scale: Int, steps: Int) {
-  require scale >= 1
-  claim (steps_for(distance, scale) <= steps) == (2 * (distance - steps * scale) < scale)
-}
-
 pub proof fn held_has_room(range: Range, scale: Int, step: Int, largest_code: Int, below: Int) {
   require scale >= 1 and range.is_held(scale, step, largest_code, below)
   claim range.has_room(scale, step, largest_code)
-
-  steps_reach(step - range.low, scale, below)
-  steps_reach(range.high - step, scale, largest_code - below)
-}
-
-pub proof fn room_holds(range: Range, scale: Int, step: Int, largest_code: Int) {
-  spec below = steps_for(step - range.low, scale)
-
-  require scale >= 1 and range.has_room(scale, step, largest_code)
-
-  claim range.is_held(scale, step, largest_code, below)
-  claim range.high - range.low < (largest_code + 1) * scale
-
-  steps_reach(step - range.low, scale, below)
-  steps_reach(range.high - step, scale, largest_code - below)
 }
 
 pub proof fn coarser_holds_too(
@@ -44,10 +24,9 @@ pub proof fn coarser_holds_too(
   require range.is_held(finer, step, largest_code, below)
   claim range.has_room(scale, step, largest_code)
 
+  // The same codes reach at least as far on each side.
   prove below * finer <= below * scale
   prove (largest_code - below) * finer <= (largest_code - below) * scale
-
-  held_has_room(range, scale, step, largest_code, below)
 }
 
 // The places that have room repeat with the steps. Each stretch of them ends where the low end is
@@ -59,15 +38,9 @@ pub proof fn room_repeats(range: Range, scale: Int, step: Int, largest_code: Int
   require scale >= 1 and top - scale < step <= top
 
   claim range.has_room(scale, step, largest_code) == (top - step <= slack)
-
-  steps_reach(step - range.low, scale, below)
-  steps_reach(step - range.low, scale, below - 1)
-  steps_reach(range.high - step, scale, largest_code - below)
 }
 
 proof fn room_needs_slack(range: Range, scale: Int, step: Int, largest_code: Int) {
   require scale >= 1 and range.has_room(scale, step, largest_code)
   claim range.high - range.low <= scale * largest_code + 2 * ((scale - 1) / 2)
-
-  room_holds(range, scale, step, largest_code)
 }

@@ -113,10 +113,8 @@ proof fn bound_applies(
   require held.has_room(rival.scale, rival.offset, largest_code)
   claim bound <= rival.error
 
-  room_holds(held, rival.scale, rival.offset, largest_code)
   spec below = steps_for(rival.offset - held.low, rival.scale)
   spec moved = Rival { ..rival, offset: rival.offset - below * rival.scale }
-  prove moved.holds(held, largest_code, 0)
   prove every sample in samples {
     every code in 0..=largest_code {
       if rival.is_near(sample, code) {
@@ -125,24 +123,7 @@ proof fn bound_applies(
     }
   } by {
     prove moved.is_near(sample, code + below)
-    code_is_in_range(moved, held, largest_code, 0, sample, code + below)
   }
-
-  prove moved.covers(samples, largest_code)
-}
-
-// A value in the range that's less than half a step from a code has one that the width has.
-proof fn code_is_in_range(
-  rival: Rival,
-  held: Range,
-  largest_code: Int,
-  below: Int,
-  value: Int,
-  code: Int,
-) {
-  require rival.holds(held, largest_code, below) and held.low <= value <= held.high
-  require rival.is_near(value, code) and 2 * rival.error < rival.scale
-  claim 0 <= code + below <= largest_code
 }
 
 // A rival that holds the range has codes left for it, whatever has been placed.
@@ -153,17 +134,6 @@ proof fn codes_are_left(placement: Placement, runs: [Run], held: Range, largest_
     if placement.allows(rival) and is_wanted(rival, runs, held, largest_code) {
       placement.allows_holding(rival, held, largest_code)
     }
-  }
-
-  prove every rival: Rival {
-    every below in 0..=largest_code {
-      if placement.allows(rival) and rival.holds(held, largest_code, below) {
-        placement.last_code + below <= largest_code
-      }
-    }
-  } by {
-    prove runs[placement.runs_placed - 1].suits(rival, placement.last_code)
-    prove (placement.last_code + below - largest_code) * rival.scale < rival.scale
   }
 }
 
@@ -204,7 +174,5 @@ proof fn first_code_may_be_zero(
     } by {
       prove run.suits(moved, code - first)
     }
-
-    prove moved.holds(held, largest_code, first)
   }
 }
