@@ -1,5 +1,8 @@
 # Notes
 
+## Open question
+- Should a converter's log always get an optimal fit, if its own step can hold the range? The ticket for ranges says so, but it also keeps the fixed amount of work, and the fits that a field gets with no range. A few readings on a very fine grid can use up that work, with a range as without: 8 readings of a 24-bit converter, logged to 15 places, do at width 32. For now the fixed amount of work wins, and such a fit has `optimal` false.
+
 ## Rules that must always hold
 1. With the scale and offset that I'm given, every stored sample encodes to an integer from 0 to 2^width - 1, without clamping. The width is from 1 to 32.
 2. The worst-case error that I'm told is the largest difference between a stored sample and the decoded value of its encoding. It's never more than half a step.

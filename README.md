@@ -1,6 +1,6 @@
 # Telemetry Field Scale Fitter
 
-An HTTP service for firmware teams who pack telemetry into small packets. Upload a field's sample history and name a bit width. It searches in the background for the scale and offset with the least worst-case error, where
+An HTTP service for firmware teams who pack telemetry into small packets. Upload a field's sample history, declare its range if you know it, and name a bit width. It searches in the background for the scale and offset with the least worst-case error, where
 
     code    = round((sample - offset) / scale)    // from 0 to 2^width - 1, with no clamping
     decoded = offset + code * scale
@@ -26,8 +26,18 @@ A search of a million samples needs about 65 MB more while it runs, and each cor
 
 The last line prints:
 
-    field,width,status,scale,offset,worst_error,optimal,error_lower_bound
-    volts,2,done,9.9,0.1,0.1,true,0.1
+    field,width,status,scale,offset,worst_error,optimal,error_lower_bound,range_min,range_max
+    volts,2,done,9.9,0.1,0.1,true,0.1,,
+
+With that fit, a reading of 35 would overflow. If the sensor can give anything from 0 to 36, say so:
+
+    call -X PUT $team/fields/volts/range --json '{"min": "0", "max": "36"}'
+    sleep 1
+    call $team/fits.csv
+
+The field's row is now:
+
+    volts,2,done,10.525,-0.837499999999999999999,1.037500000000000000001,true,1.037500000000000000001,0,36
 
 ## Routes
 
@@ -40,7 +50,8 @@ The last line prints:
 | `POST /teams/TEAM/members` | Joins the team, given that `{"code"}` |
 | `GET /teams/TEAM/members`, `DELETE /teams/TEAM/members/ID` | List the members, or remove one |
 | `POST /teams/TEAM/fields/NAME/samples` | Adds the form file `samples` to the field's history, and returns the field with a count of the readings that were `rounded`. Its fits are searched for again |
-| `GET /teams/TEAM/fields` | Lists the fields, each with its sample count, range and fits |
+| `PUT` or `DELETE /teams/TEAM/fields/NAME/range` | Sets the field's range from `{"min", "max"}` and returns the field, or removes its range. Its fits are searched for again |
+| `GET /teams/TEAM/fields` | Lists the fields, each with its sample count, its lowest and highest samples as `min` and `max`, its `range` if it has one, and its fits |
 | `GET` or `DELETE /teams/TEAM/fields/NAME` | Shows or deletes one field |
 | `POST /teams/TEAM/fields/NAME/fits` | Asks for a fit at `{"width"}`, from 1 to 32. It gives 202 while the fit is `waiting`, and 200 once it's `done` |
 | `GET` or `DELETE /teams/TEAM/fields/NAME/fits/WIDTH` | Shows or deletes one fit |
@@ -48,29 +59,38 @@ The last line prints:
 
 A file has one number on each line, such as `3.3` or `-1.2e-05`, and no header. A field's name has up to 100 letters, digits, `_`, `-` and `.`, and begins with a letter or `_`.
 
-A reading of up to 21 places is stored exactly. Any other is stored as the nearest number of 21 places, and a tie goes to the one whose last digit is even. The reply's `rounded` says how many of that file's readings were stored as a different value. **The stored sample is the rounded one.** A field's `min` and `max`, and all that a fit says, are about stored samples, and a reading as it was written may be up to 5e-22 from its sample. A reading that has more than 15 digits before the point once it's rounded refuses the whole file, with its line number.
+A reading of up to 21 places is stored exactly. Any other is stored as the nearest number of 21 places, and a tie goes to the one whose last digit is even. The reply's `rounded` says how many of that file's readings were stored as a different value. **The stored sample is the rounded one.** A field's `min` and `max`, and a fit's errors, are about stored samples, and a reading as it was written may be up to 5e-22 from its sample. A reading that has more than 15 digits before the point once it's rounded refuses the whole file, with its line number.
 
 An upload may have 48 MiB, counting the form around its file, and a field 1,000,000 samples. A team may have 1,000 fields, 20,000,000 samples and 200 members, and an account may make 10 teams.
 
-An upload withdraws the field's fits, and a search that's under way begins again. So the promise that a fit gets done holds once uploads to its field pause.
+An upload or a change of range withdraws the field's fits, and a search that's under way begins again. So the promise that a fit gets done holds once those pause. Setting the same range again withdraws nothing.
 
 If you send an `idempotency-key`, give each upload a key of its own. A key that has been used gets 409 `already_done`, even with another file or field, so that reply doesn't show that this file was stored.
 
+## Ranges
+
+A fit *holds* a range if every value in it, ends included, encodes to an integer from 0 to 2^width - 1, whichever way firmware rounds a tie. Of the fits that hold a field's range, you get the one with the least worst error over the stored samples. Samples outside the range are still accepted, and fits hold them too.
+
+The ends aren't samples, so they don't count in `worst_error`. **A reading in the range that isn't in the history may be off by half a step,** even if `worst_error` is 0.
+
+Each end is a string, written as a reading is. It's never rounded, so one with more than 21 places gets 400, as does a `min` that isn't below `max`.
+
 ## Reading a fit
 
-- **The numbers are exact decimals** of up to 21 places, which JSON sends as strings. Keep every digit: a best fit often leaves a sample close to the edge of the first or last code, so rounding the scale, as a spreadsheet or a 32-bit float does, can push it over. Nor does a fit leave room for readings outside the history.
-- **`optimal` is true** if no scale and offset of up to 21 places has a smaller error. A search stops after a fixed amount of work, which takes 3 to 25 seconds. If it hasn't ruled everything out by then, `optimal` is false, and the least possible error is between `error_lower_bound` and `worst_error`.
-- **Readings on a grid,** such as a converter's, usually get an optimal fit within seconds, even if there are a million, and at once if the width can hold them exactly. Two kinds can get a far larger error than they need to, with `optimal` false: a few readings on a very fine grid, such as 100 at 32 bits, and tens of thousands on a grid that's slightly bent, logged to every digit.
+- **The numbers are exact decimals** of up to 21 places, which JSON sends as strings. Keep every digit: a best fit often leaves a sample close to the edge of the first or last code, so rounding the scale, as a spreadsheet or a 32-bit float does, can push it over. Nor does a fit leave room for readings outside the history and the field's range.
+- **`optimal` is true** if no scale and offset of up to 21 places that holds the field's range has a smaller error. A search stops after a fixed amount of work, which takes 3 to 25 seconds, or up to half as long again with a range. If it hasn't ruled everything out by then, `optimal` is false, and the least possible error is between `error_lower_bound` and `worst_error`.
+- **Readings on a grid,** such as a converter's, usually get an optimal fit within seconds, even if there are a million, and at once if the width can hold them exactly. With a range, the grid's own step has to be able to hold it. Two kinds can get a far larger error than they need to, with `optimal` false: a few readings on a very fine grid, such as 100 at 32 bits, and tens of thousands on a grid that's slightly bent, logged to every digit.
 - **For noise** with no grid to it, a search finishes for about 1,000 samples at 16 bits, or 10,000 at 8. Longer histories of noise came within 1% of the least possible error at up to 16 bits. Toward 32 bits, the lower bound may say very little.
 
 ## What's proved, and what isn't
 
-**Proved of the fitter,** for every width and every history of 1 to 2^30 samples (src/fit.stet):
+**Proved of the fitter,** for every width, every history of 1 to 2^30 samples, and any range or none (src/fit.stet):
 - It always returns a fit. It never panics, overflows or runs forever, though it could run out of memory.
 - Each sample that it was given encodes to an integer from 0 to 2^width - 1, and no other integer decodes closer to it.
+- Every value of up to 21 places in the range that it was given encodes to such an integer too, whichever way a tie is rounded.
 - The worst error equals the largest difference between a sample and its decoded value, and is less than half a step. So no sample lies halfway between two steps.
-- No scale and offset of up to 21 places has a worst error under the lower bound, or beats a fit that's called optimal. That holds even if the search runs out of work.
-- If the width can hold the samples exactly, the error is 0. Otherwise it's no more than if the range were cut into 2^width equal parts, give or take 10^-21.
+- No scale and offset of up to 21 places that holds the range has a worst error under the lower bound, or beats a fit that's called optimal. That holds even if the search runs out of work.
+- If some fit that holds the range has no error, the error is 0. Otherwise it's no more than if all that it must hold were cut into 2^width equal parts, give or take 10^-21.
 
 Those proofs stop at the fitter's own input and answer. They don't say how long it takes, how often a fit is optimal, or how close the lower bound is.
 
@@ -81,9 +101,9 @@ Those proofs stop at the fitter's own input and answer. They don't say how long 
 
 **Proved of every route and job,** and also checked at every write (src/state.stet):
 - Only a team's members change its data. The exceptions are work that has no caller, which can only finish a waiting fit, and someone who joins by using up an invitation.
-- A change to a field's samples withdraws its fits.
+- A change to a field's samples or its range withdraws its fits.
 
-It's also proved that a search's answer is only recorded for the revision of the history that it names.
+It's also proved that a search's answer is only recorded for the revision of the field that it names.
 
 **Proved of each GET under /teams** (src/privacy.stet): its reply or refusal is the same whatever the teams that you aren't in hold, and whether or not they exist. That trusts sign-in, and each handler to pass on its real caller. It leaves out timing, the replies to writes, and looking up the names in a list of members.
 
@@ -91,13 +111,14 @@ The proofs about stored data assume that Stet's store works as its authors say.
 
 **Checked at every write,** which saves nothing if the check fails:
 - A fit is measured against every stored sample of its field as it's saved. None may need clamping, and the largest error has to be the one that's reported, and under half a step.
+- Each of a field's fits holds the range that the field has.
 - A field's count, lowest and highest are those of its stored samples. A stored sample never changes, and is only deleted with its field.
 - The limits on fields, samples and teams.
 
 **Only tested:**
 - Splitting a line into its sign, digits and exponent, applying the sign, reading an exponent past 2^60, and adding up `rounded`.
-- Printing numbers exactly, storing all that was uploaded, and giving a search the field's whole history. The check above doesn't work out `optimal` or `error_lower_bound` again, so they're only right if the search was given all of the samples.
-- That searches of a real size finish with `optimal` true, that their work on a grid stays in proportion to the history, and which fit wins a tie.
-- That uploads and waiting fits survive crashes and disk faults, and that a search that's stopped is tried again.
+- Printing numbers exactly, storing all that was uploaded, reading a range's ends, and giving a search the field's whole history and current range. The check above doesn't work out `optimal` or `error_lower_bound` again, so they're only right if the search was given those.
+- That searches of a real size finish with `optimal` true, that their work on a grid stays in proportion to the history, which fit wins a tie, including the smallest scale for samples that share one code, and that a range between the lowest and highest samples changes nothing.
+- That uploads, ranges and waiting fits survive crashes and disk faults, and that a search that's stopped is tried again.
 - That teams take fair turns, with up to 15 workers or 80 busy teams in simulation, and up to 3 workers on the built server.
 - That an invitation needs its code and expires, that the reply to a write gives nothing away about another team, and that valid requests are accepted.
