@@ -1,7 +1,7 @@
 # Notes
 
 ## Open question
-- Should a converter's log always get an optimal fit, if its own step can hold the range? The ticket for ranges says so, but it also keeps the fixed amount of work, and the fits that a field gets with no range. A few readings on a very fine grid can use up that work, with a range as without: 8 readings of a 24-bit converter, logged to 15 places, do at width 32. For now the fixed amount of work wins, and such a fit has `optimal` false.
+- What should a row show when rounding to `digits` would make a sample or a value in the range overflow? The ticket rounds every row, but rules 1 and 7 outrank it. A field whose only sample is 1234 has scale 1 and offset 1234, and at width 2, an offset of 1200 can't reach it. For now such a row gets the fewest further digits that don't overflow, and no column marks it.
 
 ## Rules that must always hold
 1. With the scale and offset that I'm given, every stored sample encodes to an integer from 0 to 2^width - 1, without clamping. The width is from 1 to 32.
@@ -27,13 +27,16 @@
 - A range outlasts uploads and restarts, and is deleted with its field.
 - Samples outside the range are accepted, and fits hold them too. A range that lies between the lowest and highest samples gives the same fits as none.
 - A scale is any positive decimal, and not only a power of two.
-- A search has a fixed amount of work. If that runs out, it returns the best fit that it found, says that it may not be the best, and gives an error that no fit can get below. That goes for the two kinds of grid that README.md names, too.
-- A fit's error is never more than if all that it must hold were cut into 2^width equal parts, give or take 1e-21.
+- A search has a fixed amount of work. If that runs out, it returns the best fit that it found, says that it may not be the best, and gives an error that no fit can get below. That goes for a converter's log too, with a range or without.
+- A fit's error is never more than if all that it must hold were cut into 2^width equal parts, give or take 1e-21. A row that `digits` has rounded may be further off.
 - An upload withdraws the field's fits, and they're searched for again. So does setting, changing or removing its range, but not setting the same values again, however they're spelled. A search that's under way begins again too.
 - A field has one fit for each width. Asking again starts no new search, and the same history and range always get the same fit.
 - If several fits have no error, the one with the largest scale is chosen, with the highest offset that holds the samples and the range. Other ties go to the fit that's found first.
 - But a fit that gives all of the samples one code has the smallest scale that does so with that error and holds the range, and then the highest offset. With no range, equal samples get a scale of 1.
-- No stored sample lies exactly halfway between two steps, so it doesn't matter which way firmware rounds a tie.
+- No stored sample lies exactly halfway between two steps, so it doesn't matter which way firmware rounds a tie. In a row that `digits` has rounded, one may, but only where the width has both codes.
+- With `digits`, a row's scale and offset are rounded to that many significant digits, and a tie goes to the even digit. If they wouldn't then hold every sample and the range, whichever way firmware rounds a tie, both are rounded from the stored fit to the fewest further digits that do.
+- A row's `worst_error` and `optimal` are about the scale and offset in that row (rules 2 and 3), so `digits` can change them. It doesn't change `error_lower_bound`.
+- An empty `digits=` gets 400, though an empty `width=` means every width.
 - Teams take turns with the workers, and a team that's alone can use them all, but a search that has begun isn't interrupted. So a team may wait for one search of each other team that has some waiting.
 - Turns are exact while the busy teams times the workers is at most 512. Past that, a team still gets its turn, but may wait for several searches of some of the others.
 - An upload that repeats an `idempotency-key` adds nothing, and gets 409 `already_done`, even if it has another file or is for another field.
