@@ -132,6 +132,26 @@ fn nearest_sample(whole: [u8], fraction: [u8], exponent: Int) -> Reading {
   Reading { sample, is_rounded: tenths > 0 or has_more }
 }
 
+// Rounds a number to its first `digits` significant digits. A tie goes to the even digit.
+pub fn round_to_digits(units: i128, digits: Int) -> i128 {
+  require units.abs() <= 4 * sample_limit and digits >= 1
+
+  var place: i128 = 1
+  for _ in digits..count_digits(units) { place *= 10 }
+
+  (units.div_round(place, :half_even) else never) * place
+}
+
+fn count_digits(units: i128) -> Int {
+  var count = 0, rest = units
+  while rest != 0 {
+    rest /= 10
+    count += 1
+  }
+
+  count
+}
+
 // Writes a number in full, with no exponent and no trailing zeros.
 pub fn text_of(units: i128) -> Text {
   sign = if units < 0 { "-" } else { "" }

@@ -148,3 +148,30 @@ test "a number between two samples goes to the nearer, wherever its point is put
 test "no text causes a panic" (text: List<u8>) {
   _ = read_sample(text).sample catch _ { 0 }
 }
+
+fn shorten(text: Str, digits: Int) -> Text { text_of(round_to_digits(read_exact(text), digits)) }
+
+test "significant digits are counted from the first that isn't 0" {
+  expect shorten("0.651324011517192272727", 4) == "0.6513"
+  expect shorten("-39.706203261085414045431", 17) == "-39.706203261085414"
+  expect shorten("2666.666", 2) == "2700"
+  expect shorten("-0.007666", 2) == "-0.0077"
+  expect shorten("0.000000000000000000016", 1) == "0.00000000000000000002"
+}
+
+test "a number that's short enough is unchanged" {
+  text = each("0", "-40", "0.5", "100000000000000", "0.000000000000000000001")
+  expect shorten(text, each(1, 17)) == text
+}
+
+test "a tie goes to the even digit, and every later digit counts" {
+  sign = each("", "-")
+  expect shorten(sign + each("2.35", "2.45", "2.449999999999999999999"), 2) == "{sign}2.4"
+  expect shorten(sign + "2.450000000000000000001", 2) == "{sign}2.5"
+}
+
+test "rounding can carry into a new digit" {
+  expect shorten("9.95", 2) == "10"
+  expect shorten("-999999999999999.999999999999999999999", 17) == "-1000000000000000"
+  expect round_to_digits(4 * sample_limit - 1, each(1, 36)) == 4 * sample_limit
+}
