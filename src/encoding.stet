@@ -60,7 +60,12 @@ pub fn Encoding.holds(self, range: Range) -> Bool {
   claim never panics
   claim result == holds_range(self, range)
 
-  @offset - reach(@scale) <= range.low and @encode(range.high) <= largest_code(@width)
+  @holds_from(range.low, range.high)
+}
+
+// Like `holds`, for ends that may be equal.
+pub fn Encoding.holds_from(self, low: Sample, high: Sample) -> Bool {
+  @offset - reach(@scale) <= low and @encode(high) <= largest_code(@width)
 }
 
 // Moves the offset by whole steps, which changes no sample's error, to the highest place that holds
