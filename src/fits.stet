@@ -9,9 +9,10 @@ import server/verbs { Verbs }
 import ./access
 import ./encoding { Width }
 import ./field { Field, Progress }
-import ./numbers
+import ./numbers { Sample }
 import ./range { Range }
 import ./searches { Wanted }
+import ./shortening { Digits }
 import ./state { database, State }
 
 pub fn add_routes(edit router: http.Router<Text>) {
@@ -97,15 +98,22 @@ fn delete(
   })
 }
 
-data SheetFilter is http.Query { width: Width? }
+// `digits` is `some(none)` if it's sent empty.
+data SheetQuery is http.Query { width: Width?, digits: Digits?? }
 
 const columns: List<Text> = [
   "field", "width", "status", "scale", "offset", "worst_error", "optimal", "error_lower_bound",
   "range_min", "range_max",
 ]
 
-fn download(caller: SignedIn<Text>, request: Request, team: Str, filter: SheetFilter) -> Response {
-  database.read(request, state => download_reply(state, caller, team, filter.width))
+fn download(caller: SignedIn<Text>, request: Request, team: Str, query: SheetQuery) -> Response {
+  digits = if query.digits is some(sent) {
+    some(error.check_field("digits", sent, "must be 1 to 17"))
+  } else {
+    none
+  }
+
+  database.read(request, state => download_reply(state, caller, team, query.width, digits))
 }
 
 pub fn download_reply(
@@ -113,8 +121,28 @@ pub fn download_reply(
   caller: SignedIn<Text>,
   team: Str,
   only_width: Width?,
+  digits: Digits?,
 ) -> Response {
-  sheet_of(access.viewer_for(state, caller, team).fields(state), only_width)
+  viewer = access.viewer_for(state, caller, team)
+  fields = viewer.fields(state)
+  wanted = digits else return sheet_of(fields, only_width)
+  short_fields = fields.map(((name, field)) => {
+    (name, shortened(field, viewer.samples(state, name), only_width, wanted))
+  })
+
+  sheet_of(short_fields, only_width)
+}
+
+// Each fit takes a pass over the samples, so those that the sheet leaves out are skipped.
+fn shortened(field: Field, samples: [Sample], only_width: Width?, digits: Digits) -> Field {
+  var short = copy field
+  for width, progress in field.fits {
+    if progress is :done(full) and (only_width is none or only_width == width) {
+      short.fits[width] = :done(shortening.shorten(full, digits, field, samples))
+    }
+  }
+
+  short
 }
 
 // A fit that's waiting has a row with no numbers, so that a field can't go missing unnoticed.

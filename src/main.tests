@@ -521,6 +521,150 @@ test "the sheet has each of the team's fits, with every digit" with scenarios {
   })
 }
 
+// Makes a field with a range, and waits for its fit.
+fn add_fitted(client: TestClient, field: Str, samples: Str, low: Str, high: Str, width: Int) {
+  expect upload(client, field, samples).status() == 201
+  expect set_range(client, field, low, high).status() == 200
+  _ = ask(client, field, width)
+  _ = fitted(client, field, width)
+}
+
+// Returns the sheet's lines, without its header.
+fn rows(client: TestClient, team: Str, query: Str) -> List<Text> {
+  sheet = client.get("{team}/fits.csv{query}")
+  expect sheet.status() == 200
+  lines = sheet.body.lines()
+  expect lines[0] == client.get("{team}/fits.csv").body.lines()[0]
+  lines[1..].map(line => "{line}")
+}
+
+test "digits shortens the sheet, and changes nothing that's stored" with scenarios {
+  with_server(() => {
+    ann = sign_up("ann")
+    team = make_team(ann)
+    level = "{team}/fields/level"
+    add_fitted(ann, level, "4.9 5.1", "1", "9", width: 2)
+    add_fitted(ann, "{team}/fields/temp", "20 20.5 21 22", "-40", "125", width: 9)
+    stored = stored_rows()
+
+    temp_row = "temp,9,done,0.5,-40,0,true,0,-40,125"
+    expect rows(ann, team, "?digits=1") == ["level,2,done,3,2,0.1,true,0.1,1,9", temp_row]
+    expect rows(ann, team, "?digits=17")[1] == temp_row
+    expect rows(ann, team, "?digits=3") == ["level,2,done,2.67,2.33,0.1,true,0.1,1,9", temp_row]
+    expect rows(ann, team, "?width=2&digits=3") == ["level,2,done,2.67,2.33,0.1,true,0.1,1,9"]
+
+    expect stored_rows() == stored
+    expect ann.get("{level}/fits/2").text_at("status") == "done"
+    expect fitted(ann, level, 2) == "2.666666666666666666667 2.333333333333333333333 0.1"
+    expect rows(ann, team, "")
+      == ["level,2,done,2.666666666666666666667,2.333333333333333333333,0.1,true,0.1,1,9", temp_row]
+  })
+}
+
+test "digits rounds only scales and offsets, and writes them as plain decimals" with scenarios {
+  with_server(() => {
+    ann = sign_up("ann")
+    team = make_team(ann)
+    (low, high) = ("1.475000000000000000001", "8.524999999999999999999")
+    add_fitted(ann, "{team}/fields/a", "5000", "1000", "9000", width: 2)
+    add_fitted(ann, "{team}/fields/b", "-0.005", "-0.009", "-0.001", width: 2)
+    add_fitted(ann, "{team}/fields/c", "5", "2.0001", "7.9999", width: 2)
+    add_fitted(ann, "{team}/fields/d", "4.9 5.1", low, high, width: 2)
+    add_fitted(ann, "{team}/fields/e", "0 1.2345", "0", "1", width: 2)
+    expect fitted(ann, "{team}/fields/c", 2) == "1.999933333333333333334 3.000066666666666666666 0"
+    expect fitted(ann, "{team}/fields/d", 2) == "2.35 2.65 0.1"
+
+    expect rows(ann, team, "?digits=3")[2] == "c,2,done,2,3,0,true,0,2.0001,7.9999"
+    expect rows(ann, team, "?digits=2") == [
+      "a,2,done,2700,2300,0,true,0,1000,9000",
+      "b,2,done,0.0027,-0.0077,0,true,0,-0.009,-0.001",
+      "c,2,done,2,3,0,true,0,2.0001,7.9999",
+      "d,2,done,2.4,2.6,0.1,true,0.1,{low},{high}",
+      "e,2,done,1.2,0,0.0345,false,0,0,1",
+    ]
+  })
+}
+
+test "a shortened row holds its samples and its range, and tells its own error" with scenarios {
+  with_server(() => {
+    ann = sign_up("ann")
+    team = make_team(ann)
+    add_fitted(ann, "{team}/fields/level", "5", "1.6", "8.4", width: 2)
+
+    // The sample that's furthest off is in the second batch, and isn't the lowest or the highest.
+    ticks = "{team}/fields/ticks"
+    _ = upload(ann, ticks, "0 ".repeat(state.batch_size) + "3.1 4.65")
+    _ = ask(ann, ticks, 2)
+    expect fitted(ann, ticks, 2) == "1.55 0 0"
+    _ = upload(ann, "{team}/fields/year", "1234")
+    _ = ask(ann, "{team}/fields/year", 2)
+    expect fitted(ann, "{team}/fields/year", 2) == "1 1234 0"
+
+    expect rows(ann, team, "?digits=1&width=2") == [
+      "level,2,done,2.3,2.7,0,true,0,1.6,8.4",
+      "ticks,2,done,2,0,0.9,false,0,,",
+      "year,2,done,1,1234,0,true,0,,",
+    ]
+  })
+}
+
+test "digits leaves a waiting row as it is" with scenarios {
+  with_server(() => {
+    ann = sign_up("ann")
+    team = make_team(ann)
+    noise = "{team}/fields/noise"
+    _ = upload(ann, noise, "0.3 -0.7")
+    _ = set_range(ann, noise, "-8.125", "8.125")
+
+    set_disk_fault(:slow(1s))  // The fit waits until its answer has been saved.
+    _ = ask(ann, noise, 16)
+    expect rows(ann, team, "?digits=2") == ["noise,16,waiting,,,,,,-8.125,8.125"]
+  })
+}
+
+test "a shortened row is for one history, while a colleague uploads" with scenarios {
+  with_server(() => {
+    (ann, bo) = (sign_up("ann"), sign_up("bo"))
+    team = make_team(ann)
+    _ = add_member(ann, team, bo)
+    volts = "{team}/fields/volts"
+    _ = upload(ann, volts, "0 1.1")
+    _ = ask(ann, volts, 2)
+    expect fitted(ann, volts, 2) == "1.1 0 0"
+
+    set_disk_fault(:slow(10ms))
+    (_, seen) = tasks.all(
+      () => upload(bo, volts, "2.2"),
+      () => List.filled_by(20, _ => {
+        _ = tasks.sleep(5ms)
+        rows(ann, team, "?digits=1").join("")
+      }),
+    )
+
+    var versions = seen
+    versions.dedup()
+    expect versions == [
+      "volts,2,done,1,0,0.1,false,0,,",
+      "volts,2,waiting,,,,,,,",
+      "volts,2,done,1,0,0.2,false,0,,",
+    ]
+  })
+}
+
+test "digits has to be from 1 to 17, and is no way into another team" with scenarios {
+  with_server(() => {
+    (ann, bo) = (sign_up("ann"), sign_up("bo"))
+    team = make_team(ann)
+    for digits in ["0", "18", "-1", "2.5", "few", "", "99999999999999999999"] {
+      expect ann.get("{team}/fits.csv?digits={digits}").status() == 400
+    }
+
+    expect rows(ann, team, "?width=&digits=3").is_empty()
+    expect bo.get("{team}/fits.csv?digits=3").status() == 404
+    expect anonymous().get("{team}/fits.csv?digits=3").status() == 401
+  })
+}
+
 test "an old session needs the password to delete the account" with scenarios {
   with_server(() => {
     ann = sign_up("ann")

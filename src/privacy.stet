@@ -8,6 +8,7 @@ import ./access
 import ./encoding { Width }
 import ./fields
 import ./fits
+import ./shortening { Digits }
 import ./state { State }
 import ./teams
 
@@ -104,13 +105,14 @@ pub fn sheet_is_private(
   caller: SignedIn<Text>,
   team: Text,
   width: Width?,
+  digits: Digits?,
 ) -> ProofOnly<Bool> fails nothing {
   proved require agree_for(caller.id, one, other)
   claim result
 
   compare_fields(one, other, caller, team)
-  first = outcome(() => fits.download_reply(one, caller, team, width))
-  second = outcome(() => fits.download_reply(other, caller, team, width))
+  first = outcome(() => fits.download_reply(one, caller, team, width, digits))
+  second = outcome(() => fits.download_reply(other, caller, team, width, digits))
   proof_only(identical(first, second))
 }
 
