@@ -1,4 +1,5 @@
 """What the scripts share: starting the built server, calling it, and checking a fit."""
+import csv
 import json
 import os
 import subprocess
@@ -32,6 +33,8 @@ class Team:
             reply = urllib.request.urlopen(request, timeout=60)
         except urllib.error.HTTPError as refusal:
             reply = refusal
+        if reply.headers.get_content_type() == "text/csv":
+            return reply.status, list(csv.DictReader(reply.read().decode().splitlines()))
         return reply.status, json.loads(reply.read() or "null")
 
     def post(self, path, value):
@@ -61,6 +64,11 @@ class Team:
             assert time.monotonic() < deadline, f"{field} got no fit"
             time.sleep(0.05)
         return fit
+
+    def sheet(self, query=""):
+        status, rows = self.call("GET", "/fits.csv" + query)
+        assert status == 200, (status, rows)
+        return rows
 
     def count_done(self):
         fields = self.call("GET", "/fields")[1]["fields"]
