@@ -6,7 +6,7 @@ import server/private_rows { Private, Reader }
 import server/saved_state { Tx }
 import ./field { Field }
 import ./numbers { Sample }
-import ./state { State, Team }
+import ./state { batch_size, State, Team }
 
 // The right to read one team's rows. It can't be saved, so each read or change makes its own.
 pub check Viewer { reader: Reader }
@@ -57,10 +57,22 @@ pub fn Viewer.batch(self, state: State, name: Str, position: Int) -> List<Sample
   @open(try state.batches.get((@team_id(), name, position)))
 }
 
-// Returns a field's whole history.
-pub fn Viewer.samples(self, state: State, name: Str) -> List<Sample> {
+// Returns the whole history of `field`, which has that name.
+pub fn Viewer.samples(self, state: State, name: Str, field: Field) -> List<Sample> {
+  claim result == @first_batches(state, name, field.sample_count.ceil_div(batch_size))
+
   var samples = List<Sample>()
-  for row in state.batches.all().under((@team_id(), name)) { samples.append(@open(row.value())) }
+  for position in 0..field.sample_count.ceil_div(batch_size) {
+    invariant samples == @first_batches(state, name, position)
+
+    samples.append(@batch(state, name, position) else panic("a field counts its stored samples"))
+  }
 
   samples
+}
+
+pub spec fn Viewer.first_batches(self, state: State, name: Str, count: Int) -> [Sample] {
+  if count <= 0 or count > Int.max_value() { return [] }
+  @first_batches(state, name, count - 1)
+    + (state.batches.row((@team_id(), name, count - 1))?.read(@reader) else [])
 }

@@ -36,6 +36,12 @@ pub spec fn nearest_code_below(encoding: Encoding, value: Int) -> Int {
   (2 * (value - encoding.offset) + encoding.scale - 1).floor_div(2 * encoding.scale)
 }
 
+// Whether the value gets a code that the width has, whichever way a tie is rounded.
+pub spec fn holds_value(encoding: Encoding, value: Int) -> Bool {
+  0 <= nearest_code(encoding, value) <= (1 << encoding.width) - 1
+    and 0 <= nearest_code_below(encoding, value) <= (1 << encoding.width) - 1
+}
+
 // Whether every value in the range gets a code that the width has, whichever way a tie is rounded.
 pub spec fn holds_range(encoding: Encoding, range: Range) -> Bool {
   every value in range.low..=range.high {
@@ -65,6 +71,14 @@ pub fn Encoding.holds(self, range: Range) -> Bool {
 
 // Like `holds`, for ends that may be equal.
 pub fn Encoding.holds_from(self, low: Sample, high: Sample) -> Bool {
+  claim if low <= high {
+    result == (holds_value(self, low) and holds_value(self, high))
+  }
+
+  claim if low <= high {
+    result == every value in low..=high { holds_value(self, value) }
+  }
+
   @offset - reach(@scale) <= low and @encode(high) <= largest_code(@width)
 }
 

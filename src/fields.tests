@@ -9,7 +9,8 @@ test "however uploads are cut, the history is kept in order and in full batches"
     samples: List<Sample> = List.filled_by(size, at => Sample(history.size + at))
     append_samples(edit state, viewer, "volts", history.size, samples)
     history.extend(samples)
-    expect viewer.samples(state, "volts") == history
+    field = Field { revision: "", sample_count: history.size, low: 0, high: 0 }
+    expect viewer.samples(state, "volts", field) == history
     expect state.batches.size() == history.size.ceil_div(batch_size)
   }
 }

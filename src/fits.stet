@@ -127,7 +127,7 @@ pub fn download_reply(
   fields = viewer.fields(state)
   wanted = digits else return sheet_of(fields, only_width)
   short_fields = fields.map(((name, field)) => {
-    (name, shortened(field, viewer.samples(state, name), only_width, wanted))
+    (name, shortened(field, viewer.samples(state, name, field), only_width, wanted))
   })
 
   sheet_of(short_fields, only_width)

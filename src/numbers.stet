@@ -132,19 +132,38 @@ fn nearest_sample(whole: [u8], fraction: [u8], exponent: Int) -> Reading {
   Reading { sample, is_rounded: tenths > 0 or has_more }
 }
 
+spec fn digit_count(size: Int) -> Int {
+  claim result >= 0 and size < ten_to(result) and (size <= 0 or ten_to(result - 1) <= size)
+
+  if size <= 0 { 0 } else { 1 + digit_count(size / 10) }
+}
+
 // Rounds a number to its first `digits` significant digits. A tie goes to the even digit.
 pub fn round_to_digits(units: i128, digits: Int) -> i128 {
   require units.abs() <= 4 * sample_limit and digits >= 1
 
-  var place: i128 = 1
-  for _ in digits..count_digits(units) { place *= 10 }
+  // `place` is what the last digit that's kept counts.
+  spec place = ten_to(digit_count(units.abs()) - digits)
+  claim result % place == 0 and is_nearest(result / place, units, place)
 
-  (units.div_round(place, :half_even) else never) * place
+  var unit: i128 = 1
+  for kept in digits..count_digits(units) {
+    invariant unit == ten_to(kept - digits)
+
+    unit *= 10
+  }
+
+  (units.div_round(unit, :half_even) else never) * unit
 }
 
 fn count_digits(units: i128) -> Int {
-  var count = 0, rest = units
+  proved require units.abs() <= 4 * sample_limit
+  claim result == digit_count(units.abs())
+
+  var count = 0, rest = units.abs()
   while rest != 0 {
+    invariant rest >= 0 and count + digit_count(rest) == digit_count(units.abs())
+
     rest /= 10
     count += 1
   }

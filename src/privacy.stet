@@ -32,6 +32,18 @@ spec fn agree_for(user_id: Text, one: State, other: State) -> Bool {
   }
 }
 
+// Likewise for their samples, which only a shortened sheet reads.
+spec fn samples_agree_for(user_id: Text, one: State, other: State) -> Bool {
+  every team_id: Text, name: Text, position: Int {
+    if is_in(one, team_id, user_id) {
+      identical(
+        one.batches.row((team_id, name, position)),
+        other.batches.row((team_id, name, position)),
+      )
+    }
+  }
+}
+
 // A refusal could give something away too, so those are compared as well.
 type Outcome<T> = replied(T) | refused(error.Error)
 
@@ -108,9 +120,11 @@ pub fn sheet_is_private(
   digits: Digits?,
 ) -> ProofOnly<Bool> fails nothing {
   proved require agree_for(caller.id, one, other)
+  proved require digits is none or samples_agree_for(caller.id, one, other)
   claim result
 
   compare_fields(one, other, caller, team)
+  if digits is not none { compare_samples(one, other, caller, team) }
   first = outcome(() => fits.download_reply(one, caller, team, width, digits))
   second = outcome(() => fits.download_reply(other, caller, team, width, digits))
   proof_only(identical(first, second))
@@ -146,4 +160,34 @@ inline fn compare_fields(one: State, other: State, caller: SignedIn<Text>, team:
   proof same_members_sorted(keys, other_keys, (a, b) => a < b)
   (listed, other_listed) = (viewer.fields(one), viewer.fields(other))
   prove listed.size == other_listed.size
+}
+
+// Likewise, a member is given the same samples for each field.
+inline fn compare_samples(one: State, other: State, caller: SignedIn<Text>, team: Text) {
+  proved require samples_agree_for(caller.id, one, other)
+  claim if access.viewer_for(one, caller, team) returns member {
+    every name: Text, count: Int {
+      member.first_batches(one, name, count) == member.first_batches(other, name, count)
+    }
+  }
+
+  viewer = access.viewer_for(one, caller, team) catch _ { return }
+  prove every name: Text, count: Int {
+    viewer.first_batches(one, name, count) == viewer.first_batches(other, name, count)
+  } by {
+    same_samples(one, other, viewer, name, count)
+  }
+}
+
+proof fn same_samples(one: State, other: State, viewer: access.Viewer, name: Text, count: Int) {
+  require every position: Int {
+    identical(
+      one.batches.row((viewer.team_id(), name, position)),
+      other.batches.row((viewer.team_id(), name, position)),
+    )
+  }
+
+  claim viewer.first_batches(one, name, count) == viewer.first_batches(other, name, count)
+
+  if count > 0 { same_samples(one, other, viewer, name, count - 1) }
 }

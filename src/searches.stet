@@ -83,7 +83,7 @@ fn search(wanted: Wanted) -> Answer? {
     viewer = access.searcher_for(wanted.team_id)
     field = try viewer.field(state, wanted.field_name)
     if not field.is_waiting(wanted.width) { return none }
-    (field.revision, field.range, Frozen.of(viewer.samples(state, wanted.field_name)))
+    (field.revision, field.range, Frozen.of(viewer.samples(state, wanted.field_name, field)))
   })
 
   found = cores.compute(() => fit.best_fit(samples, wanted.width, range))

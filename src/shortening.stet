@@ -1,19 +1,57 @@
 // Rounds a fit's scale and offset for people to read. What's left is another fit, which may
 // overflow and has an error of its own.
-import ./encoding { Encoding }
+import ./encoding { Encoding, Width, holds_range, holds_value, is_worst_error }
 import ./field { Field }
 import ./fit { Fit }
 import ./numbers { Sample, round_to_digits }
+import ./rival { is_lower_bound }
+import ./search
 
 pub type Digits = Int where 1 <= it <= 17
 
 // No scale or offset has more significant digits than this.
 const all_digits = 37
 
+spec fn has_ends_of(field: Field, samples: [Sample]) -> Bool {
+  samples.has(field.low)
+    and samples.has(field.high)
+    and every sample in samples { field.low <= sample <= field.high }
+}
+
+// Whether no sample and no value in the range overflows, whichever way a tie is rounded.
+spec fn is_safe(encoding: Encoding, field: Field, samples: [Sample]) -> Bool {
+  (every sample in samples { holds_value(encoding, sample) })
+    and (if field.range is some(range) { holds_range(encoding, range) } else { true })
+}
+
+// Whether all that a row of the sheet says of this fit is true.
+spec fn is_true(fit: Fit, field: Field, samples: [Sample]) -> Bool {
+  largest_code = (1 << fit.encoding.width) - 1
+  is_safe(fit.encoding, field, samples)
+    and is_worst_error(fit.encoding, samples, fit.worst_error)
+    and 2 * fit.worst_error <= fit.encoding.scale
+    and is_lower_bound(fit.lower_bound, samples, field.range, largest_code)
+}
+
 // Returns one of a field's fits with `digits` significant digits, or as few more as it takes not to
 // overflow. `samples` is the field's whole history.
 pub fn shorten(full: Fit, digits: Digits, field: Field, samples: [Sample]) -> Fit {
   require not samples.is_empty()
+  claim result.encoding.width == full.encoding.width and result.lower_bound == full.lower_bound
+  claim if has_ends_of(field, samples) and is_true(full, field, samples) {
+    is_true(result, field, samples)
+  }
+
+  // It only departs from the digits that were asked for if they would overflow.
+  claim if has_ends_of(field, samples) and is_safe(rounded(full.encoding, digits), field, samples) {
+    result.encoding == rounded(full.encoding, digits)
+  }
+
+  claim if rounded(full.encoding, digits) == full.encoding
+      and has_ends_of(field, samples)
+      and is_safe(full.encoding, field, samples) {
+    result == full
+  }
 
   short = shortest_holding(full.encoding, digits, field)
   if short == full.encoding { return full }
@@ -22,7 +60,17 @@ pub fn shorten(full: Fit, digits: Digits, field: Field, samples: [Sample]) -> Fi
 }
 
 fn shortest_holding(full: Encoding, digits: Digits, field: Field) -> Encoding {
+  claim result.width == full.width
+  claim if field.low <= field.high { result == full or holds_ends(result, field) }
+  claim if field.low <= field.high and holds_ends(rounded(full, digits), field) {
+    result == rounded(full, digits)
+  }
+
   for kept in digits..all_digits {
+    invariant kept == digits
+      or field.low > field.high
+      or not holds_ends(rounded(full, digits), field)
+
     short = rounded(full, kept)
     if holds_field(short, field) { return short }
   }
@@ -38,8 +86,20 @@ fn rounded(full: Encoding, digits: Int) -> Encoding {
   }
 }
 
+spec fn holds_ends(encoding: Encoding, field: Field) -> Bool {
+  is_safe(encoding, field, [field.low, field.high])
+}
+
 // Rounding keeps samples in order, so only the lowest and highest need to be tried.
 fn holds_field(short: Encoding, field: Field) -> Bool {
+  claim if field.low <= field.high { result == holds_ends(short, field) }
+
   short.holds_from(field.low, field.high)
     and (if field.range is some(range) { short.holds(range) } else { true })
+}
+
+// The fitter's answer is what `shorten` needs to be given.
+pub proof fn best_fit_is_true(field: Field, samples: [Sample], width: Width, work: Size) {
+  require 1 <= samples.size <= search.max_samples
+  claim is_true(fit.best_fit(samples, width, field.range, work), field, samples)
 }

@@ -1,5 +1,4 @@
 import random
-import ./encoding { Width }
 import ./range { Range }
 
 fn samples_of(text: Str) -> List<Sample> {
