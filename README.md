@@ -39,6 +39,20 @@ The field's row is now:
 
     volts,2,done,10.525,-0.837499999999999999999,1.037500000000000000001,true,1.037500000000000000001,0,36
 
+For a sheet that people will read, ask for fewer significant digits:
+
+    printf '%s\n' 4.9 5.1 | call $team/fields/level/samples -F samples=@-
+    call -X PUT $team/fields/level/range --json '{"min": "1", "max": "9"}'
+    call $team/fields/level/fits --json '{"width": 2}'
+    sleep 1
+    call "$team/fits.csv?digits=3"
+
+That field's scale is 2.666666666666666666667 and its offset 2.333333333333333333333, and its row is:
+
+    level,2,done,2.67,2.33,0.1,true,0.1,1,9
+
+The row for `volts` keeps every digit, as 0 or 36 could overflow with any fewer.
+
 ## Routes
 
 | Route | What it does |
@@ -55,7 +69,7 @@ The field's row is now:
 | `GET` or `DELETE /teams/TEAM/fields/NAME` | Shows or deletes one field |
 | `POST /teams/TEAM/fields/NAME/fits` | Asks for a fit at `{"width"}`, from 1 to 32. It gives 202 while the fit is `waiting`, and 200 once it's `done` |
 | `GET` or `DELETE /teams/TEAM/fields/NAME/fits/WIDTH` | Shows or deletes one fit |
-| `GET /teams/TEAM/fits.csv` | Downloads the team's fits, or with `?width=12`, those of one width |
+| `GET /teams/TEAM/fits.csv` | Downloads the team's fits, or with `?width=12`, those of one width. `?digits=4` shortens the scales and offsets |
 
 A file has one number on each line, such as `3.3` or `-1.2e-05`, and no header. A field's name has up to 100 letters, digits, `_`, `-` and `.`, and begins with a letter or `_`.
 
@@ -77,10 +91,19 @@ Each end is a string, written as a reading is. It's never rounded, so one with m
 
 ## Reading a fit
 
-- **The numbers are exact decimals** of up to 21 places, which JSON sends as strings. Keep every digit: a best fit often leaves a sample close to the edge of the first or last code, so rounding the scale, as a spreadsheet or a 32-bit float does, can push it over. Nor does a fit leave room for readings outside the history and the field's range.
+- **The numbers are exact decimals** of up to 21 places, which JSON sends as strings. Keep every digit that you're given, and use `digits` to get fewer: a best fit often leaves a sample close to the edge of the first or last code, so rounding the scale, as a spreadsheet or a 32-bit float does, can push it over. Nor does a fit leave room for readings outside the history and the field's range.
 - **`optimal` is true** if no scale and offset of up to 21 places that holds the field's range has a smaller error. A search stops after a fixed amount of work, which takes 3 to 25 seconds, or up to half as long again with a range. If it hasn't ruled everything out by then, `optimal` is false, and the least possible error is between `error_lower_bound` and `worst_error`.
 - **Readings on a grid,** such as a converter's, usually get an optimal fit within seconds, even if there are a million, and at once if the width can hold them exactly. With a range, the grid's own step has to be able to hold it. Two kinds can get a far larger error than they need to, with `optimal` false: a few readings on a very fine grid, such as 100 at 32 bits, and tens of thousands on a grid that's slightly bent, logged to every digit.
 - **For noise** with no grid to it, a search finishes for about 1,000 samples at 16 bits, or 10,000 at 8. Longer histories of noise came within 1% of the least possible error at up to 16 bits. Toward 32 bits, the lower bound may say very little.
+
+## Shortening the sheet
+
+`digits=N`, from 1 to 17, rounds each scale and offset in the sheet to N significant digits, and a tie goes to the even digit. Errors and a range's ends are written in full. It can be given with `width`, and changes nothing that's stored. Each row can be pasted as it is:
+
+- **A row has more than N digits if N would overflow.** Its scale and offset then get the fewest digits that hold every sample and the range, whichever way firmware rounds a tie. That's usually one or two more, but may be all of them.
+- **`worst_error` and `optimal` are about the row's own scale and offset.** Rounding often makes the error larger, up to half a step, so look at it before you settle on N. `error_lower_bound` stays the same.
+
+Each rounded row is measured against its field's whole history, which takes about 30 ms for a million samples. A download needs up to about 20 MB for the history that it's measuring. The most that a team can have, 20,000,000 samples fitted at all 32 widths, took 18 seconds. A download that takes over 30 gets 504, and one of too many long ones at once gets 429. Asking for one `width` makes it shorter.
 
 ## What's proved, and what isn't
 
@@ -98,6 +121,13 @@ Those proofs stop at the fitter's own input and answer. They don't say how long 
 - The result is the nearest number of 21 places, or the even one in a tie. So a reading that has no more places is unchanged.
 - It's marked as rounded just when its value changed.
 - It's refused just when it would round to more than 15 digits before the point, and rounding never panics.
+
+**Proved of shortening,** given a fit from the fitter, and its field's samples, lowest, highest and range (src/shortening.stet and src/numbers.stet):
+- With the shortened scale and offset, no sample and no value in the range overflows, whichever way a tie is rounded.
+- The worst error is the largest difference between a sample and its decoded value, and is at most half a step. The lower bound still holds.
+- If rounding to N digits overflows nothing, those are the numbers that you get. Each is the nearest that has N significant digits, or the even one in a tie.
+
+Those are about the calls that return. That shortening never panics is only tested.
 
 **Proved of every route and job,** and also checked at every write (src/state.stet):
 - Only a team's members change its data. The exceptions are work that has no caller, which can only finish a waiting fit, and someone who joins by using up an invitation.
@@ -118,6 +148,7 @@ The proofs about stored data assume that Stet's store works as its authors say.
 **Only tested:**
 - Splitting a line into its sign, digits and exponent, applying the sign, reading an exponent past 2^60, and adding up `rounded`.
 - Printing numbers exactly, storing all that was uploaded, reading a range's ends, and giving a search the field's whole history and current range. The check above doesn't work out `optimal` or `error_lower_bound` again, so they're only right if the search was given those.
+- Reading `digits`, giving shortening the field's whole history, and that a row which needs more digits gets the fewest that will do.
 - That searches of a real size finish with `optimal` true, that their work on a grid stays in proportion to the history, which fit wins a tie, including the smallest scale for samples that share one code, and that a range between the lowest and highest samples changes nothing.
 - That uploads, ranges and waiting fits survive crashes and disk faults, and that a search that's stopped is tried again.
 - That teams take fair turns, with up to 15 workers or 80 busy teams in simulation, and up to 3 workers on the built server.
