@@ -107,35 +107,36 @@ Each rounded row is measured against its field's whole history, which takes abou
 
 ## What's proved, and what isn't
 
-**Proved of the fitter,** for every width, every history of 1 to 2^30 samples, and any range or none (src/fit.stet):
+All of this is about exact decimal arithmetic. **With floats, even 64-bit ones, an end of the range can still overflow,** as a fit may leave it as little as 5e-22 to spare.
+
+**Proved of finding a fit,** for every width, every history of 1 to 2^30 samples, and any range or none (src/fit.stet):
 - It always returns a fit. It never panics, overflows or runs forever, though it could run out of memory.
-- Each sample that it was given encodes to an integer from 0 to 2^width - 1, and no other integer decodes closer to it.
-- Every value of up to 21 places in the range that it was given encodes to such an integer too, whichever way a tie is rounded.
+- Each sample encodes to an integer from 0 to 2^width - 1, and no other integer decodes closer to it.
+- Every value of up to 21 places in the range encodes to such an integer too, whichever way a tie is rounded.
 - The worst error equals the largest difference between a sample and its decoded value, and is less than half a step. So no sample lies halfway between two steps.
 - No scale and offset of up to 21 places that holds the range has a worst error under the lower bound, or beats a fit that's called optimal. That holds even if the search runs out of work.
-- If some fit that holds the range has no error, the error is 0. Otherwise it's no more than if all that it must hold were cut into 2^width equal parts, give or take 10^-21.
+- If some fit that holds the range has no error, the error is 0. Otherwise it's no more than if the span of the samples and the range were cut into 2^width equal parts, give or take 10^-21.
 
-Those proofs stop at the fitter's own input and answer. They don't say how long it takes, how often a fit is optimal, or how close the lower bound is.
+Those are about the samples and the range that the search is given. They don't say how long it takes, how often a fit is optimal, or how close the lower bound is.
 
-**Proved of rounding,** for any number of digits, once a reading has been split into its digits and an exponent of up to 2^60 either way (src/numbers.stet):
+**Proved of rounding a reading,** however long it is, once it has been split into its digits and an exponent of up to 2^60 either way (src/numbers.stet):
 - The result is the nearest number of 21 places, or the even one in a tie. So a reading that has no more places is unchanged.
 - It's marked as rounded just when its value changed.
 - It's refused just when it would round to more than 15 digits before the point, and rounding never panics.
 
-**Proved of shortening,** given a fit from the fitter, and its field's samples, lowest, highest and range (src/shortening.stet and src/numbers.stet):
+**Proved of shortening a fit with `digits`,** if it's given the field's samples and range, and a fit that was found for them (src/shortening.stet and src/numbers.stet):
 - With the shortened scale and offset, no sample and no value in the range overflows, whichever way a tie is rounded.
 - The worst error is the largest difference between a sample and its decoded value, and is at most half a step. The lower bound still holds.
-- If rounding to N digits overflows nothing, those are the numbers that you get. Each is the nearest that has N significant digits, or the even one in a tie.
-
-Those are about the calls that return. That shortening never panics is only tested.
+- Rounding a number to N significant digits gives the nearest such number, or the even one in a tie.
+- If the rounded scale and offset overflow nothing, they're the ones that you get. That both are rounded to the N that you asked for is only tested.
 
 **Proved of every route and job,** and also checked at every write (src/state.stet):
-- Only a team's members change its data. The exceptions are work that has no caller, which can only finish a waiting fit, and someone who joins by using up an invitation.
-- A change to a field's samples or its range withdraws its fits.
+- Only a team's members change its data, except that a background search can finish a waiting fit, and someone can join by using up an invitation.
+- A change to a field's samples or its range withdraws its fits. That they're then searched for again is only tested.
 
-It's also proved that a search's answer is only recorded for the revision of the field that it names.
+A search's answer is dropped if the field's samples or range changed while it ran. The step that compares the field's version with the answer's is proved (src/field.stet), and the rest of that rule is only tested.
 
-**Proved of each GET under /teams** (src/privacy.stet): its reply or refusal is the same whatever the teams that you aren't in hold, and whether or not they exist. That trusts sign-in, and each handler to pass on its real caller. It leaves out timing, the replies to writes, and looking up the names in a list of members.
+**Proved of each GET under /teams** (src/privacy.stet): its reply or refusal is the same whatever the teams that you aren't in hold, and whether or not they exist. That assumes that sign-in works, and that each route passes on its real caller. It leaves out timing, the replies to writes, and looking up the names in a list of members.
 
 The proofs about stored data assume that Stet's store works as its authors say.
 
@@ -147,8 +148,9 @@ The proofs about stored data assume that Stet's store works as its authors say.
 
 **Only tested:**
 - Splitting a line into its sign, digits and exponent, applying the sign, reading an exponent past 2^60, and adding up `rounded`.
-- Printing numbers exactly, storing all that was uploaded, reading a range's ends, and giving a search the field's whole history and current range. The check above doesn't work out `optimal` or `error_lower_bound` again, so they're only right if the search was given those.
-- Reading `digits`, giving shortening the field's whole history, and that a row which needs more digits gets the fewest that will do.
+- Printing numbers exactly, storing all that was uploaded, and reading a range's ends.
+- Giving a search the field's whole history and current range. `optimal` and `error_lower_bound` depend on that, and aren't checked again when a fit is saved.
+- Reading `digits`, and giving shortening the field's whole history. That shortening never panics, and that a row which needs more digits gets the fewest that will do.
 - That searches of a real size finish with `optimal` true, that their work on a grid stays in proportion to the history, which fit wins a tie, including the smallest scale for samples that share one code, and that a range between the lowest and highest samples changes nothing.
 - That uploads, ranges and waiting fits survive crashes and disk faults, and that a search that's stopped is tried again.
 - That teams take fair turns, with up to 15 workers or 80 busy teams in simulation, and up to 3 workers on the built server.
