@@ -10,6 +10,7 @@ import server/scenarios {
   Reply, TestClient, anonymous, as_user, becomes_true, day, kill, move_clock, power_loss,
   set_disk_fault, start, stored_rows, wait,
 }
+import ./firmware
 
 fn with_server(scenario: fn()) { scenarios.run(main, scenario) }
 
@@ -662,6 +663,39 @@ test "digits has to be from 1 to 17, and is no way into another team" with scena
     expect rows(ann, team, "?width=&digits=3").is_empty()
     expect bo.get("{team}/fits.csv?digits=3").status() == 404
     expect anonymous().get("{team}/fits.csv?digits=3").status() == 401
+  })
+}
+
+// Returns each code that firmware may give a value, in 32-bit or 64-bit floats.
+fn codes_in_floats(fit: Reply, value: Str) -> List<F64> {
+  (scale, offset) = (fit.text_at("scale"), fit.text_at("offset"))
+  firmware.codes_in_f32(value, scale, offset) + firmware.codes_in_f64(value, scale, offset)
+}
+
+test "a range's ends don't overflow in floats" with scenarios {
+  with_server(() => {
+    ann = sign_up("ann")
+    level = "{make_team(ann)}/fields/level"
+    add_fitted(ann, level, "4.9 5.1", "1", "9", width: 2)
+    fit = ann.get("{level}/fits/2")
+    expect codes_in_floats(fit, "1").all(code => code == 0.0)
+    expect codes_in_floats(fit, "9").all(code => code == 2.0)
+  })
+}
+
+test "samples don't overflow in floats, when there's one more than there are codes" with scenarios {
+  with_server(() => {
+    ann = sign_up("ann")
+    count = "{make_team(ann)}/fields/count"
+    samples = List.filled_by(257, at => "{at}")
+    _ = upload(ann, count, samples.join(" "))
+    _ = ask(ann, count, 8)
+    _ = fitted(ann, count, 8)
+    fit = ann.get("{count}/fits/8")
+    expect fit.text_at("worst_error") == "0.5" and fit.text_at("optimal") == "true"
+    for sample in samples {
+      expect codes_in_floats(fit, sample).all(code => 0.0 <= code <= 255.0)
+    }
   })
 }
 
