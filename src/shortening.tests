@@ -1,4 +1,5 @@
 import random
+import ./firmware
 import ./range { Range }
 
 fn samples_of(text: Str) -> List<Sample> {
@@ -116,4 +117,46 @@ test "any fit can be shortened" (first: Sample, rest: List<Sample>, width: Width
   full = fit.best_fit(samples, width, work: 2_000)
   short = shorten(full, digits, field_of(samples, none), samples)
   expect short.encoding.worst_error(samples) == short.worst_error
+}
+
+// This knows nothing of margins but README.md's word on which fields are fit for which floats.
+test "no fit or shortened row overflows in floats that are precise enough for its field" {
+  set_time_limit(120s)
+  var rng = random.new(2), tried = 0, overflowed = 0
+  for _ in 0..3_000 {
+    unit = numbers.one / 10.pow(13) * 10.pow(rng.below(17))
+    (span, start) = (1 + rng.below(10.pow(1 + rng.below(5))), 10.pow(rng.below(11)))
+    first = rng.below(2 * start) - start
+    samples: List<Sample> =
+      List.filled_by(1 + rng.below(12), _ => Sample((first + rng.below(span + 1)) * unit))
+    range = if rng.below(3) == 0 {
+      none
+    } else {
+      some(Range { low: (first - rng.below(2 * span)) * unit, high: (first + span) * unit })
+    }
+
+    (width, digits) = (1 + rng.below(1 + rng.below(32)), 1 + rng.below(17))
+    full = fit.best_fit(samples, width, range, work: 2_000)
+    short = shorten(full, digits, field_of(samples, range), samples)
+
+    values: List<Sample> = samples + (if range is some(it) { [it.low, it.high] } else { [] })
+    (low, high) = (values.min() else never, values.max() else never)
+    (part, magnitude) = ((high - low) >> width, max(-low, high))
+    for row in [full.encoding, short.encoding] {
+      (scale, offset) = (numbers.text_of(row.scale), numbers.text_of(row.offset))
+      var codes = List<F64>()
+      for value in values.map(it => numbers.text_of(it)) {
+        if part > magnitude / 250_000 { codes += firmware.codes_in_f32(value, scale, offset) }
+        if part > max(magnitude / 10.pow(14), 100) {
+          codes += firmware.codes_in_f64(value, scale, offset)
+        }
+      }
+
+      if not codes.is_empty() { tried += 1 }
+      if codes.any(code => code < 0.0 or code >= F64(1 << width)) { overflowed += 1 }
+    }
+  }
+
+  expect overflowed == 0
+  expect tried > 4_000
 }
