@@ -1,7 +1,7 @@
 // How a reading becomes an integer and back, and how far off that leaves it. Every fit that a user
 // sees is measured here, whichever way it was found.
 import ./numbers { Sample, sample_limit }
-import ./range { Range, reach, room_repeats }
+import ./range { HeldRange, reach, room_repeats }
 
 pub type Width = Int where 1 <= it <= 32
 
@@ -43,11 +43,8 @@ pub spec fn holds_value(encoding: Encoding, value: Int) -> Bool {
 }
 
 // Whether every value in the range gets a code that the width has, whichever way a tie is rounded.
-pub spec fn holds_range(encoding: Encoding, range: Range) -> Bool {
-  every value in range.low..=range.high {
-    0 <= nearest_code(encoding, value) <= (1 << encoding.width) - 1
-      and 0 <= nearest_code_below(encoding, value) <= (1 << encoding.width) - 1
-  }
+pub spec fn holds_range(encoding: Encoding, range: HeldRange) -> Bool {
+  every value in range.low..=range.high { holds_value(encoding, value) }
 }
 
 pub spec fn is_worst_error(encoding: Encoding, samples: [Sample], worst: Int) -> Bool {
@@ -62,29 +59,16 @@ pub fn Encoding.encode(self, sample: Sample) -> i128 {
   (sample - @offset + @scale / 2).floor_div(@scale)
 }
 
-pub fn Encoding.holds(self, range: Range) -> Bool {
+pub fn Encoding.holds(self, range: HeldRange) -> Bool {
   claim never panics
   claim result == holds_range(self, range)
 
-  @holds_from(range.low, range.high)
-}
-
-// Like `holds`, for ends that may be equal.
-pub fn Encoding.holds_from(self, low: Sample, high: Sample) -> Bool {
-  claim if low <= high {
-    result == (holds_value(self, low) and holds_value(self, high))
-  }
-
-  claim if low <= high {
-    result == every value in low..=high { holds_value(self, value) }
-  }
-
-  @offset - reach(@scale) <= low and @encode(high) <= largest_code(@width)
+  @offset - reach(@scale) <= range.low and @encode(range.high) <= largest_code(@width)
 }
 
 // Moves the offset by whole steps, which changes no sample's error, to the highest place that holds
 // the range. Returns none if the range needs more codes than there are.
-pub fn Encoding.moved_to_hold(self, range: Range) -> Encoding? {
+pub fn Encoding.moved_to_hold(self, range: HeldRange) -> Encoding? {
   claim never panics
   claim (result is not none) == range.has_room(@scale, @offset, (1 << @width) - 1)
   claim if result is some(moved) {

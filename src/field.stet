@@ -2,7 +2,7 @@
 import ./encoding { Width }
 import ./fit { Fit }
 import ./numbers { Sample }
-import ./range { Range }
+import ./range { HeldRange, Range }
 
 // A name suits a path and a packet definition, and a spreadsheet can't take it for a formula.
 pub type FieldName = Text where is_name(it)
@@ -60,6 +60,8 @@ pub fn Field.with_range(self, range: Range?, revision: Str) -> Field {
 fn Field.revised(self, revision: Str) -> Field {
   Field { ..self, revision, fits: Map.of(@fits.keys(), width => (width, Progress.waiting)) }
 }
+
+pub fn Field.held(self) -> HeldRange { HeldRange(@low, @high, @range) }
 
 pub fn Field.is_waiting(self, width: Width) -> Bool { @fits.get(width) is some(:waiting) }
 

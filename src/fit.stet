@@ -1,9 +1,11 @@
 // Chooses the scale and offset for a history.
 part lemmas/fit
 
-import ./encoding { Encoding, Scale, Width, holds_all, holds_range, is_worst_error, largest_code }
+import ./encoding {
+  Encoding, Scale, Width, holds_all, holds_range, holds_value, is_worst_error, largest_code,
+}
 import ./numbers { Sample, sample_limit }
-import ./range { Range, coarser_holds_too, held_has_room }
+import ./range { HeldRange, Range, coarser_holds_too, held_has_room }
 import ./rival { Rival, is_lower_bound }
 import ./search
 
@@ -30,9 +32,13 @@ pub fn best_fit(
   claim never panics
   claim terminates
 
+  spec needed = HeldRange(samples.min() else 0, samples.max() else 0, range)
   claim result.encoding.width == width
-  claim holds_all(result.encoding, samples)
-  claim if range is some(declared) { holds_range(result.encoding, declared) }
+  claim holds_all(result.encoding, samples) and holds_range(result.encoding, needed)
+  claim if range is some(declared) {
+    every value in declared.low..=declared.high { holds_value(result.encoding, value) }
+  }
+
   claim is_worst_error(result.encoding, samples, result.worst_error)
 
   // The error is under half a step, so no sample is halfway between two.
@@ -40,18 +46,13 @@ pub fn best_fit(
 
   // A huge scale would meet all of those and tell the receiver nothing. So the error is also never
   // more than if all that it must hold were cut into equal parts, give or take a unit.
-  claim any low in samples {
-    any high in samples {
-      2 * (result.worst_error - 1) * (1 << width)
-        < max(high, range?.high else high) - min(low, range?.low else low)
-    }
-  }
+  claim 2 * (result.worst_error - 1) * (1 << width) < needed.high - needed.low
 
   // No scale and offset that holds the range gets under the lower bound, or beats a fit that's
   // called optimal.
-  claim is_lower_bound(result.lower_bound, samples, range, (1 << width) - 1)
+  claim is_lower_bound(result.lower_bound, samples, needed, (1 << width) - 1)
   claim if result.is_optimal() {
-    is_lower_bound(result.worst_error, samples, range, (1 << width) - 1)
+    is_lower_bound(result.worst_error, samples, needed, (1 << width) - 1)
   }
 
   // So if the width can hold the samples exactly, and the range too, the fit does.
@@ -64,26 +65,14 @@ pub fn best_fit(
     return Fit { encoding: constant, worst_error: 0, lower_bound: 0 }
   }
 
-  held = Range { low: min(low, range?.low else low), high: max(high, range?.high else high) }
-  fit = best_holding(samples, low, high, held, width, work)
-  proof samples_are_held_anyway(
-    fit.lower_bound,
-    samples,
-    low,
-    high,
-    range,
-    held,
-    largest_code(width),
-  )
-  fit
+  best_holding(samples, low, high, HeldRange(low, high, range), width, work)
 }
 
-// `held` reaches over both the samples and the field's range.
 fn best_holding(
   samples: [Sample],
   low: Sample,
   high: Sample,
-  held: Range,
+  held: HeldRange,
   width: Width,
   work: Size,
 ) -> Fit {
@@ -132,7 +121,7 @@ fn exact_encoding(
   samples: [Sample],
   low: Sample,
   high: Sample,
-  held: Range,
+  held: HeldRange,
   width: Width,
 ) -> Encoding? {
   proved require are_ends_of(low, high, samples) and held.low <= low and high <= held.high
@@ -198,7 +187,7 @@ fn greatest_common_divisor(first: i128, second: i128) -> i128 {
 
 // Cuts the range into equal parts, one for each code, with a step in the middle of each. The scale
 // is odd, so that no sample is exactly halfway between two steps.
-fn even_encoding(held: Range, width: Width) -> Encoding {
+fn even_encoding(held: HeldRange, width: Width) -> Encoding {
   claim result.width == width and result.scale % 2 == 1 and holds_range(result, held)
   claim (result.scale - 2) * (1 << width) <= held.high - held.low
 
@@ -210,7 +199,7 @@ fn even_encoding(held: Range, width: Width) -> Encoding {
 // Gives one code to all from `low` to `high`, with a step in the middle of them, and the finest
 // scale that then holds the range. A coarser scale never needs more codes, so a binary search finds
 // it.
-fn one_code_encoding(low: Sample, high: Sample, held: Range, width: Width) -> Encoding {
+fn one_code_encoding(low: Sample, high: Sample, held: HeldRange, width: Width) -> Encoding {
   proved require held.low <= low <= high <= held.high
   claim never panics
   claim terminates
@@ -238,7 +227,7 @@ fn one_code_encoding(low: Sample, high: Sample, held: Range, width: Width) -> En
 
 // Returns the highest offset that holds the range with a step in the middle of `low` and `high`.
 // They have two middles if they're an odd number of units apart.
-fn centered(low: Sample, high: Sample, held: Range, width: Width, scale: Scale) -> Encoding? {
+fn centered(low: Sample, high: Sample, held: HeldRange, width: Width, scale: Scale) -> Encoding? {
   proved require low <= high
   claim never panics
   claim (result is not none)

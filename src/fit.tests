@@ -329,7 +329,7 @@ fn expect_best_in_range(samples: [Int], low: Int, high: Int, width: Width, cut_s
 
   hurried = best_fit(history, width, Range { low, high }, work: cut_short_at)
   expect hurried.lower_bound <= chosen.error <= hurried.worst_error
-  expect hurried.encoding.holds(Range { low, high })
+  expect hurried.encoding.holds(HeldRange { low, high })
 }
 
 test "no scale and offset that holds the range beats the fit, for every small history" {
@@ -384,7 +384,7 @@ test "the most extreme ranges are held at every width" {
   for samples in histories {
     for (low, high) in [(-most, most), (-most, 1 - most), (most - 1, most)] {
       fit = best_fit(samples, width, Range { low, high }, work: 20_000)
-      expect fit.encoding.holds(Range { low, high })
+      expect fit.encoding.holds(HeldRange { low, high })
       expect fit.encoding.worst_error(samples) == fit.worst_error
     }
   }
@@ -433,7 +433,9 @@ test "a hidden encoding is matched when the range leaves it no room at all" {
       }
 
       fit = best_fit(samples, width, range, work: 2_000_000)
-      expect fit.is_optimal() and fit.worst_error <= noise and fit.encoding.holds(range)
+      expect fit.is_optimal()
+        and fit.worst_error <= noise
+        and fit.encoding.holds(HeldRange { low: range.low, high: range.high })
     }
   }
 }

@@ -8,7 +8,7 @@ part lemmas/placement
 
 import ./envelope { Envelope, Line }
 import ./numbers { Sample, sample_limit }
-import ./range { Range, held_has_room }
+import ./range { HeldRange, held_has_room }
 import ./rival { Rival }
 
 // Neighboring samples that get the same code. Only the two ends matter.
@@ -330,27 +330,32 @@ pub spec fn Solution.as_rival(self) -> Rival {
 }
 
 // Whether it's an encoding, and one that holds the range once its offset is moved by whole steps.
-pub spec fn Solution.has_room(self, range: Range, largest_code: Int) -> Bool {
+pub spec fn Solution.has_room(self, range: HeldRange, largest_code: Int) -> Bool {
   1 <= @scale <= 4 * sample_limit
     and -4 * sample_limit <= @offset <= 4 * sample_limit
     and range.has_room(@scale, @offset, largest_code)
 }
 
 // Whether it also keeps every sample within its error.
-pub spec fn Solution.is_for(self, samples: [Sample], range: Range, largest_code: Int) -> Bool {
+pub spec fn Solution.is_for(self, samples: [Sample], range: HeldRange, largest_code: Int) -> Bool {
   @has_room(range, largest_code) and @as_rival().covers(samples, largest_code)
 }
 
 // Whether it allows the rival, and the codes that it hasn't used are enough for that to hold a
 // range.
-pub spec fn Placement.allows_holding(self, rival: Rival, range: Range, largest_code: Int) -> Bool {
+pub spec fn Placement.allows_holding(
+  self,
+  rival: Rival,
+  range: HeldRange,
+  largest_code: Int,
+) -> Bool {
   @allows(rival)
     and any below in 0..=largest_code - @last_code { rival.holds(range, largest_code, below) }
 }
 
 // Returns the offset with the least error at this scale, of those that leave room for the range. If
 // none does, a finer scale has none either.
-fn Placement.solve_at(self, scale: i128, range: Range, largest_code: Int) -> Solution? {
+fn Placement.solve_at(self, scale: i128, range: HeldRange, largest_code: Int) -> Solution? {
   proved require @is_valid() and @has_scale(scale) and 1 <= largest_code < 1 << 32
   claim never panics
   claim if result is some(found) {
@@ -388,7 +393,7 @@ fn Placement.solve_at(self, scale: i128, range: Range, largest_code: Int) -> Sol
 }
 
 // Whether the runs that have been placed leave room for the range.
-pub fn Placement.has_room(self, range: Range, largest_code: Int) -> Bool {
+pub fn Placement.has_room(self, range: HeldRange, largest_code: Int) -> Bool {
   proved require @is_valid() and 1 <= largest_code < 1 << 32
   claim never panics
   claim every rival: Rival {
@@ -402,7 +407,7 @@ pub fn Placement.has_room(self, range: Range, largest_code: Int) -> Bool {
 // Returns the scale and offset with the least error for these codes, of those that leave room for
 // the range. The spread is convex in the scale, and what the range adds to the error only falls as
 // the scale grows. So a binary search finds where the error stops falling.
-pub fn Placement.solve(self, range: Range, largest_code: Int) -> Solution? {
+pub fn Placement.solve(self, range: HeldRange, largest_code: Int) -> Solution? {
   proved require @is_valid() and 1 <= largest_code < 1 << 32
   claim never panics
   claim terminates

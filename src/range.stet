@@ -3,12 +3,22 @@ part lemmas/range
 
 import ./numbers { Sample, sample_limit }
 
-// Both ends are included.
+// The range that a team has declared for a field. Both ends are included.
 pub data Range { low: Sample, high: Sample } where low < high
 
-pub fn Range.span(self) -> i128 { @high - @low }
+// All that a fit must hold. Both ends are included.
+pub data HeldRange { low: Sample, high: Sample } where low <= high
 
-pub spec fn Range.includes(self, samples: [Sample]) -> Bool {
+// `low` and `high` are a field's lowest and highest samples.
+pub fn HeldRange.new(low: Sample, high: Sample, range: Range?) -> HeldRange {
+  require low <= high
+
+  HeldRange { low: min(low, range?.low else low), high: max(high, range?.high else high) }
+}
+
+pub fn HeldRange.span(self) -> i128 { @high - @low }
+
+pub spec fn HeldRange.includes(self, samples: [Sample]) -> Bool {
   every sample in samples { @low <= sample <= @high }
 }
 
@@ -21,18 +31,18 @@ pub spec fn steps_for(distance: Int, scale: Int) -> Int {
 }
 
 // Whether there are enough codes to hold the range, if one of them decodes to `step`.
-pub spec fn Range.has_room(self, scale: Int, step: Int, largest_code: Int) -> Bool {
+pub spec fn HeldRange.has_room(self, scale: Int, step: Int, largest_code: Int) -> Bool {
   steps_for(step - @low, scale) + steps_for(@high - step, scale) <= largest_code
 }
 
 // Whether the codes reach so far that it doesn't matter where their steps fall.
-pub fn Range.has_room_anywhere(self, scale: i128, largest_code: Int) -> Bool {
+pub fn HeldRange.has_room_anywhere(self, scale: i128, largest_code: Int) -> Bool {
   (scale.checked_mul(largest_code) else return true) > @span()
 }
 
 // Returns the nearest places for a step that leave room for the range, at or under `step` and at or
 // over it. Returns none if the scale is too fine for any.
-pub fn Range.steps_around(self, scale: i128, step: i128, largest_code: Int) -> (i128, i128)? {
+pub fn HeldRange.steps_around(self, scale: i128, step: i128, largest_code: Int) -> (i128, i128)? {
   proved require 1 <= scale <= 4 * sample_limit and step.abs() <= 4 * sample_limit
   proved require 1 <= largest_code < 1 << 32
   claim never panics

@@ -1,12 +1,12 @@
 // Whether some offset that's a whole number of steps from `step` leaves both ends short of a tie.
-fn has_room_by_trial(range: Range, scale: Int, step: Int, largest_code: Int) -> Bool {
+fn has_room_by_trial(range: HeldRange, scale: Int, step: Int, largest_code: Int) -> Bool {
   List.filled_by(201, at => step + (at - 100) * scale).any(offset => {
     2 * (offset - range.low) < scale and 2 * (range.high - offset - largest_code * scale) < scale
   })
 }
 
 test "the steps around a place are the nearest that leave room for the range" {
-  (range, largest_code) = (Range { low: -3, high: Sample(each(-2..30)) }, each(1, 3, 7))
+  (range, largest_code) = (HeldRange { low: -3, high: Sample(each(-2..30)) }, each(1, 3, 7))
   for scale in 1..20 {
     roomy = List
       .filled_by(61, at => at - 30)

@@ -1,6 +1,6 @@
 // For proofs only: any scale and offset at all, which the search's answer is compared with.
 import ./numbers { Sample }
-import ./range { Range }
+import ./range { HeldRange }
 
 // A scale and offset of any size, and an error that they may or may not keep within.
 pub spec data Rival { scale: Int, offset: Int, error: Int }
@@ -19,22 +19,20 @@ pub spec fn Rival.covers(self, samples: [Sample], largest_code: Int) -> Bool {
 
 // Whether the range is less than half a step from the codes, if `below` of them are under the
 // offset.
-pub spec fn Rival.holds(self, range: Range, largest_code: Int, below: Int) -> Bool {
+pub spec fn Rival.holds(self, range: HeldRange, largest_code: Int, below: Int) -> Bool {
   2 * (@offset - below * @scale - range.low) < @scale
     and 2 * (range.high - @offset - (largest_code - below) * @scale) < @scale
 }
 
-// Whether no scale and offset that holds the range, if there is one, has a worst error under
-// `bound`.
+// Whether no scale and offset that holds the range has a worst error under `bound`.
 pub spec fn is_lower_bound(
   bound: Int,
   samples: [Sample],
-  range: Range?,
+  held: HeldRange,
   largest_code: Int,
 ) -> Bool {
   every rival: Rival {
-    if rival.covers(samples, largest_code)
-        and (if range is some(held) { rival.holds(held, largest_code, 0) } else { true }) {
+    if rival.covers(samples, largest_code) and rival.holds(held, largest_code, 0) {
       bound <= rival.error
     }
   }

@@ -5,7 +5,7 @@ part lemmas/search
 
 import ./numbers { Sample, sample_limit }
 import ./placement { Placement, Run, Solution, ceil_div }
-import ./range { Range, steps_for }
+import ./range { HeldRange, steps_for }
 import ./rival { Rival, is_lower_bound }
 
 // `better` is the best encoding that was found, if any was. None has an error under `lower_bound`.
@@ -30,7 +30,7 @@ const least_work_left = -6 * max_samples * max_samples
 // code for all of the samples.
 pub fn improve(
   samples: [Sample],
-  held: Range,
+  held: HeldRange,
   largest_code: Int,
   error_to_beat: i128,
   work: Size,
@@ -77,7 +77,7 @@ pub spec fn span_of(samples: [Sample]) -> Int { (samples.last() else 0) - (sampl
 // `error` is that of the best encoding so far.
 type Search {
   samples: [Sample],
-  held: Range,
+  held: HeldRange,
   largest_code: Int,
   error: i128,
   work_left: Int,

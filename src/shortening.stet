@@ -4,6 +4,7 @@ import ./encoding { Encoding, Width, holds_range, holds_value, is_worst_error }
 import ./field { Field }
 import ./fit { Fit }
 import ./numbers { Sample, round_to_digits }
+import ./range { HeldRange }
 import ./rival { is_lower_bound }
 import ./search
 
@@ -21,7 +22,12 @@ spec fn has_ends_of(field: Field, samples: [Sample]) -> Bool {
 // Whether no sample and no value in the range overflows, whichever way a tie is rounded.
 spec fn is_safe(encoding: Encoding, field: Field, samples: [Sample]) -> Bool {
   (every sample in samples { holds_value(encoding, sample) })
-    and (if field.range is some(range) { holds_range(encoding, range) } else { true })
+    and (if field.range is some(range) {
+      every value in range.low..=range.high { holds_value(encoding, value) }
+    } else {
+      true
+    })
+    and holds_range(encoding, field.held())
 }
 
 // Whether all that a row of the sheet says of this fit is true.
@@ -30,7 +36,7 @@ spec fn is_true(fit: Fit, field: Field, samples: [Sample]) -> Bool {
   is_safe(fit.encoding, field, samples)
     and is_worst_error(fit.encoding, samples, fit.worst_error)
     and 2 * fit.worst_error <= fit.encoding.scale
-    and is_lower_bound(fit.lower_bound, samples, field.range, largest_code)
+    and is_lower_bound(fit.lower_bound, samples, field.held(), largest_code)
 }
 
 // Returns one of a field's fits with `digits` significant digits, or as few more as it takes not to
@@ -53,26 +59,22 @@ pub fn shorten(full: Fit, digits: Digits, field: Field, samples: [Sample]) -> Fi
     result == full
   }
 
-  short = shortest_holding(full.encoding, digits, field)
+  short = shortest_holding(full.encoding, digits, field.held())
   if short == full.encoding { return full }
   worst_error = short.worst_error(samples) else panic("no sample is outside its field's ends")
   Fit { encoding: short, worst_error, lower_bound: full.lower_bound }
 }
 
-fn shortest_holding(full: Encoding, digits: Digits, field: Field) -> Encoding {
+fn shortest_holding(full: Encoding, digits: Digits, held: HeldRange) -> Encoding {
   claim result.width == full.width
-  claim if field.low <= field.high { result == full or holds_ends(result, field) }
-  claim if field.low <= field.high and holds_ends(rounded(full, digits), field) {
-    result == rounded(full, digits)
-  }
+  claim result == full or holds_range(result, held)
+  claim if holds_range(rounded(full, digits), held) { result == rounded(full, digits) }
 
   for kept in digits..all_digits {
-    invariant kept == digits
-      or field.low > field.high
-      or not holds_ends(rounded(full, digits), field)
+    invariant kept == digits or not holds_range(rounded(full, digits), held)
 
     short = rounded(full, kept)
-    if holds_field(short, field) { return short }
+    if short.holds(held) { return short }
   }
 
   full
@@ -86,20 +88,8 @@ fn rounded(full: Encoding, digits: Int) -> Encoding {
   }
 }
 
-spec fn holds_ends(encoding: Encoding, field: Field) -> Bool {
-  is_safe(encoding, field, [field.low, field.high])
-}
-
-// Rounding keeps samples in order, so only the lowest and highest need to be tried.
-fn holds_field(short: Encoding, field: Field) -> Bool {
-  claim if field.low <= field.high { result == holds_ends(short, field) }
-
-  short.holds_from(field.low, field.high)
-    and (if field.range is some(range) { short.holds(range) } else { true })
-}
-
 // The fitter's answer is what `shorten` needs to be given.
 pub proof fn best_fit_is_true(field: Field, samples: [Sample], width: Width, work: Size) {
-  require 1 <= samples.size <= search.max_samples
+  require 1 <= samples.size <= search.max_samples and has_ends_of(field, samples)
   claim is_true(fit.best_fit(samples, width, field.range, work), field, samples)
 }

@@ -234,10 +234,10 @@ pub State is saved_state.Stored {
 
     ranges_held = fields.all_changes(before.fields, ((team_id, _), _, row) => {
       field = row?.read(private_rows.read_as(team_id)) else return true
-      range = field.range else return true
+      if field.range is none { return true }
       field.fits.all((_, progress) => match progress {
         :waiting => true
-        :done(fit) => fit.encoding.holds(range)
+        :done(fit) => fit.encoding.holds(field.held())
       })
     })
 

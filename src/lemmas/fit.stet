@@ -18,7 +18,7 @@ proof fn no_grid_has_room(
   samples: [Sample],
   low: Sample,
   high: Sample,
-  held: Range,
+  held: HeldRange,
   coarsest: Int,
   largest_code: Int,
 ) {
@@ -59,7 +59,7 @@ spec fn rival_of(chosen: Encoding, error: Int) -> Rival {
 }
 
 // An encoding that has been measured is one of the rivals, so a lower bound applies to it.
-proof fn is_a_rival(chosen: Encoding, samples: [Sample], held: Range, worst: Int) {
+proof fn is_a_rival(chosen: Encoding, samples: [Sample], held: HeldRange, worst: Int) {
   require holds_all(chosen, samples) and is_worst_error(chosen, samples, worst)
   require holds_range(chosen, held)
   claim rival_of(chosen, worst).holds(held, (1 << chosen.width) - 1, 0)
@@ -79,7 +79,12 @@ proof fn order_is_ignored(samples: [Sample], sorted: [Sample], largest_code: Int
 
 // An error that beats cutting the range into equal parts is under half a step. So the codes that
 // keep within it are the ones that rounding gives.
-proof fn rounding_finds_the_codes(chosen: Encoding, samples: [Sample], held: Range, error: Int) {
+proof fn rounding_finds_the_codes(
+  chosen: Encoding,
+  samples: [Sample],
+  held: HeldRange,
+  error: Int,
+) {
   spec largest = (1 << chosen.width) - 1
 
   require rival_of(chosen, error).covers(samples, largest)
@@ -88,23 +93,4 @@ proof fn rounding_finds_the_codes(chosen: Encoding, samples: [Sample], held: Ran
 
   claim 2 * error < chosen.scale
   claim every sample in samples { encoding.error_of(chosen, sample) <= error }
-}
-
-// A rival that covers the samples holds them too, unless its error is half a step or more. It's
-// then no better than equal parts.
-proof fn samples_are_held_anyway(
-  bound: Int,
-  samples: [Sample],
-  low: Sample,
-  high: Sample,
-  range: Range?,
-  held: Range,
-  largest_code: Int,
-) {
-  require samples.has(low) and samples.has(high) and largest_code >= 1
-  require held.low == min(low, range?.low else low)
-    and held.high == max(high, range?.high else high)
-  require 2 * (bound - 1) * (largest_code + 1) < held.high - held.low
-  require is_lower_bound(bound, samples, held, largest_code)
-  claim is_lower_bound(bound, samples, range, largest_code)
 }

@@ -27,7 +27,7 @@ proof fn code_is_in_reach(placement: Placement, run: Run, rival: Rival, code: In
 proof fn coarser_has_room(
   placement: Placement,
   rival: Rival,
-  range: Range,
+  range: HeldRange,
   largest_code: Int,
   below: Int,
   scale: Int,

@@ -37,7 +37,7 @@ spec fn suits_all(runs: [Run], rival: Rival, largest_code: Int) -> Bool {
 
 // Whether the rival has a code for each run, and holds the range once it's moved down by whole
 // steps.
-spec fn is_wanted(rival: Rival, runs: [Run], held: Range, largest_code: Int) -> Bool {
+spec fn is_wanted(rival: Rival, runs: [Run], held: HeldRange, largest_code: Int) -> Bool {
   suits_all(runs, rival, largest_code)
     and any below in 0..=largest_code { rival.holds(held, largest_code, below) }
 }
@@ -104,7 +104,7 @@ proof fn scales_to_try(search: Search, max_spread: Int, for_samples: Int, for_ra
 proof fn bound_applies(
   bound: Int,
   samples: [Sample],
-  held: Range,
+  held: HeldRange,
   largest_code: Int,
   rival: Rival,
 ) {
@@ -127,7 +127,7 @@ proof fn bound_applies(
 }
 
 // A rival that holds the range has codes left for it, whatever has been placed.
-proof fn codes_are_left(placement: Placement, runs: [Run], held: Range, largest_code: Int) {
+proof fn codes_are_left(placement: Placement, runs: [Run], held: HeldRange, largest_code: Int) {
   require is_placing(placement, runs, largest_code)
   require runs[placement.runs_placed - 1].low <= held.high
   claim every rival: Rival {
@@ -140,7 +140,7 @@ proof fn codes_are_left(placement: Placement, runs: [Run], held: Range, largest_
 // Moving a rival's offset up to its first code changes none of its errors.
 proof fn first_code_may_be_zero(
   runs: [Run],
-  held: Range,
+  held: HeldRange,
   largest_code: Int,
   rival: Rival,
   bound: Int,
