@@ -1,16 +1,13 @@
 # Notes
 
-## Open question
-- What should a row show when rounding to `digits` would make a sample or a value in the range overflow? The ticket rounds every row, but rules 1 and 7 outrank it. A field whose only sample is 1234 has scale 1 and offset 1234, and at width 2, an offset of 1200 can't reach it. For now such a row gets the fewest further digits that don't overflow, and no column marks it.
-
 ## Rules that must always hold
 1. With the scale and offset that I'm given, every stored sample encodes to an integer from 0 to 2^width - 1, without clamping. The width is from 1 to 32.
 2. The worst-case error that I'm told is the largest difference between a stored sample and the decoded value of its encoding. It's never more than half a step.
-3. If I'm told that a fit is the best, no other scale and offset that holds the field's range, if it has one, has a smaller error. None gets under the lower bound that I'm told.
+3. If I'm told that a fit is the best, no other scale and offset that holds the samples, any range and the margin has a smaller error. None gets under the lower bound that I'm told.
 4. A reading of up to 21 places is stored exactly as I wrote it. Any other is stored as the nearest number of 21 places, and the reply counts it. An upload is kept whole, or not at all.
 5. A fit that I asked for gets done once uploads to its field and changes to its range pause, even if the server restarts, and another team's backlog doesn't block it.
 6. Only my team can see or change its samples, ranges and fits.
-7. With any fit that I'm shown, every value in the field's current range, ends included, encodes from 0 to 2^width - 1, without clamping, whichever way firmware rounds a tie.
+7. With any fit or row that I'm shown, every sample, every value in the field's current range and the margin beyond them encode from 0 to 2^width - 1, without clamping, whichever way firmware rounds a tie.
 
 ## Other rules
 - Any member of a team may do anything with it, including inviting and removing members.
@@ -31,10 +28,10 @@
 - A fit's error is never more than if all that it must hold were cut into 2^width equal parts, give or take 1e-21. A row that `digits` has rounded may be further off.
 - An upload withdraws the field's fits, and they're searched for again. So does setting, changing or removing its range, but not setting the same values again, however they're spelled. A search that's under way begins again too.
 - A field has one fit for each width. Asking again starts no new search, and the same history and range always get the same fit.
-- If several fits have no error, the one with the largest scale is chosen, with the highest offset that holds the samples and the range. Other ties go to the fit that's found first.
-- But a fit that gives all of the samples one code has the smallest scale that does so with that error and holds the range, and then the highest offset. With no range, equal samples get a scale of 1.
+- If several fits have no error, the one with the largest scale is chosen, with the highest offset that holds the samples, the range and the margin. Other ties go to the fit that's found first.
+- But a fit that gives all of the samples one code has the smallest scale that does so with that error and holds the range and the margin, and then the highest offset. With no range, equal samples get a scale of 1.
 - No stored sample lies exactly halfway between two steps, so it doesn't matter which way firmware rounds a tie. In a row that `digits` has rounded, one may, but only where the width has both codes.
-- With `digits`, a row's scale and offset are rounded to that many significant digits, and a tie goes to the even digit. If they wouldn't then hold every sample and the range, whichever way firmware rounds a tie, both are rounded from the stored fit to the fewest further digits that do.
+- With `digits`, a row's scale and offset are rounded to that many significant digits, and a tie goes to the even digit. If they wouldn't then hold every sample, the range and the margin, whichever way firmware rounds a tie, both are rounded from the stored fit to the fewest further digits that do. No column marks such a row.
 - A row's `worst_error` and `optimal` are about the scale and offset in that row (rules 2 and 3), so `digits` can change them. It doesn't change `error_lower_bound`.
 - An empty `digits=` gets 400, though an empty `width=` means every width.
 - Teams take turns with the workers, and a team that's alone can use them all, but a search that has begun isn't interrupted. So a team may wait for one search of each other team that has some waiting.

@@ -1,11 +1,11 @@
 // How a reading becomes an integer and back, and how far off that leaves it. Every fit that a user
 // sees is measured here, whichever way it was found.
 import ./numbers { Sample, sample_limit }
-import ./range { HeldRange, reach, room_repeats }
+import ./range { End, HeldRange, reach, room_repeats }
 
 pub type Width = Int where 1 <= it <= 32
 
-// These hold any fit that's worth having, as a history spans less than twice `sample_limit`.
+// These hold any fit that's worth having, as it has to span little over twice `sample_limit`.
 pub type Scale = i128 where 1 <= it <= 4 * sample_limit
 pub type Offset = i128 where -4 * sample_limit <= it <= 4 * sample_limit
 
@@ -53,10 +53,10 @@ pub spec fn is_worst_error(encoding: Encoding, samples: [Sample], worst: Int) ->
 }
 
 // Rounds to the nearest step, and up at a tie. Nothing is clamped, so the code may be out of range.
-pub fn Encoding.encode(self, sample: Sample) -> i128 {
-  claim result == nearest_code(self, sample)
+pub fn Encoding.encode(self, value: End) -> i128 {
+  claim result == nearest_code(self, value)
 
-  (sample - @offset + @scale / 2).floor_div(@scale)
+  (value - @offset + @scale / 2).floor_div(@scale)
 }
 
 pub fn Encoding.holds(self, range: HeldRange) -> Bool {

@@ -61,7 +61,7 @@ fn Field.revised(self, revision: Str) -> Field {
   Field { ..self, revision, fits: Map.of(@fits.keys(), width => (width, Progress.waiting)) }
 }
 
-pub fn Field.held(self) -> HeldRange { HeldRange(@low, @high, @range) }
+pub fn Field.held(self, width: Width) -> HeldRange { HeldRange(@low, @high, @range, width) }
 
 pub fn Field.is_waiting(self, width: Width) -> Bool { @fits.get(width) is some(:waiting) }
 

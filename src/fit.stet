@@ -9,7 +9,7 @@ import ./range { HeldRange, Range, coarser_holds_too, held_has_room }
 import ./rival { Rival, is_lower_bound }
 import ./search
 
-// No encoding of the same width that holds the field's range has a worst error under `lower_bound`.
+// No encoding of the same width that holds all that it must has a worst error under `lower_bound`.
 pub data Fit { encoding: Encoding, worst_error: i128, lower_bound: i128 }
   where 0 <= lower_bound <= worst_error
 
@@ -18,8 +18,8 @@ pub fn Fit.is_optimal(self) -> Bool { @lower_bound == @worst_error }
 // A search stops after this much work, which takes several seconds.
 const usual_work = 250_000_000
 
-// Returns the fit with the least worst error, of those that hold the range if there is one. If
-// `work` runs out, it's the best that was found.
+// Returns the fit with the least worst error, of those that hold the samples, any range and the
+// margin. If `work` runs out, it's the best that was found.
 pub fn best_fit(
   samples: [Sample],
   width: Width,
@@ -32,7 +32,7 @@ pub fn best_fit(
   claim never panics
   claim terminates
 
-  spec needed = HeldRange(samples.min() else 0, samples.max() else 0, range)
+  spec needed = HeldRange(samples.min() else 0, samples.max() else 0, range, width)
   claim result.encoding.width == width
   claim holds_all(result.encoding, samples) and holds_range(result.encoding, needed)
   claim if range is some(declared) {
@@ -65,7 +65,7 @@ pub fn best_fit(
     return Fit { encoding: constant, worst_error: 0, lower_bound: 0 }
   }
 
-  best_holding(samples, low, high, HeldRange(low, high, range), width, work)
+  best_holding(samples, low, high, HeldRange(low, high, range, width), width, work)
 }
 
 fn best_holding(
@@ -208,8 +208,9 @@ fn one_code_encoding(low: Sample, high: Sample, held: HeldRange, width: Width) -
   claim every sample in low..=high { encoding.error_of(result, sample) <= (high - low + 1) / 2 }
 
   error = (high - low + 1) / 2
-  var scale = 2 * error + 1, limit = 2 * held.span() + 1
-  proof held_has_room(held, limit, low + (high - low) / 2, largest_code(width), 0)
+  var scale = 2 * error + 1, limit = held.span() + 2
+  spec below = if 2 * (low + (high - low) / 2 - held.low) < limit { 0 } else { 1 }
+  proof held_has_room(held, limit, low + (high - low) / 2, largest_code(width), below)
   while scale < limit {
     invariant held.has_room(limit, low + (high - low) / 2, largest_code(width))
       or held.has_room(limit, high - (high - low) / 2, largest_code(width))
@@ -222,7 +223,7 @@ fn one_code_encoding(low: Sample, high: Sample, held: HeldRange, width: Width) -
     }
   }
 
-  centered(low, high, held, width, scale) else panic("one step can span the whole range")
+  centered(low, high, held, width, scale) else panic("two codes can span the whole range")
 }
 
 // Returns the highest offset that holds the range with a step in the middle of `low` and `high`.

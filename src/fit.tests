@@ -21,6 +21,11 @@ test "samples on a grid are encoded exactly, by the coarsest scale that can" {
   expect fit_of("-40 125", 1) == "165 -40 0"
 }
 
+test "a grid that takes every code leaves room for the margin" {
+  expect fit_of(List.filled_by(256, at => "{at}").join(" "), 8) == "1 0 0"
+  expect fit_of(List.filled_by(4, at => "10000000000000{at}").join(" "), 2) == "1 100000000000000 0"
+}
+
 test "a constant field has a scale of one" { expect fit_of("-7.5 -7.5", each(1, 32)) == "1 -7.5 0" }
 
 test "the most extreme samples fit at every width" {
@@ -251,15 +256,15 @@ test "an exact fit keeps its scale, with the highest offset that holds the range
 }
 
 test "a fit gives up as little as it can to hold the range" {
-  expect fit_of("0 1 2", 2, "0 4") == "1.2 -0.199999999999999999999 0.200000000000000000001"
+  expect fit_of("0 1 2", 2, "0 4") == "1.2000016 -0.200001599999999999999 0.200001600000000000001"
 
   clusters = "0 0.2 9.9 10.1 19.8 20 29.7 29.9"
   expect fit_of(clusters, 2, each("5 6", "-4 34")) == "9.9 0.1 0.1"
-  expect fit_of(clusters, 2, "0 36") == "10.525 -0.837499999999999999999 1.037500000000000000001"
+  expect fit_of(clusters, 2, "0 36") == "10.525018 -0.837526999999999999999 1.037527000000000000001"
 }
 
 test "a fit that gives the samples one code doesn't waste the width" {
-  finest = "3.333333333333333333334 1.666666666666666666666"
+  finest = "3.333340000000000000001 1.666659999999999999999"
   expect fit_of("4.9 5.1", 2, "0 10") == "{finest} 0.1"
   expect fit_of("5", 2, "0 10") == "{finest} 0"
 }
@@ -293,11 +298,21 @@ fn trial(samples: [Int], ends: [Int], width: Int, scale: Int, offset: Int) -> Tr
   Trial { scale, offset, error, has_one_code }
 }
 
-// Every scale and offset that holds the range with the least error, found by trying them all. It's
+// How far a fit has to reach beyond the lowest and highest of the samples and the range's ends.
+fn margin_of(low: i128, high: i128, width: Int) -> i128 {
+  min(max(low.abs(), high.abs()) / 1_000_000, (high - low) / 4 / 2.pow(width))
+}
+
+fn with_margin(values: [Int], width: Int) -> [Int; 2] {
+  (low, high) = (values.min() else panic("no samples"), values.max() else panic("no samples"))
+  margin = Int(margin_of(low, high, width))
+  [low - margin, high + margin]
+}
+
+// Every scale and offset that holds the ends with the least error, found by trying them all. It's
 // written from the ticket, and shares nothing with the code.
 fn best_by_trial(samples: [Int], ends: [Int], width: Int) -> List<Trial> {
-  all = samples + ends
-  (low, high) = (all.min() else panic("no samples"), all.max() else panic("no samples"))
+  (low, high) = (ends[0], ends[1])
   var best = List<Trial>()
   for scale in 1..=2 * (high - low) + 2 {
     for offset in low - scale..=low + scale {
@@ -315,11 +330,12 @@ fn best_by_trial(samples: [Int], ends: [Int], width: Int) -> List<Trial> {
 }
 
 fn expect_best_in_range(samples: [Int], low: Int, high: Int, width: Width, cut_short_at: Size) {
-  best = best_by_trial(samples, [low, high], width)
+  ends = with_margin(samples + [low, high], width)
+  best = best_by_trial(samples, ends, width)
   history: List<Sample> = samples.map(sample => Sample(sample))
   fit = best_fit(history, width, Range { low, high })
   (scale, offset) = (Int(fit.encoding.scale), Int(fit.encoding.offset))
-  chosen = trial(samples, [low, high], width, scale, offset) else panic("the fit doesn't hold")
+  chosen = trial(samples, ends, width, scale, offset) else panic("the fit doesn't hold")
   expect chosen.error == best[0].error and fit.worst_error == chosen.error and fit.is_optimal()
   if chosen.has_one_code {
     expect best.filter(it => it.has_one_code).min_by(it => (it.scale, -it.offset)) == chosen
@@ -329,7 +345,7 @@ fn expect_best_in_range(samples: [Int], low: Int, high: Int, width: Width, cut_s
 
   hurried = best_fit(history, width, Range { low, high }, work: cut_short_at)
   expect hurried.lower_bound <= chosen.error <= hurried.worst_error
-  expect hurried.encoding.holds(HeldRange { low, high })
+  expect hurried.encoding.holds(HeldRange { low: ends[0], high: ends[1] })
 }
 
 test "no scale and offset that holds the range beats the fit, for every small history" {
@@ -350,14 +366,32 @@ test "no scale and offset that holds the range beats the fit, for every small hi
 test "no scale and offset that holds the range beats the fit, for random histories" {
   set_time_limit(120s)
   var rng = random.new(8)
+
+  // These give no margin, one that goes by the magnitude, and one that goes by the width.
+  start = each(0, 2_000_000, -1_000_000_000)
   for _ in 0..600 {
-    (span, grid, margin) = (2 + rng.below(200), 1 + rng.below(40), 1 + rng.below(100))
+    (span, grid, beyond) = (2 + rng.below(200), 1 + rng.below(40), 1 + rng.below(100))
     noise = 1 + rng.below(grid)
-    samples =
-      List.filled_by(1 + rng.below(12), _ => rng.below(span) / grid * grid + rng.below(noise))
-    low = span / 4 - rng.below(span / 4 + margin)
-    high = span - span / 4 + rng.below(span / 4 + margin)
+    samples = List.filled_by(1 + rng.below(12), _ => {
+      start + rng.below(span) / grid * grid + rng.below(noise)
+    })
+
+    low = start + span / 4 - rng.below(span / 4 + beyond)
+    high = start + span - span / 4 + rng.below(span / 4 + beyond)
     expect_best_in_range(samples, low, high, 1 + rng.below(5), cut_short_at: rng.below(1_000))
+  }
+}
+
+test "no scale and offset that holds the margin beats the fit, with no range" {
+  set_time_limit(120s)
+  var rng = random.new(11)
+  for _ in 0..600 {
+    (start, span, width) = (10.pow(6 + rng.below(3)), 2 + rng.below(200), 1 + rng.below(4))
+    samples = [start, start + span] + List.filled_by(rng.below(30), _ => start + rng.below(span))
+    ends = with_margin(samples, width)
+    fit = best_fit(samples.map(sample => Sample(sample)), width)
+    chosen = trial(samples, ends, width, Int(fit.encoding.scale), Int(fit.encoding.offset))
+    expect chosen?.error == best_by_trial(samples, ends, width)[0].error and fit.is_optimal()
   }
 }
 
@@ -384,7 +418,9 @@ test "the most extreme ranges are held at every width" {
   for samples in histories {
     for (low, high) in [(-most, most), (-most, 1 - most), (most - 1, most)] {
       fit = best_fit(samples, width, Range { low, high }, work: 20_000)
-      expect fit.encoding.holds(HeldRange { low, high })
+      expect fit.encoding.holds(
+        HeldRange(samples.min() else never, samples.max() else never, Range { low, high }, width)
+      )
       expect fit.encoding.worst_error(samples) == fit.worst_error
     }
   }
@@ -407,11 +443,12 @@ test "a converter's own step is found if it can hold the range, even only just" 
     Sample(i128(((1_500 + at / 20) * 3_300_000 + 2048) / 4096) * (numbers.one / 1_000_000))
   })
 
-  fit = best_fit(samples, Width(each(12, 16)), range_of(each("0.1 3.2", "-0.0004 3.29959")))
+  fit = best_fit(samples, Width(each(12, 16)), range_of(each("0.1 3.2", "-0.000399 3.299593")))
   expect fit.is_optimal() and fit.worst_error <= numbers.one / 2_000_000
 }
 
-// The readings only use some of the hidden encoding's codes, and the range takes all that it holds.
+// The readings only use some of the hidden encoding's codes, and the range and its margin take all
+// that it holds.
 test "a hidden encoding is matched when the range leaves it no room at all" {
   set_time_limit(120s)
   var rng = random.new(10)
@@ -427,15 +464,20 @@ test "a hidden encoding is matched when the range leaves it no room at all" {
         )
       })
 
-      range = Range {
-        low: offset - (scale - 1) / 2,
-        high: offset + (codes - 1) * scale + (scale - 1) / 2,
-      }
+      (low, high) = (offset - (scale - 1) / 2, offset + (codes - 1) * scale + (scale - 1) / 2)
 
-      fit = best_fit(samples, width, range, work: 2_000_000)
-      expect fit.is_optimal()
-        and fit.worst_error <= noise
-        and fit.encoding.holds(HeldRange { low: range.low, high: range.high })
+      // The margin depends on the range that it leaves, so close in on it.
+      var margin: i128 = 0
+      for _ in 0..21 { margin = margin_of(low + margin, high - margin, width) }
+
+      fit = best_fit(
+        samples,
+        width,
+        Range { low: low + margin, high: high - margin },
+        work: 2_000_000,
+      )
+      expect fit.is_optimal() and fit.worst_error <= noise
+      expect fit.encoding.holds(HeldRange { low, high })
     }
   }
 }

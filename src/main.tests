@@ -417,7 +417,7 @@ test "a range outlasts uploads and restarts, and is deleted with its field" with
     _ = upload(ann, volts, "0 0.2 9.9 10.1 19.8 20 29.7 29.9")
     _ = set_range(ann, volts, "0", "36")
     _ = ask(ann, volts, 2)
-    expect fitted(ann, volts, 2) == "10.525 -0.837499999999999999999 1.037500000000000000001"
+    expect fitted(ann, volts, 2) == "10.525018 -0.837526999999999999999 1.037527000000000000001"
 
     outside = upload(ann, volts, "50")
     expect outside.status() == 201 and outside.json_at("range") == `{"min":"0","max":"36"}`
@@ -439,7 +439,7 @@ test "a range that's refused changes nothing" with scenarios {
     _ = upload(ann, volts, "5")
     _ = set_range(ann, volts, "0", "10")
     _ = ask(ann, volts, 2)
-    expect fitted(ann, volts, 2) == "3.333333333333333333334 1.666666666666666666666 0"
+    expect fitted(ann, volts, 2) == "3.333340000000000000001 1.666659999999999999999 0"
     before = ann.get(volts).body
 
     for (low, high, message) in [
@@ -556,9 +556,9 @@ test "digits shortens the sheet, and changes nothing that's stored" with scenari
 
     expect stored_rows() == stored
     expect ann.get("{level}/fits/2").text_at("status") == "done"
-    expect fitted(ann, level, 2) == "2.666666666666666666667 2.333333333333333333333 0.1"
+    expect fitted(ann, level, 2) == "2.666672666666666666667 2.333327333333333333333 0.1"
     expect rows(ann, team, "")
-      == ["level,2,done,2.666666666666666666667,2.333333333333333333333,0.1,true,0.1,1,9", temp_row]
+      == ["level,2,done,2.666672666666666666667,2.333327333333333333333,0.1,true,0.1,1,9", temp_row]
   })
 }
 
@@ -566,13 +566,13 @@ test "digits rounds only scales and offsets, and writes them as plain decimals" 
   with_server(() => {
     ann = sign_up("ann")
     team = make_team(ann)
-    (low, high) = ("1.475000000000000000001", "8.524999999999999999999")
+    (low, high) = ("1.475008600000000000001", "8.6")
     add_fitted(ann, "{team}/fields/a", "5000", "1000", "9000", width: 2)
     add_fitted(ann, "{team}/fields/b", "-0.005", "-0.009", "-0.001", width: 2)
     add_fitted(ann, "{team}/fields/c", "5", "2.0001", "7.9999", width: 2)
     add_fitted(ann, "{team}/fields/d", "4.9 5.1", low, high, width: 2)
     add_fitted(ann, "{team}/fields/e", "0 1.2345", "0", "1", width: 2)
-    expect fitted(ann, "{team}/fields/c", 2) == "1.999933333333333333334 3.000066666666666666666 0"
+    expect fitted(ann, "{team}/fields/c", 2) == "1.999938666600000000001 3.000061333399999999999 0"
     expect fitted(ann, "{team}/fields/d", 2) == "2.35 2.65 0.1"
 
     expect rows(ann, team, "?digits=3")[2] == "c,2,done,2,3,0,true,0,2.0001,7.9999"
@@ -606,6 +606,15 @@ test "a shortened row holds its samples and its range, and tells its own error" 
       "ticks,2,done,2,0,0.9,false,0,,",
       "year,2,done,1,1234,0,true,0,,",
     ]
+  })
+}
+
+test "a shortened row keeps the digits that its margin needs" with scenarios {
+  with_server(() => {
+    ann = sign_up("ann")
+    team = make_team(ann)
+    add_fitted(ann, "{team}/fields/temp", "20 21 22.5", "-40", "125", width: 2)
+    expect rows(ann, team, "?digits=4") == ["temp,2,done,41.5001,-20.2501,1.25,true,1.25,-40,125"]
   })
 }
 

@@ -1,19 +1,39 @@
 // The values that a fit has to have codes for, whether or not any sample is near them.
 part lemmas/range
 
+import ./encoding { Width }
 import ./numbers { Sample, sample_limit }
 
 // The range that a team has declared for a field. Both ends are included.
 pub data Range { low: Sample, high: Sample } where low < high
 
-// All that a fit must hold. Both ends are included.
-pub data HeldRange { low: Sample, high: Sample } where low <= high
+// A margin can take an end a little past the largest sample.
+const end_limit = sample_limit + sample_limit / 1_000_000
+pub type End = i128 where -end_limit < it < end_limit
+
+// All that a fit must hold: the samples, the declared range, and a margin beyond them for firmware
+// that computes in floats. Both ends are included.
+pub data HeldRange { low: End, high: End } where low <= high
 
 // `low` and `high` are a field's lowest and highest samples.
-pub fn HeldRange.new(low: Sample, high: Sample, range: Range?) -> HeldRange {
+pub fn HeldRange.new(low: Sample, high: Sample, range: Range?, width: Width) -> HeldRange {
   require low <= high
 
-  HeldRange { low: min(low, range?.low else low), high: max(high, range?.high else high) }
+  (lowest, highest) = (min(low, range?.low else low), max(high, range?.high else high))
+  margin = margin_for(lowest, highest, width)
+  HeldRange { low: lowest - margin, high: highest + margin }
+}
+
+// A float's error goes by its magnitude, but the margin mustn't take up more than part of a step.
+fn margin_for(low: Sample, high: Sample, width: Width) -> i128 {
+  proved require low <= high
+  claim every margin: Int {
+    (margin <= result)
+      == (1_000_000 * margin <= max(low.abs(), high.abs())
+        and 4 * margin * (1 << width) <= high - low)
+  }
+
+  min(max(-low, high) / 1_000_000, (high - low) / (4 << width))
 }
 
 pub fn HeldRange.span(self) -> i128 { @high - @low }

@@ -22,3 +22,17 @@ test "the steps around a place are the nearest that leave room for the range" {
     }
   }
 }
+
+test "the margin is a millionth of the magnitude, or a quarter of an equal part if that's less" {
+  one = numbers.one
+  margin = one * 9 / 1_000_000
+  expect HeldRange(5 * one, 5 * one, Range { low: one, high: 9 * one }, 2)
+    == HeldRange { low: one - margin, high: 9 * one + margin }
+  expect HeldRange(-9 * one, one, Range { low: 0, high: 1 }, 2)
+    == HeldRange { low: -9 * one - margin, high: one + margin }
+
+  far = one * 10.pow(14)
+  expect HeldRange(far, far + 3 * one, none, 2).low == far - one * 1_875 / 10_000
+  expect HeldRange(0, 1_999_999, none, 2).low == -1
+  expect HeldRange(far, far, none, 2) == HeldRange { low: far, high: far }
+}

@@ -19,7 +19,8 @@ spec fn has_ends_of(field: Field, samples: [Sample]) -> Bool {
     and every sample in samples { field.low <= sample <= field.high }
 }
 
-// Whether no sample and no value in the range overflows, whichever way a tie is rounded.
+// Whether no sample and no value in the range or the margin overflows, whichever way a tie is
+// rounded.
 spec fn is_safe(encoding: Encoding, field: Field, samples: [Sample]) -> Bool {
   (every sample in samples { holds_value(encoding, sample) })
     and (if field.range is some(range) {
@@ -27,7 +28,7 @@ spec fn is_safe(encoding: Encoding, field: Field, samples: [Sample]) -> Bool {
     } else {
       true
     })
-    and holds_range(encoding, field.held())
+    and holds_range(encoding, field.held(encoding.width))
 }
 
 // Whether all that a row of the sheet says of this fit is true.
@@ -36,7 +37,7 @@ spec fn is_true(fit: Fit, field: Field, samples: [Sample]) -> Bool {
   is_safe(fit.encoding, field, samples)
     and is_worst_error(fit.encoding, samples, fit.worst_error)
     and 2 * fit.worst_error <= fit.encoding.scale
-    and is_lower_bound(fit.lower_bound, samples, field.held(), largest_code)
+    and is_lower_bound(fit.lower_bound, samples, field.held(fit.encoding.width), largest_code)
 }
 
 // Returns one of a field's fits with `digits` significant digits, or as few more as it takes not to
@@ -59,7 +60,7 @@ pub fn shorten(full: Fit, digits: Digits, field: Field, samples: [Sample]) -> Fi
     result == full
   }
 
-  short = shortest_holding(full.encoding, digits, field.held())
+  short = shortest_holding(full.encoding, digits, field.held(full.encoding.width))
   if short == full.encoding { return full }
   worst_error = short.worst_error(samples) else panic("no sample is outside its field's ends")
   Fit { encoding: short, worst_error, lower_bound: full.lower_bound }

@@ -37,8 +37,11 @@ test "a fit keeps more digits if its range would overflow" {
   expect shortened("5", 2, digits: 1, "2.1 7.9") == "2 3 0 0"
   expect shortened("5", 2, digits: 1, "1.6 8.4") == "2.3 2.7 0 0"
 
-  // With 2.4 and 2.6, the low end would be halfway to code -1.
-  expect shortened("5", 2, digits: each(1, 2, 17), "1.4 8.6")
+  // With 2.4 and 2.6, the low end would have too little margin.
+  expect shortened("5", 2, digits: 2, "1.400001 8.6") == "2.40001 2.59999 0 0"
+
+  // Here the margin's own end would be halfway to code -1.
+  expect shortened("5", 2, digits: each(1, 2, 17), "1.4000086 8.6")
     == "2.400000000000000000001 2.599999999999999999999 0 0"
 }
 
@@ -74,8 +77,9 @@ fn error_by_trial(value: Int, scale: Int, offset: Int, width: Int) -> Int? {
 
 test "random fits are shortened as the model says" {
   var rng = random.new(1), lengthened = 0, worsened = 0
+  size = each(1, 100_000)  // The smaller numbers have no margin.
   for _ in 0..3_000 {
-    (start, span) = (rng.below(4_000) - 2_000, 1 + rng.below(1_500))
+    (start, span) = (rng.below(4_000 * size) - 2_000 * size, 1 + rng.below(1_500 * size))
     history = List.filled_by(2 + rng.below(5), _ => start + rng.below(span))
     low = start + rng.below(span) - span / 2
     ends: List<Int> = if rng.below(2) == 0 or history.min() == history.max() {
@@ -91,11 +95,15 @@ test "random fits are shortened as the model says" {
     full = fit.best_fit(samples, width, range, work: rng.below(2_000))
     short = shorten(full, digits, field_of(samples, range), samples)
 
-    for kept in digits..10 {
+    (least, most) = ((history + ends).min() else never, (history + ends).max() else never)
+    margin = min(max(least.abs(), most.abs()) / 1_000_000, (most - least) / 4 / 2.pow(width))
+    for kept in digits..11 {
       scale = round_by_text(Int(full.encoding.scale), kept)
       offset = round_by_text(Int(full.encoding.offset), kept)
-      if (history + ends).any(it => error_by_trial(it, scale, offset, width) is none) {
-        expect kept < 9
+      if (history + ends + [least - margin, most + margin]).any(
+        it => error_by_trial(it, scale, offset, width) is none
+      ) {
+        expect kept < 10
         lengthened += 1
         continue
       }

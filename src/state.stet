@@ -234,14 +234,13 @@ pub State is saved_state.Stored {
 
     ranges_held = fields.all_changes(before.fields, ((team_id, _), _, row) => {
       field = row?.read(private_rows.read_as(team_id)) else return true
-      if field.range is none { return true }
-      field.fits.all((_, progress) => match progress {
+      field.fits.all((width, progress) => match progress {
         :waiting => true
-        :done(fit) => fit.encoding.holds(field.held())
+        :done(fit) => fit.encoding.holds(field.held(width))
       })
     })
 
-    tx.guard_rule("a fit holds its field's range", ranges_held)
+    tx.guard_rule("a fit holds its field's range and margin", ranges_held)
 
     // A fit may hold the new range too, and yet not be the best one for it.
     fits_follow_range = fields.all_changes(before.fields, ((team_id, _), old_row, new_row) => {

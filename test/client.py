@@ -75,16 +75,23 @@ class Team:
         return sum(fit["status"] == "done" for field in fields for fit in field["fits"])
 
 
-def check(fit, samples, ends=()):
-    def units(text):
-        return int(Decimal(text).scaleb(21))
+def units(number):
+    return int(Decimal(number).scaleb(21))
 
+
+def holds_margin(scale, offset, width, values):
+    """Whether the values, and the margin beyond them, are short of a tie at each end. All are in units."""
+    low, high = min(values), max(values)
+    margin = min(max(abs(low), abs(high)) // 10**6, (high - low) // (4 * 2**width))
+    return -scale < 2 * (low - margin - offset) and 2 * (high + margin - offset) < (2 * 2**width - 1) * scale
+
+
+def check(fit, samples, ends=()):
     scale, offset, worst = units(fit["scale"]), units(fit["offset"]), 0
     for sample in map(units, samples):
         code = (2 * (sample - offset) + scale) // (2 * scale)
         assert 0 <= code < 2 ** fit["width"], (fit, sample)
         worst = max(worst, abs(sample - (offset + code * scale)))
-    for end in map(units, ends):
-        assert -scale < 2 * (end - offset) < (2 * 2 ** fit["width"] - 1) * scale, (fit, end)
+    assert holds_margin(scale, offset, fit["width"], [units(value) for value in [*samples, *ends]]), fit
     assert worst == units(fit["worst_error"]) and 2 * worst < scale, fit
     assert fit["optimal"] == (fit["error_lower_bound"] == fit["worst_error"]), fit

@@ -4,7 +4,7 @@ import random
 from decimal import ROUND_HALF_EVEN, Context, Decimal
 from itertools import count
 
-from client import Team, start
+from client import Team, holds_margin, start, units
 
 rng = random.Random(3)
 
@@ -19,8 +19,7 @@ def expected_row(full, digits, samples):
     for kept in count(digits):
         rounding = Context(prec=kept, rounding=ROUND_HALF_EVEN)
         scale, offset = (rounding.create_decimal(full[name]) for name in ("scale", "offset"))
-        top = (2 * 2 ** int(full["width"]) - 1) * scale
-        if all(-scale < 2 * (value - offset) < top for value in values):
+        if holds_margin(units(scale), units(offset), int(full["width"]), [units(value) for value in values]):
             break
 
     worst = max(abs((sample - offset).remainder_near(scale)) for sample in samples)

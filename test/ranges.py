@@ -48,6 +48,6 @@ try:
 
     fit = team.wait_for("noise", 16)
     check(fit, samples, ["-8", "8"])
-    assert Decimal(fit["worst_error"]) <= Decimal(16) / 2**17 + Decimal("1e-21"), fit
+    assert Decimal(fit["worst_error"]) <= Decimal("16.000016") / 2**17 + Decimal("1e-21"), fit
 finally:
     server.kill()
