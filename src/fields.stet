@@ -5,7 +5,6 @@ import json { Json }
 import multipart
 import server/http { Created, Reply, Request, Response, SignedIn }
 import server/private_rows { Private }
-import server/saved_state { Tx }
 import server/verbs { Verbs }
 import ./access { Viewer }
 import ./field { Field, FieldName }
@@ -13,7 +12,7 @@ import ./fits { FitView }
 import ./history_file
 import ./numbers { Sample }
 import ./range { Range }
-import ./searches { Wanted }
+import ./searches
 import ./state { batch_size, database, State, max_samples_per_field }
 
 // This has room for a whole field of the longest samples, or of floats printed to every digit.
@@ -111,19 +110,9 @@ fn upload(
     updated = Field.with_samples(earlier, parsed.samples, tx.new_id())
     append_samples(edit state, viewer, name, earlier?.sample_count else 0, parsed.samples)
     state.fields.put((team, name), Private(team, updated))
-    if earlier is some(field) { search_again(edit tx, team, name, field, updated) }
+    if earlier is some(field) { searches.search_again(edit tx, team, name, field, updated) }
     Created(Uploaded { field: Flat(view(name, updated)), rounded: parsed.rounded }).respond()
   })
-}
-
-// Starts a search for each fit that a change has withdrawn. A fit that was already waiting has a
-// job, which will see the change.
-fn search_again(edit tx: Tx, team: Str, name: Str, earlier: Field, updated: Field) {
-  for width, progress in updated.fits {
-    if progress is :waiting and not earlier.is_waiting(width) {
-      searches.add(edit tx, Wanted { team_id: team, field_name: name, width })
-    }
-  }
 }
 
 // Fills up the field's last batch, and then adds more. `stored` is how many samples it has so far.
@@ -148,7 +137,7 @@ fn set_range(
     earlier = error.found(access.writer_for(state, tx, team).field(state, name))
     updated = earlier.with_range(read_range(ends), tx.new_id())
     state.fields.put((team, name), Private(team, updated))
-    search_again(edit tx, team, name, earlier, updated)
+    searches.search_again(edit tx, team, name, earlier, updated)
     http.json_of(200, view(name, updated))
   })
 }
@@ -159,7 +148,7 @@ fn remove_range(caller: SignedIn<Text>, request: Request, team: Str, name: Str) 
     _ = error.found(earlier.range)
     updated = earlier.with_range(none, tx.new_id())
     state.fields.put((team, name), Private(team, updated))
-    search_again(edit tx, team, name, earlier, updated)
+    searches.search_again(edit tx, team, name, earlier, updated)
     http.empty(204)
   })
 }

@@ -57,6 +57,8 @@ fn main() {
   with saved_state.Store = database.open(),
       searches.Workers = searches.new_queue(),
       turns.Lines = turns.TeamLines() {
+    searches.replace_unsafe_fits()
+
     // Up to four cores serve requests. They share what's provided above, and each has its own
     // copy of anything that's created inside this call.
     cores.each(config.core_count(port), _ => {

@@ -9,6 +9,7 @@ import tasks
 import server/http
 import server/jobs
 import server/private_rows { Private }
+import server/rules
 import server/saved_state { Tx }
 import server/store
 import server/work_queue
@@ -17,6 +18,7 @@ import ./encoding { Width }
 import ./fit { Fit }
 import ./state { database, State }
 import ./turns
+import ./field { Field }
 
 pub data Wanted { team_id: Text, field_name: Text, width: Width }
 pub Wanted is Json { is_saved = true }
@@ -63,6 +65,43 @@ fn run_jobs(worker_count: Int) {
 
 // Call this in the change that makes a fit begin to wait.
 pub fn add(edit tx: Tx, wanted: Wanted) { Searches {}.add(edit tx, wanted.team_id, wanted) }
+
+// Starts a search for each fit that a change has withdrawn. A fit that was already waiting has a
+// job, which will see the change.
+pub fn search_again(edit tx: Tx, team: Str, name: Str, earlier: Field, updated: Field) {
+  for width, progress in updated.fits {
+    if progress is :waiting and not earlier.is_waiting(width) {
+      add(edit tx, Wanted { team_id: team, field_name: name, width })
+    }
+  }
+}
+
+// Withdraws the fits that an earlier release saved without the margin, and searches for them again.
+// Call this before serving, so that none is ever shown.
+pub fn replace_unsafe_fits() {
+  saved = database.state()
+  keys = saved.fields.all().keys().filter(((team_id, name)) => {
+    field = stored_field(saved, team_id, name)
+    field.fits.any((width, _) => field.lacks_margin(width))
+  })
+
+  // A field may add 32 jobs, and a change should have only a few thousand rows.
+  for batch in keys.chunks(100) {
+    database.change(rules.no_caller(), (state, tx) => {
+      tx.allow_when_full()
+      for (team_id, name) in batch {
+        earlier = stored_field(state, team_id, name)
+        updated = earlier.without_unsafe_fits()
+        state.fields.put((team_id, name), Private(team_id, updated))
+        search_again(edit tx, team_id, name, earlier, updated)
+      }
+    })
+  }
+}
+
+fn stored_field(state: State, team_id: Str, name: Str) -> Field {
+  access.searcher_for(team_id).field(state, name) else panic("a key has a row")
+}
 
 // A deleted fit leaves its job behind until its turn, so a team can have more jobs than fits.
 pub fn refuse_if_backlogged(tx: Tx, team_id: Str) {

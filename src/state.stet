@@ -141,6 +141,14 @@ fn only_finishes_fits(before: Field, after: Field) -> Bool {
     )
 }
 
+fn only_withdraws_unsafe_fits(before: Field, after: Field) -> Bool {
+  after == Field { ..before, fits: after.fits }
+    and after.fits.size == before.fits.size
+    and after.fits.all((width, progress) => {
+      before.fits.get(width) == progress or (progress is :waiting and before.lacks_margin(width))
+    })
+}
+
 fn State.field(self, reader: Reader, name: Str) -> Field? {
   @fields.get((reader.owner, name))?.read(reader)
 }
@@ -207,7 +215,8 @@ pub State is saved_state.Stored {
         or (tx.user_id == ""
           and old_row?.read(reader) is some(old_field)
           and new_row?.read(reader) is some(new_field)
-          and only_finishes_fits(old_field, new_field))
+          and (only_finishes_fits(old_field, new_field)
+            or only_withdraws_unsafe_fits(old_field, new_field)))
     })
 
     own_batches = batches.all_changes(before.batches, ((team_id, _, _), _, row) => {

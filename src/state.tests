@@ -95,6 +95,30 @@ test "a search can only finish a fit that's waiting" {
   expect breaks(own_fields, "", state => state.fields.remove(("red", "volts")))
 }
 
+test "a search can only withdraw a fit that lacks the margin" {
+  samples: List<Sample> = [0, numbers.one]
+  tight = Fit {
+    encoding: Encoding { width: 1, scale: numbers.one, offset: 1 - numbers.one / 2 },
+    worst_error: numbers.one / 2 - 1,
+    lower_bound: 0,
+  }
+
+  var before = Field.with_samples(none, samples, "a")
+  before.fits[1] = :done(tight)
+  before.fits[2] = :done(fit.best_fit(samples, 2))
+
+  after = before.without_unsafe_fits()
+  expect after.is_waiting(1) and only_withdraws_unsafe_fits(before, after)
+  expect not only_withdraws_unsafe_fits(before, Field { ..after, high: 1 })
+  expect not only_withdraws_unsafe_fits(before, Field { ..after, fits: Map() })
+  var changed = copy after
+  changed.fits[1] = :done(fit.best_fit(samples, 1))
+  expect not only_withdraws_unsafe_fits(before, changed)
+  changed = after
+  changed.fits[2] = :waiting
+  expect not only_withdraws_unsafe_fits(before, changed)
+}
+
 // Gives "volts" a one-bit fit for the samples 0 and 1.
 fn put_fit(edit state: State, width: Width = 1) {
   change_volts(edit state, field => field.fits[width] = :done(fit.best_fit([0, 1], 1)))

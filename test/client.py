@@ -19,10 +19,12 @@ def start(workers):
 
 
 class Team:
-    def __init__(self, name):
+    def __init__(self, name, exists=False):
         self.token, self.path = None, ""
-        self.token = self.post("/join", {"name": name, "password": "a long password"})[1]["token"]
-        self.path = "/teams/" + self.post("/teams", {"name": name})[1]["id"]
+        login = {"name": name, "password": "a long password"}
+        self.token = self.post("/login" if exists else "/join", login)[1]["token"]
+        team = self.call("GET", "/teams")[1]["teams"][0] if exists else self.post("/teams", {"name": name})[1]
+        self.path = "/teams/" + team["id"]
 
     def call(self, method, path, body=None, content_type="application/json"):
         request = urllib.request.Request(os.environ["URL"] + self.path + path, body, method=method)
