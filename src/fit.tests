@@ -255,6 +255,18 @@ test "an exact fit keeps its scale, with the highest offset that holds the range
   expect fit_of("0 1 2", 2, "-0.4 3.4") == "1 0 0"
 }
 
+test "with a range, an exact fit's scale is halved for as long as it holds everything" {
+  expect fit_of("0 100", 16, "0 100") == "0.0030517578125 0 0"
+  expect fit_of("0 100", 8, "40 60") == "0.78125 0 0"
+  expect fit_of("20 20.5 21 22", 12, "-40 125") == "0.0625 -40 0"
+  expect fit_of("0 100", each(8, 16)) == "100 0 0"
+}
+
+test "halving stops at 21 places" {
+  expect fit_of("0 3e-21", 8, "0 3e-21") == "0.000000000000000000003 0 0"
+  expect fit_of("0 1", 32, "0 1") == "0.000000476837158203125 0 0"
+}
+
 test "a fit gives up as little as it can to hold the range" {
   expect fit_of("0 1 2", 2, "0 4") == "1.2000016 -0.200001599999999999999 0.200001600000000000001"
 
