@@ -48,6 +48,13 @@ pub fn best_fit(
   // more than if all that it must hold were cut into equal parts, give or take a unit.
   claim 2 * (result.worst_error - 1) * (1 << width) < needed.high - needed.low
 
+  // A range says that other readings will come. So an exact fit spends about half of the codes or
+  // more on all that it must hold, unless half of its scale would need another place.
+  claim if range is not none and result.worst_error == 0 and samples.min() != samples.max() {
+    result.encoding.scale % 2 == 1
+      or result.encoding.scale * ((1 << width) - 1) <= 2 * (needed.high - needed.low)
+  }
+
   // No scale and offset that holds the range gets under the lower bound, or beats a fit that's
   // called optimal.
   claim is_lower_bound(result.lower_bound, samples, needed, (1 << width) - 1)

@@ -352,7 +352,10 @@ fn expect_best_in_range(samples: [Int], low: Int, high: Int, width: Width, cut_s
   if chosen.has_one_code {
     expect best.filter(it => it.has_one_code).min_by(it => (it.scale, -it.offset)) == chosen
   } else if chosen.error == 0 {
-    expect best.max_by(it => (it.scale, it.offset)) == chosen
+    var halved = best.map(it => it.scale).max() else panic("the fit is one of them")
+    while best.any(it => 2 * it.scale == halved) { halved /= 2 }
+
+    expect best.filter(it => it.scale == halved).max_by(it => it.offset) == chosen
   }
 
   hurried = best_fit(history, width, Range { low, high }, work: cut_short_at)
