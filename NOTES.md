@@ -22,14 +22,14 @@
 - A field's `samples`, `min` and `max`, and a fit's `worst_error`, are about the stored samples. A range's ends aren't samples.
 - Each end of a range is a string with one reading in it, and no spaces around it. An end that's too large or would have to be rounded gets 400, and so does a `min` that isn't below `max`.
 - A range outlasts uploads and restarts, and is deleted with its field.
-- Samples outside the range are accepted, and fits hold them too. A range that lies between the lowest and highest samples gives the same fits as none.
+- Samples outside the range are accepted, and fits hold them too. A range that lies between the lowest and highest samples gives the same fits as none, except that an exact fit's scale is halved.
 - A scale is any positive decimal, and not only a power of two.
 - A search has a fixed amount of work. If that runs out, it returns the best fit that it found, says that it may not be the best, and gives an error that no fit can get below. That goes for a converter's log too, with a range or without.
 - A fit's error is never more than if all that it must hold were cut into 2^width equal parts, give or take 1e-21. A row that `digits` has rounded may be further off.
 - An upload withdraws the field's fits, and they're searched for again. So does setting, changing or removing its range, but not setting the same values again, however they're spelled. A search that's under way begins again too.
 - A field has one fit for each width. Asking again starts no new search, and every search of the same history and range gets the same fit.
 - A fit that an earlier release saved is searched for again if it lacks the margin, and is `waiting` from when the server starts. Any other stays, even if a search would now break a tie another way.
-- If several fits have no error, the one with the largest scale is chosen, with the highest offset that holds the samples, the range and the margin. Other ties go to the fit that's found first.
+- If several fits have no error, the one with the largest scale is chosen, with the highest offset that holds the samples, the range and the margin. If the field has a range, that scale is first halved for as long as the result has at most 21 places and can hold all of those. Other ties go to the fit that's found first.
 - But a fit that gives all of the samples one code has the smallest scale that does so with that error and holds the range and the margin, and then the highest offset. With no range, equal samples get a scale of 1.
 - No stored sample lies exactly halfway between two steps, so it doesn't matter which way firmware rounds a tie. In a row that `digits` has rounded, one may, but only where the width has both codes.
 - With `digits`, a row's scale and offset are rounded to that many significant digits, and a tie goes to the even digit. If they wouldn't then hold every sample, the range and the margin, whichever way firmware rounds a tie, both are rounded from the stored fit to the fewest further digits that do. No column marks such a row.

@@ -2,7 +2,8 @@
 part lemmas/fit
 
 import ./encoding {
-  Encoding, Scale, Width, holds_all, holds_range, holds_value, is_worst_error, largest_code,
+  Encoding, Scale, Width, error_of, holds_all, holds_range, holds_value, is_worst_error,
+  largest_code,
 }
 import ./numbers { Sample, sample_limit }
 import ./range { HeldRange, Range, coarser_holds_too, held_has_room }
@@ -72,7 +73,38 @@ pub fn best_fit(
     return Fit { encoding: constant, worst_error: 0, lower_bound: 0 }
   }
 
-  best_holding(samples, low, high, HeldRange(low, high, range, width), width, work)
+  held = HeldRange(low, high, range, width)
+  best = best_holding(samples, low, high, held, width, work)
+  if range is none or low == high or best.worst_error > 0 { return best }
+  Fit { ..best, encoding: finest_half(best.encoding, held) }
+}
+
+// Halves the scale for as long as it can hold the range. That only adds steps between the others.
+fn finest_half(coarse: Encoding, held: HeldRange) -> Encoding {
+  proved require holds_range(coarse, held)
+  claim never panics
+  claim terminates
+  claim result.width == coarse.width and holds_range(result, held)
+  claim every sample: Sample {
+    if error_of(coarse, sample) == 0 { error_of(result, sample) == 0 }
+  }
+
+  claim result.scale % 2 == 1
+    or result.scale * ((1 << coarse.width) - 1) <= 2 * (held.high - held.low)
+
+  var fine = coarse
+  while fine.scale % 2 == 0 {
+    invariant fine.width == coarse.width and holds_range(fine, held)
+    invariant every sample: Sample {
+      if error_of(coarse, sample) == 0 { error_of(fine, sample) == 0 }
+    }
+
+    decreases fine.scale
+
+    fine = Encoding { ..fine, scale: fine.scale / 2 }.moved_to_hold(held) else break
+  }
+
+  fine
 }
 
 fn best_holding(
@@ -212,7 +244,7 @@ fn one_code_encoding(low: Sample, high: Sample, held: HeldRange, width: Width) -
   claim terminates
   claim result.width == width and holds_range(result, held)
   claim 2 * ((high - low + 1) / 2) < result.scale
-  claim every sample in low..=high { encoding.error_of(result, sample) <= (high - low + 1) / 2 }
+  claim every sample in low..=high { error_of(result, sample) <= (high - low + 1) / 2 }
 
   error = (high - low + 1) / 2
   var scale = 2 * error + 1, limit = held.span() + 2
@@ -246,7 +278,7 @@ fn centered(low: Sample, high: Sample, held: HeldRange, width: Width, scale: Sca
   }
 
   claim if result is some(found) {
-    every sample in low..=high { encoding.error_of(found, sample) <= (high - low + 1) / 2 }
+    every sample in low..=high { error_of(found, sample) <= (high - low + 1) / 2 }
   }
 
   half = (high - low) / 2

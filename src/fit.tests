@@ -249,7 +249,7 @@ test "a hidden encoding is matched with work that's in proportion to the history
 
 // The tests below are of fields that have a range.
 
-test "an exact fit keeps its scale, with the highest offset that holds the range" {
+test "an exact fit has the highest offset that holds the range" {
   expect fit_of("20 20.5 21 22", 9, each("-40 125", "-40.2 125.2")) == "0.5 -40 0"
   expect fit_of("20 20.5 21 22", 9, "-40.25 125") == "0.5 -40.5 0"  // -40.25 would be a tie.
   expect fit_of("0 1 2", 2, "-0.4 3.4") == "1 0 0"
@@ -410,13 +410,19 @@ test "no scale and offset that holds the margin beats the fit, with no range" {
   }
 }
 
-test "a range between the lowest and highest samples changes nothing" (
+test "a range between the lowest and highest samples only changes an exact fit's scale" (
   ends: Range,
   rest: List<Sample>,
   width: Width,
 ) {
   samples = [ends.low, ends.high] + rest
-  expect best_fit(samples, width, ends, work: 5_000) == best_fit(samples, width, work: 5_000)
+  (ranged, plain) =
+    (best_fit(samples, width, ends, work: 5_000), best_fit(samples, width, work: 5_000))
+  if plain.worst_error > 0 {
+    expect ranged == plain
+  } else {
+    expect ranged.worst_error == 0 and plain.encoding.scale % ranged.encoding.scale == 0
+  }
 }
 
 test "the most extreme ranges are held at every width" {

@@ -490,8 +490,13 @@ test "whatever fails, a fit is for the range that its field ends up with" with s
 
     field = ann.get(volts)
     expect field.contains("range") or replies.all(reply => reply.end is not :status(200))
-    low = if field.contains("range") { field.text_at("range.min") } else { "1" }
-    expect fitted(ann, volts, 8) == "1 {low} 0"
+    expected = if field.contains("range") {
+      "0.125 {field.text_at("range.min")} 0"
+    } else {
+      "1 1 0"
+    }
+
+    expect fitted(ann, volts, 8) == expected
   })
 }
 
@@ -581,7 +586,7 @@ test "digits rounds only scales and offsets, and writes them as plain decimals" 
       "b,2,done,0.0027,-0.0077,0,true,0,-0.009,-0.001",
       "c,2,done,2,3,0,true,0,2.0001,7.9999",
       "d,2,done,2.4,2.6,0.1,true,0.1,{low},{high}",
-      "e,2,done,1.2,0,0.0345,false,0,0,1",
+      "e,2,done,0.62,0,0.0055,false,0,0,1",
     ]
   })
 }

@@ -92,5 +92,5 @@ proof fn rounding_finds_the_codes(
   require 2 * error * (1 << chosen.width) < held.high - held.low
 
   claim 2 * error < chosen.scale
-  claim every sample in samples { encoding.error_of(chosen, sample) <= error }
+  claim every sample in samples { error_of(chosen, sample) <= error }
 }
