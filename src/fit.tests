@@ -131,6 +131,26 @@ test "a 16-bit converter's step is found when its readings are logged to every d
   expect fit.worst_error <= 500_000 + 65_536 / 4
 }
 
+// 2,000 readings from the code `first` up, worked out in floats and printed to every digit.
+fn converter_log(first: Int, volts: F64, bits: Int) -> List<Sample> {
+  samples_of(
+    List.filled_by(2_000, at => "{F64(first + at) * volts / F64((1 << bits) - 1)}").join(" ")
+  )
+}
+
+test "a dropout doesn't hide a converter's step" {
+  set_time_limit(120s)
+  marked = best_fit(
+    converter_log(30_000, 3.3, 16) + samples_of(each("9999", "-9999")),
+    28,
+    work: 40_000_000,
+  )
+  expect marked.is_optimal() and marked.worst_error < numbers.one / 10.pow(13)
+
+  zeroed = best_fit(converter_log(16_000_000, 5.0, 24) + samples_of("0"), 24, work: 2_000_000)
+  expect zeroed.is_optimal() and zeroed.worst_error < numbers.one / 10.pow(14)
+}
+
 test "a search that runs out of work says so" {
   var rng = random.new(3)
   samples: List<Sample> = List.filled_by(50, _ => Sample(rng.below(1 << 60)))
