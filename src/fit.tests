@@ -267,6 +267,30 @@ test "a hidden encoding is matched with work that's in proportion to the history
   }
 }
 
+// The log's readings are close together, and the stray one is up to the whole width away. It may be
+// off the grid, and is logged several times, as a dropout is.
+test "a stray reading hides no hidden encoding, whichever side it's on" {
+  set_time_limit(120s)
+  var rng = random.new(12)
+  side = each(1, -1)
+  for _ in 0..40 {
+    (width, count) = (20 + rng.below(13), 200 + rng.below(1_000))
+    scale = (numbers.one + draw(edit rng, 400 * numbers.one)) >> width
+    (offset, noise) =
+      (draw(edit rng, 100 * numbers.one) - 50 * numbers.one, scale >> (10 + rng.below(20)))
+    log: List<Sample> = List.filled_by(count, _ => {
+      Sample(offset + side * (rng.below(2_000) * scale + draw(edit rng, 2 * noise + 1) - noise))
+    })
+
+    (steps, miss) = ((1 << (width - 1)) >> rng.below(6), rng.below(2) * draw(edit rng, scale))
+    stray = List.filled(1 + rng.below(20), Sample(offset + side * (steps * scale + miss)))
+    fit = best_fit(log + stray, width, work: 10_000_000)
+
+    // To reach the stray reading, the scale may have to stretch by a step in all of those.
+    expect fit.is_optimal() and fit.worst_error <= noise + 2_000 * miss / steps + 2_000
+  }
+}
+
 // The tests below are of fields that have a range.
 
 test "an exact fit has the highest offset that holds the range" {
