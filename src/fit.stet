@@ -1,6 +1,7 @@
 // Chooses the scale and offset for a history.
 part lemmas/fit
 
+import ./direction
 import ./encoding {
   Encoding, Scale, Width, error_of, holds_all, holds_range, holds_value, is_worst_error,
   largest_code,
@@ -142,7 +143,7 @@ fn best_holding(
   sorted = samples.sorted()
   proof order_is_ignored(samples, sorted, largest_code(width))
   prove 2 * (plain_error - 1) * (1 << width) < held.high - held.low
-  outcome = search.improve(sorted, held, largest_code(width), plain_error, work)
+  outcome = direction.improve(sorted, held, largest_code(width), plain_error, work)
   found = outcome.better
     else return Fit { encoding: plain, worst_error: plain_error, lower_bound: outcome.lower_bound }
 

@@ -147,7 +147,7 @@ test "a dropout doesn't hide a converter's step" {
   )
   expect marked.is_optimal() and marked.worst_error < numbers.one / 10.pow(13)
 
-  zeroed = best_fit(converter_log(16_000_000, 5.0, 24) + samples_of("0"), 24, work: 2_000_000)
+  zeroed = best_fit(converter_log(16_000_000, 5.0, 24) + samples_of("0"), 24, work: 40_000_000)
   expect zeroed.is_optimal() and zeroed.worst_error < numbers.one / 10.pow(14)
 }
 

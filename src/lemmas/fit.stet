@@ -87,7 +87,7 @@ proof fn rounding_finds_the_codes(
 ) {
   spec largest = (1 << chosen.width) - 1
 
-  require rival_of(chosen, error).covers(samples, largest)
+  require direction.has_steps_near(rival_of(chosen, error), samples, largest)
   require held.has_room(chosen.scale, chosen.offset, largest)
   require 2 * error * (1 << chosen.width) < held.high - held.low
 
