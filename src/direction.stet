@@ -22,7 +22,8 @@ pub fn improve(
   proved require is_rising(samples) and is_lower_bound(1, samples, held, largest_code)
   claim never panics
   claim terminates
-  claim result.lower_bound >= 1 and is_lower_bound(result.lower_bound, old samples, held, largest_code)
+  claim result.lower_bound >= 1
+    and is_lower_bound(result.lower_bound, old samples, held, largest_code)
   claim if result.better is some(found) {
     found.worst_error < error_to_beat
       and found.has_room(held, largest_code)

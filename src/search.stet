@@ -53,6 +53,7 @@ pub fn improve(
     largest_code,
     error: error_to_beat,
     work_left: work - work / 8,
+    needs_spare_codes: reaches_well_past(held, samples, largest_code),
   }
 
   for round in 1..=early_rounds {
@@ -64,6 +65,15 @@ pub fn improve(
   search.work_left += work / 8
   _ = search.look_for(search.error - 1, :fine_first)
   Outcome { better: search.better, lower_bound: search.lower_bound }
+}
+
+// Whether there's more to hold than the samples and their margin, which is under a quarter of a
+// step.
+fn reaches_well_past(held: HeldRange, samples: [Sample], largest_code: Int) -> Bool {
+  proved require samples.size >= 1 and 1 <= largest_code < 1 << 32
+
+  beyond = max(samples[0] - held.low, held.high - samples[samples.size - 1])
+  beyond > held.span() / (4 * (largest_code + 1))
 }
 
 pub spec fn is_rising(samples: [Sample]) -> Bool {
@@ -81,6 +91,7 @@ type Search {
   largest_code: Int,
   error: i128,
   work_left: Int,
+  needs_spare_codes: Bool,
   better: Solution? = none,
   lower_bound: i128 = 1,
 }
@@ -300,14 +311,14 @@ inline fn Search.place_next(
 
   prove is_placing(next, runs, @largest_code)
   proof codes_are_left(next, runs, @held, @largest_code)
-  if @needs_spare_codes() and not next.has_room(@held, @largest_code) { return }
+  if @looks_for_room(next.runs_placed) and not next.has_room(@held, @largest_code) { return }
   if next.runs_placed < runs.size { forks.push(@fork_at(next, runs)) } else { @keep(next) }
 }
 
-// Placing a sample makes sure of its code, so it only pays to look for room if there's more to
-// hold.
-fn Search.needs_spare_codes(self) -> Bool {
-  @held.low < @samples[0] or @samples[@samples.size - 1] < @held.high
+// Placing a sample makes sure of its code, and seldom leaves no room for the margin. So it only
+// pays to look for room at every run if there's more to hold.
+fn Search.looks_for_room(self, runs_placed: Size) -> Bool {
+  @needs_spare_codes or runs_placed % 16 == 0
 }
 
 fn Search.fork_at(self, take placement: Placement, runs: [Run]) -> Fork {
