@@ -43,7 +43,8 @@ pub fn improve(
   Outcome { ..outcome, better: Solution { ..found, offset: -found.offset } }
 }
 
-// Most histories cost about the same from either end, and those are searched upward.
+// Most histories cost about the same from either end, and those are searched upward. A thousand
+// more codes to try make no difference.
 fn is_quicker_downward(samples: [Sample], step: i128) -> Bool {
   proved require samples.size >= 1
 
@@ -51,7 +52,7 @@ fn is_quicker_downward(samples: [Sample], step: i128) -> Bool {
   for sample in samples { upward.add(sample, step) }
   for sample in reverse samples { downward.add(sample, step) }
 
-  4.0 * downward.total < upward.total
+  4.0 * downward.total + 1_000.0 * F64(step) < upward.total
 }
 
 // A guess at the work of searching from one end. A gap between samples has a code to try for each
