@@ -722,6 +722,39 @@ test "an old session needs the password to delete the account" with scenarios {
   })
 }
 
+fn own_seat(client: TestClient, team: Str) -> Text {
+  "{team}/members/{client.get("{team}/members").text_at("members.0.id")}"
+}
+
+test "a deleted account isn't left as a team's other member" with scenarios {
+  with_server(() => {
+    (ann, bob) = (sign_up("ann"), sign_up("bob"))
+    team = make_team(ann)
+    seat = own_seat(ann, team)
+    _ = add_member(ann, team, bob)
+    _ = upload(ann, "{team}/fields/volts", "1 2 3")
+
+    wait(3ms * each(0..5))  // The library cleans up after an account in its own time.
+    expect bob.delete("/me").status() == 204
+    expect ann.delete(seat).status() == 409
+    wait(1s)
+    expect ann.get("{team}/fields/volts").int_at("samples") == 3
+  })
+}
+
+test "a deleted account's invitation doesn't work" with scenarios {
+  with_server(() => {
+    (cyd, dee) = (sign_up("cyd"), sign_up("dee"))
+    team = make_team(cyd)
+    _ = upload(cyd, "{team}/fields/volts", "1 2 3")
+    code = invite(cyd, team)
+
+    expect cyd.delete("/me").status() == 204
+    expect dee.post("{team}/members", code).status() == 404
+    expect dee.get("{team}/fields").status() == 404
+  })
+}
+
 // Creates one team. The next tests find each route by themselves, and copy these requests.
 fn set_up_customer(name: Str) -> Customer {
   (owner, spare) = (sign_up(name), log_in(name))
