@@ -2,6 +2,7 @@
 import fnv
 import json
 import multipart
+import random
 import tasks
 import server/access_test { Customer }
 import server/request_search
@@ -752,6 +753,75 @@ test "a deleted account's invitation doesn't work" with scenarios {
     expect cyd.delete("/me").status() == 204
     expect dee.post("{team}/members", code).status() == 404
     expect dee.get("{team}/fields").status() == 404
+  })
+}
+
+// The model is written from NOTES.md. In it, each call has had its whole effect once it's answered.
+test "calls on a team with no pause between them are answered as a model says" with scenarios {
+  set_time_limit(120s)
+  var rng = random.new(each(0..30))
+  with_server(() => {
+    people = ["ann", "bob", "cyd", "dee"].map(name => sign_up(name))
+    ids = people.map(it => it.get("{make_team(it)}/members").text_at("members.0.id"))
+    team = make_team(people[0])
+    var accounts: List<Int> = [0, 1, 2, 3], members: List<Int> = [0]
+    var code = invite(people[0], team), is_open = true
+
+    for _ in 0..25 {
+      who = rng.choice(accounts) else break
+      (client, is_member) = (people[who], members.has(who))
+      match rng.below(6) {
+        0 | 1 if is_member => (code, is_open) = (invite(client, team), true)
+        0 | 1 | 2 => {
+          status = if is_member { 409 } else if is_open { 201 } else { 404 }
+          expect client.post("{team}/members", code).status() == status
+          if status == 201 { (members, is_open) = (members + [who], false) }
+        }
+        3 => {
+          other = rng.below(4)
+          status = if not is_member or not members.has(other) {
+            404
+          } else if members.size == 1 {
+            409
+          } else {
+            204
+          }
+
+          expect client.delete("{team}/members/{ids[other]}").status() == status
+          if status == 204 {
+            (members, is_open) = (members.filter(it => it != other), false)
+          }
+        }
+        4 => expect client.get("{team}/fields").status() == if is_member { 200 } else { 404 }
+        else => {
+          wait(1ms * rng.below(10))
+          expect client.delete("/me").status() == 204
+          accounts.retain(it => it != who)
+          if is_member {
+            (members, is_open) = (members.filter(it => it != who), false)
+          }
+        }
+      }
+    }
+  })
+}
+
+test "whatever fails, an account and its place in a team go together" with scenarios {
+  with_server(() => {
+    (ann, bob) = (sign_up("ann"), sign_up("bob"))
+    team = make_team(ann)
+    seat = own_seat(ann, team)
+    _ = add_member(ann, team, bob)
+    (deleted, left) = simulate(() => tasks.all(() => bob.delete("/me"), () => ann.delete(seat)))
+
+    is_deleted = bob.get("/teams").status() == 401
+    expect is_deleted or deleted.end is not :status(204)
+    if ann.get("{team}/members").status() == 200 {
+      expect left.end is not :status(204)
+      expect ann.delete(seat).status() == if is_deleted { 409 } else { 204 }
+    } else {
+      expect left.end is not :status(409) and stored_rows("teams").is_empty() == is_deleted
+    }
   })
 }
 
