@@ -8,6 +8,7 @@
 5. A fit that I asked for gets done once uploads to its field and changes to its range pause, even if the server restarts, and another team's backlog doesn't block it.
 6. Only my team can see or change its samples, ranges and fits.
 7. With any fit or row that I'm shown, every sample, every value in the field's current range and the margin beyond them encode from 0 to 2^width - 1, without clamping, whichever way firmware rounds a tie.
+8. Once deleting an account has been answered, no reply treats it as a member, or honors an invitation that its leaving withdraws.
 
 ## Other rules
 - Any member of a team may do anything with it, including inviting and removing members.

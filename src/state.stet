@@ -106,8 +106,8 @@ pub fn State.remove_field(edit self, team_id: Str, name: Str) {
   _ = @batches.remove_range(:under((team_id, name)))
 }
 
-// Takes a removed account out of its teams, and deletes any team that has nobody else. The library
-// calls it as that member.
+// Takes a removed account out of its teams, and deletes any team that has nobody else. Call it in a
+// change that's made for that member.
 pub fn State.remove_member(edit self, edit tx: Tx, _member_id: Str) {
   for (team_id, stored) in @teams.all_with_key(it => it.member, tx.user_id).to_list() {
     team = stored.read(private_rows.read_as(team_id)) else panic("a team owns its own row")

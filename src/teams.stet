@@ -61,7 +61,7 @@ fn list_members(caller: SignedIn<Text>, request: Request, team: Str) -> MemberLi
   ids = database.read(request, state => member_ids(state, caller, team))
   accounts = database.members()
 
-  // A deleted account stays in its teams for a moment, until the library has cleaned up after it.
+  // An account may have been deleted since the ids were read.
   MemberList { members: ids.filter_map(id => MemberView { id, name: (try accounts.get(id)).name }) }
 }
 
