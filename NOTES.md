@@ -38,7 +38,7 @@
 - An empty `digits=` gets 400, though an empty `width=` means every width.
 - Teams take turns with the workers, and a team that's alone can use them all, but a search that has begun isn't interrupted. So a team may wait for one search of each other team that has some waiting.
 - Turns are exact while the busy teams times the workers is at most 512. Past that, a team still gets its turn, but may wait for several searches of some of the others.
-- An upload that repeats an `idempotency-key` adds nothing, and gets 409 `already_done`, even if it has another file or is for another field.
+- An upload that repeats one of its account's `idempotency-key`s within 24 hours of the first adds nothing, and gets 409 `already_done`, even if it has another file or is for another field. After that the key is forgotten, so a repeat gets 201 and adds its samples again.
 - An upload is refused if it has a second file, or `samples` as a text field. Its other text fields are ignored.
 - A search that fails is logged and tried again for as long as it takes, and its fit stays `waiting`, even if it's short of memory. There's no `failed` status.
 - A team with 100,000 searches outstanding, counting those of fits that it has deleted, gets 429 for another.

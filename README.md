@@ -79,7 +79,7 @@ An upload may have 48 MiB, counting the form around its file, and a field 1,000,
 
 An upload or a change of range withdraws the field's fits, and a search that's under way begins again. So the promise that a fit gets done holds once those pause. Setting the same range again withdraws nothing.
 
-If you send an `idempotency-key`, give each upload a key of its own. A key that has been used gets 409 `already_done`, even with another file or field, so that reply doesn't show that this file was stored.
+If you send an `idempotency-key`, give each upload a key of its own. For 24 hours, a key that your account has used gets 409 `already_done`, even with another file or field, so that reply doesn't show that this file was stored. **After 24 hours the key is forgotten,** and a repeat gets 201 and adds its samples again. So before a later retry, look at the field's count.
 
 ## Ranges
 

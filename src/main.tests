@@ -243,6 +243,29 @@ test "whatever fails, an upload is kept whole or not at all, and a retry doesn't
   })
 }
 
+test "an idempotency key stops a repeat for 24 hours, even across a crash, and then is forgotten"
+    with scenarios {
+  with_server(() => {
+    ann = sign_up("ann")
+    volts = "{make_team(ann)}/fields/volts"
+    keyed = ann.with_header("idempotency-key", "a")
+    expect upload(keyed, volts, "1 2 3").status() == 201
+
+    // A repeat doesn't make the key last any longer.
+    for pause in [23h, 59m] {
+      move_clock(pause)
+      repeat = upload(keyed, volts, "1 2 3")
+      expect repeat.status() == 409 and repeat.text_at("error") == "already_done"
+      expect ann.get(volts).int_at("samples") == 3
+      power_loss()
+      start([])
+    }
+
+    move_clock(2m)
+    expect upload(keyed, volts, "1 2 3").int_at("samples") == 6
+  })
+}
+
 fn ask(client: TestClient, field: Str, width: Int) -> Reply {
   client.post("{field}/fits", json.object().put("width", width).finish())
 }
