@@ -40,6 +40,7 @@ pub fn improve(
   outcome = search.improve(samples, turned, largest_code, error_to_beat, work)
   proof bounds_turn_over(old samples, held, samples, turned, largest_code, outcome.lower_bound)
   found = outcome.better else return outcome
+  proof steps_turn_over(found.as_rival(), samples, old samples, largest_code)
   Outcome { ..outcome, better: Solution { ..found, offset: -found.offset } }
 }
 
@@ -81,6 +82,24 @@ fn turn_over(edit samples: List<Sample>) {
 pub spec fn has_steps_near(rival: Rival, samples: [Sample], largest_code: Int) -> Bool {
   every sample in samples {
     any code in -largest_code..=largest_code { rival.is_near(sample, code) }
+  }
+}
+
+proof fn steps_turn_over(rival: Rival, samples: [Sample], opposite: [Sample], largest_code: Int) {
+  spec other = Rival { ..rival, offset: -rival.offset }
+
+  require rival.covers(samples, largest_code) and every sample in opposite { samples.has(-sample) }
+
+  claim has_steps_near(other, opposite, largest_code)
+
+  prove every sample in opposite {
+    every code in 0..=largest_code {
+      if rival.is_near(-sample, code) {
+        any back in -largest_code..=largest_code { other.is_near(sample, back) }
+      }
+    }
+  } by {
+    prove other.is_near(sample, -code)
   }
 }
 

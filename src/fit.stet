@@ -102,7 +102,14 @@ fn finest_half(coarse: Encoding, held: HeldRange) -> Encoding {
 
     decreases fine.scale
 
-    fine = Encoding { ..fine, scale: fine.scale / 2 }.moved_to_hold(held) else break
+    half = Encoding { ..fine, scale: fine.scale / 2 }
+    prove every sample: Sample {
+      if error_of(fine, sample) == 0 { error_of(half, sample) == 0 }
+    } by {
+      steps_are_kept(fine, half, sample)
+    }
+
+    fine = half.moved_to_hold(held) else break
   }
 
   fine

@@ -18,6 +18,8 @@ pub data HeldRange { low: End, high: End } where low <= high
 // `low` and `high` are a field's lowest and highest samples.
 pub fn HeldRange.new(low: Sample, high: Sample, range: Range?, width: Width) -> HeldRange {
   require low <= high
+  claim result.low <= low and high <= result.high
+  claim if range is some(declared) { result.low <= declared.low and declared.high <= result.high }
 
   (lowest, highest) = (min(low, range?.low else low), max(high, range?.high else high))
   margin = margin_for(lowest, highest, width)

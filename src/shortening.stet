@@ -50,7 +50,7 @@ pub fn shorten(full: Fit, digits: Digits, field: Field, samples: [Sample]) -> Fi
   }
 
   // It only departs from the digits that were asked for if they would overflow.
-  claim if has_ends_of(field, samples) and is_safe(rounded(full.encoding, digits), field, samples) {
+  claim if holds_range(rounded(full.encoding, digits), field.held(full.encoding.width)) {
     result.encoding == rounded(full.encoding, digits)
   }
 
@@ -92,5 +92,9 @@ fn rounded(full: Encoding, digits: Int) -> Encoding {
 // The fitter's answer is what `shorten` needs to be given.
 pub proof fn best_fit_is_true(field: Field, samples: [Sample], width: Width, work: Size) {
   require 1 <= samples.size <= search.max_samples and has_ends_of(field, samples)
-  claim is_true(fit.best_fit(samples, width, field.range, work), field, samples)
+  claim if fit.best_fit(samples, width, field.range, work) returns found {
+    is_true(found, field, samples)
+  }
+
+  prove samples.min() == field.low and samples.max() == field.high
 }

@@ -54,6 +54,15 @@ proof fn grid_is_exact(exact: Encoding, samples: [Sample]) {
   claim is_worst_error(exact, samples, 0)
 }
 
+proof fn steps_are_kept(whole: Encoding, half: Encoding, sample: Int) {
+  require whole.scale == 2 * half.scale and whole.offset == half.offset
+  claim if error_of(whole, sample) == 0 { error_of(half, sample) == 0 }
+
+  if error_of(whole, sample) == 0 {
+    prove sample == half.offset + 2 * encoding.nearest_code(whole, sample) * half.scale
+  }
+}
+
 spec fn rival_of(chosen: Encoding, error: Int) -> Rival {
   Rival { scale: chosen.scale, offset: chosen.offset, error }
 }
