@@ -70,8 +70,15 @@ pub fn Field.lacks_margin(self, width: Width) -> Bool {
   @fits.get(width) is some(:done(fit)) and not fit.encoding.holds(@held(width))
 }
 
+pub fn Field.has_unsafe_fit(self) -> Bool { @fits.any((width, _) => @lacks_margin(width)) }
+
 // Returns the field with each fit that lacks the margin waiting again.
 pub fn Field.without_unsafe_fits(self) -> Field {
+  claim identical(result, Field { ..self, fits: result.fits }) and result.fits.size == @fits.size
+  claim every width, progress in result.fits {
+    if @lacks_margin(width) { progress is :waiting } else { @fits.get(width) == progress }
+  }
+
   Field {
     ..self,
     fits: Map.of(@fits.keys(), width => {

@@ -79,22 +79,14 @@ pub fn search_again(edit tx: Tx, team: Str, name: Str, earlier: Field, updated: 
 // Withdraws the fits that an earlier release saved without the margin, and searches for them again.
 // Call this before serving, so that none is ever shown.
 pub fn replace_unsafe_fits() {
-  saved = database.state()
-  keys = saved.fields.all().keys().filter(((team_id, name)) => {
-    field = stored_field(saved, team_id, name)
-    field.fits.any((width, _) => field.lacks_margin(width))
-  })
-
-  // A field may add 32 jobs, and a change should have only a few thousand rows.
-  for batch in keys.chunks(100) {
+  for (team_id, name) in database.state().fields.all().keys() {
+    if not stored_field(database.state(), team_id, name).has_unsafe_fit() { continue }
     database.change(rules.no_caller(), (state, tx) => {
       tx.allow_when_full()
-      for (team_id, name) in batch {
-        earlier = stored_field(state, team_id, name)
-        updated = earlier.without_unsafe_fits()
-        state.fields.put((team_id, name), Private(team_id, updated))
-        search_again(edit tx, team_id, name, earlier, updated)
-      }
+      earlier = stored_field(state, team_id, name)
+      updated = earlier.without_unsafe_fits()
+      state.fields.put((team_id, name), Private(team_id, updated))
+      search_again(edit tx, team_id, name, earlier, updated)
     })
   }
 }
