@@ -1,6 +1,8 @@
 // Chooses which end of a history to search from. A search works up from the lowest sample, and has
 // to try every code for each of the first few, until they've settled the scale. A stray reading
 // below the rest can leave it millions to try, so such a history is searched upside down.
+part lemmas/direction
+
 import ./numbers { Sample, sample_limit }
 import ./placement { Solution }
 import ./range { HeldRange }
@@ -82,57 +84,5 @@ fn turn_over(edit samples: List<Sample>) {
 pub spec fn has_steps_near(rival: Rival, samples: [Sample], largest_code: Int) -> Bool {
   every sample in samples {
     any code in -largest_code..=largest_code { rival.is_near(sample, code) }
-  }
-}
-
-proof fn steps_turn_over(rival: Rival, samples: [Sample], opposite: [Sample], largest_code: Int) {
-  spec other = Rival { ..rival, offset: -rival.offset }
-
-  require rival.covers(samples, largest_code) and every sample in opposite { samples.has(-sample) }
-
-  claim has_steps_near(other, opposite, largest_code)
-
-  prove every sample in opposite {
-    every code in 0..=largest_code {
-      if rival.is_near(-sample, code) {
-        any back in -largest_code..=largest_code { other.is_near(sample, back) }
-      }
-    }
-  } by {
-    prove other.is_near(sample, -code)
-  }
-}
-
-// An encoding of a history, turned over, is one of its opposite with the same error.
-proof fn bounds_turn_over(
-  samples: [Sample],
-  held: HeldRange,
-  opposite: [Sample],
-  turned: HeldRange,
-  largest_code: Int,
-  bound: Int,
-) {
-  require every sample in opposite { samples.has(-sample) }
-  require turned.low == -held.high and turned.high == -held.low
-  require is_lower_bound(bound, opposite, turned, largest_code)
-  claim is_lower_bound(bound, samples, held, largest_code)
-
-  prove every rival: Rival {
-    if rival.covers(samples, largest_code) and rival.holds(held, largest_code, 0) {
-      bound <= rival.error
-    }
-  } by {
-    spec other = Rival { ..rival, offset: -rival.offset - largest_code * rival.scale }
-    prove every sample in opposite {
-      every code in 0..=largest_code {
-        if rival.is_near(-sample, code) {
-          any back in 0..=largest_code { other.is_near(sample, back) }
-        }
-      }
-    } by {
-      prove other.is_near(sample, largest_code - code)
-    }
-
-    prove other.covers(opposite, largest_code) and other.holds(turned, largest_code, 0)
   }
 }

@@ -18,24 +18,23 @@ pub data HeldRange { low: End, high: End } where low <= high
 // `low` and `high` are a field's lowest and highest samples.
 pub fn HeldRange.new(low: Sample, high: Sample, range: Range?, width: Width) -> HeldRange {
   require low <= high
-  claim result.low <= low and high <= result.high
-  claim if range is some(declared) { result.low <= declared.low and declared.high <= result.high }
 
-  (lowest, highest) = (min(low, range?.low else low), max(high, range?.high else high))
-  margin = margin_for(lowest, highest, width)
-  HeldRange { low: lowest - margin, high: highest + margin }
-}
+  // It reaches equally far beyond the least and the most of the samples and the range's ends.
+  spec least = min(low, range?.low else low)
+  spec most = max(high, range?.high else high)
+  claim result.low <= least and least - result.low == result.high - most
 
-// A float's error goes by its magnitude, but the margin mustn't take up more than part of a step.
-fn margin_for(low: Sample, high: Sample, width: Width) -> i128 {
-  proved require low <= high
-  claim every margin: Int {
-    (margin <= result)
-      == (1_000_000 * margin <= max(low.abs(), high.abs())
-        and 4 * margin * (1 << width) <= high - low)
+  // That's as far as both limits allow. A float's error goes by its magnitude, but the margin
+  // mustn't take up more than part of a step.
+  claim every distance: Int {
+    (most + distance <= result.high)
+      == (1_000_000 * distance <= max(least.abs(), most.abs())
+        and 4 * distance * (1 << width) <= most - least)
   }
 
-  min(max(-low, high) / 1_000_000, (high - low) / (4 << width))
+  (lowest, highest) = (min(low, range?.low else low), max(high, range?.high else high))
+  margin = min(max(-lowest, highest) / 1_000_000, (highest - lowest) / (4 << width))
+  HeldRange { low: lowest - margin, high: highest + margin }
 }
 
 pub fn HeldRange.span(self) -> i128 { @high - @low }
