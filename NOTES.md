@@ -14,6 +14,7 @@
 - Any member of a team may do anything with it, including inviting and removing members.
 - An invitation's code works once, for seven days. When anyone leaves a team, all of its open invitations are withdrawn.
 - The last member can't leave a team, but can delete it. Deleting an account deletes the teams that have nobody else.
+- An account and those teams are deleted in one step, or not at all. If they're too much for one request, as 600 teams of 1,000 fields were and 200 weren't, it's refused, and some of the teams have to be deleted first.
 - A team counts toward its maker's ten for as long as it exists, even if they have left it.
 - A team that you aren't in gets 404, as if it didn't exist.
 - A reading that's exactly halfway between two numbers of 21 places goes to the one whose last digit is even. Every digit counts, however far out it is.
