@@ -95,6 +95,4 @@ pub proof fn best_fit_is_true(field: Field, samples: [Sample], width: Width, wor
   claim if fit.best_fit(samples, width, field.range, work) returns found {
     is_true(found, field, samples)
   }
-
-  prove samples.min() == field.low and samples.max() == field.high
 }

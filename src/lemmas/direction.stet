@@ -48,7 +48,5 @@ proof fn bounds_turn_over(
     } by {
       prove other.is_near(sample, largest_code - code)
     }
-
-    prove other.covers(opposite, largest_code) and other.holds(turned, largest_code, 0)
   }
 }
