@@ -51,7 +51,7 @@ That field's scale is 2.666672666666666666667 and its offset 2.33332733333333333
 
     level,2,done,2.67,2.33,0.1,true,0.1,1,9
 
-The row for `volts` keeps every digit, as any fewer wouldn't hold its range and [margin](#the-margin-and-floats).
+The row for `volts` gets four digits, 10.53 and -0.8375, as 36 would overflow with three.
 
 ## Routes
 
@@ -97,7 +97,7 @@ Every fit, with a range or without, also holds a *margin* beyond the lowest and 
 
 It's for firmware that holds the reading, the scale and the offset in floats, and works out `(sample - offset) / scale` as written. No sample and nothing in the range then overflows:
 
-| In | If the margin is at least | Which it is if | For a field that starts at 0, that's |
+| In | If the margin is at least | Which it is if | For a field from 0 to 100, that's |
 |-|-|-|-|
 | 32-bit floats | 0.96 millionths of M | D / 2^width is over M / 250,000, and M is at least 1e-13 | Up to 17 bits |
 | 64-bit floats | 2e-15 of M | D / 2^width is over both 1e-14 of M and 1e-19 | Every width |
