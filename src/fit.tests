@@ -512,6 +512,17 @@ test "a converter's own step is found if it can hold the range, even only just" 
   expect fit.is_optimal() and fit.worst_error <= numbers.one / 2_000_000
 }
 
+test "a dropout doesn't hide a converter's step from a field that has a range" {
+  set_time_limit(120s)
+  samples = converter_log(30_000, 3.3, 16) + samples_of("-9999")
+  fit = best_fit(samples, 28, range_of("0 3.3"), work: 40_000_000)
+  expect fit.is_optimal() and fit.worst_error < numbers.one / 10.pow(13)
+
+  [low, high] = samples_of("-9999 3.3") else never
+  margin = margin_of(low, high, 28)
+  expect fit.encoding.holds(HeldRange { low: low - margin, high: high + margin })
+}
+
 // The readings only use some of the hidden encoding's codes, and the range and its margin take all
 // that it holds.
 test "a hidden encoding is matched when the range leaves it no room at all" {

@@ -88,6 +88,24 @@ test "an invitation works once, and for a week" with scenarios {
   })
 }
 
+test "an open invitation holds one of a team's 200 places, until someone leaves" with scenarios {
+  set_time_limit(120s)
+  with_server(() => {
+    (ann, bob, cyd) = (sign_up("ann"), sign_up("bob"), sign_up("cyd"))
+    team = make_team(ann)
+    invitations = List.filled_by(199, _ => ann.post("{team}/invitations", ""))
+    expect invitations.all(reply => reply.status() == 201)
+    expect ann.post("{team}/invitations", "").status() == 409
+
+    expect bob.post("{team}/members", invitations[0].body).status() == 201
+    expect ann.post("{team}/invitations", "").status() == 409
+
+    expect bob.delete("/me").status() == 204
+    expect ann.post("{team}/invitations", "").status() == 201
+    expect cyd.post("{team}/members", invitations[1].body).status() == 404
+  })
+}
+
 test "when both members leave at once, one has to stay" with scenarios {
   with_server(() => {
     people = [sign_up("ann"), sign_up("bo")]
@@ -455,6 +473,51 @@ test "a range outlasts uploads and restarts, and is deleted with its field" with
   })
 }
 
+test "an exact fit is halved for as long as its field has a range" with scenarios {
+  with_server(() => {
+    ann = sign_up("ann")
+    depth = "{make_team(ann)}/fields/depth"
+    add_fitted(ann, depth, "-7 -3 -1", "-10", "0", width: 6)
+    expect fitted(ann, depth, 6) == "0.25 -10 0"
+    _ = upload(ann, depth, "30")
+    expect fitted(ann, depth, 6) == "1 -10 0"
+    expect ann.delete("{depth}/range").status() == 204
+    expect fitted(ann, depth, 6) == "1 -7 0"
+  })
+}
+
+test "equal samples get the finest scale that holds their range, or 1 with none" with scenarios {
+  with_server(() => {
+    ann = sign_up("ann")
+    level = "{make_team(ann)}/fields/level"
+    add_fitted(ann, level, "5 5", "0", "10", width: 1)
+    expect fitted(ann, level, 1) == "10.000020000000000000001 5 0"
+    expect ann.delete("{level}/range").status() == 204
+    expect fitted(ann, level, 1) == "1 5 0"
+  })
+}
+
+test "a change of range searches again for each fit, except one that was deleted" with scenarios {
+  with_server(() => {
+    ann = sign_up("ann")
+    team = make_team(ann)
+    v = "{team}/fields/v"
+    _ = upload(ann, v, "1 2 3")
+    for width in [8, 2, 4] {
+      _ = ask(ann, v, width)
+      _ = fitted(ann, v, width)
+    }
+
+    expect ann.delete("{v}/fits/4").status() == 204
+    expect set_range(ann, v, "0", "3").json_at("fits")
+      == `[{"width":2,"status":"waiting"},{"width":8,"status":"waiting"}]`
+    for width in [2, 8] { _ = fitted(ann, v, width) }
+
+    expect rows(ann, team, "") == ["v,2,done,1,0,0,true,0,0,3", "v,8,done,0.015625,0,0,true,0,0,3"]
+    expect ann.get("{v}/fits/4").status() == 404
+  })
+}
+
 test "a range that's refused changes nothing" with scenarios {
   with_server(() => {
     (ann, bo) = (sign_up("ann"), sign_up("bo"))
@@ -635,6 +698,16 @@ test "a shortened row holds its samples and its range, and tells its own error" 
       "ticks,2,done,2,0,0.9,false,0,,",
       "year,2,done,1,1234,0,true,0,,",
     ]
+  })
+}
+
+test "a halved scale is only exact with all of its digits" with scenarios {
+  with_server(() => {
+    ann = sign_up("ann")
+    team = make_team(ann)
+    add_fitted(ann, "{team}/fields/percent", "0 100", "0", "100", width: 16)
+    expect rows(ann, team, "?digits=3") == ["percent,16,done,0.00305,0,0.00035,false,0,0,100"]
+    expect rows(ann, team, "?digits=11") == ["percent,16,done,0.0030517578125,0,0,true,0,0,100"]
   })
 }
 

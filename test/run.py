@@ -25,6 +25,17 @@ def largest_history(team):
     assert team.call("DELETE", "/fields/long")[0] == 204
 
 
+def upload_to_full_field(team):
+    assert team.upload("full", ["0", "1"] * 500_000) == 201
+    team.ask("full", 1)
+    team.wait_for("full", 1)
+    before = team.call("GET", "/fields/full")
+    assert team.upload("full", ["7"]) == 409
+    assert team.call("GET", "/fields/full") == before
+    assert [",".join(row.values()) for row in team.sheet()] == ["full,1,done,1,0,0,true,0,,"]
+    assert team.call("DELETE", "/fields/full")[0] == 204
+
+
 def longest_converter_log(team):
     samples = [repr(rng.randrange(2**24) * 3.3 / (2**24 - 1)) for _ in range(10**6)]
     assert team.upload("converter", samples) == 201
@@ -107,6 +118,7 @@ server = start(workers=1)  # The order of searches is then the same on any machi
 try:
     busy, quiet = Team("ann"), Team("bob")
     largest_history(quiet)
+    upload_to_full_field(quiet)
     longest_converter_log(quiet)
     longest_gyro_log(quiet)
     fit_of_rounded_readings(quiet)
