@@ -133,7 +133,7 @@ All that's proved is about exact decimal arithmetic. That the margin is enough f
 **Proved of finding a fit,** for every width, every history of 1 to 2^30 samples, and any range or none (src/fit.stet):
 - It always returns a fit. It never panics, overflows or runs forever, though it could run out of memory.
 - Each sample encodes to an integer from 0 to 2^width - 1, and no other integer decodes closer to it.
-- Every value of up to 21 places in the range or the margin encodes to such an integer too, whichever way a tie is rounded. The margin is the one that's described above (src/range.stet).
+- Every value of up to 21 places in the range or the margin encodes to such an integer too, whichever way a tie is rounded. The margin is the one that's described above (src/extent.stet).
 - The worst error equals the largest difference between a sample and its decoded value, and is less than half a step. So no sample lies halfway between two steps.
 - No scale and offset of up to 21 places that holds the samples, the range and the margin has a worst error under the lower bound, or beats a fit that's called optimal. That holds even if the search runs out of work.
 - If some fit that holds all of those has no error, the error is 0. Otherwise it's no more than if their whole span were cut into 2^width equal parts, give or take 10^-21.

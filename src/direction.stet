@@ -3,44 +3,44 @@
 // below the rest can leave it millions to try, so such a history is searched upside down.
 part lemmas/direction
 
+import ./extent { Extent }
 import ./numbers { Sample, sample_limit }
 import ./placement { Solution }
-import ./range { HeldRange }
 import ./rival { Rival, is_lower_bound }
 import ./search { Outcome, is_rising, max_samples, span_of }
 
 // Like `search.improve`, except that the offset that's found may be the step of the highest sample.
 pub fn improve(
   take samples: List<Sample>,
-  held: HeldRange,
+  extent: Extent,
   largest_code: Int,
   error_to_beat: i128,
   work: Size,
 ) -> Outcome {
   proved require 2 <= samples.size <= max_samples and 1 <= largest_code < 1 << 32
   proved require 1 <= error_to_beat <= sample_limit
-  proved require 2 * (error_to_beat - 1) * (largest_code + 1) < held.high - held.low
-  proved require 2 * (error_to_beat - 1) < span_of(samples) and held.includes(samples)
-  proved require is_rising(samples) and is_lower_bound(1, samples, held, largest_code)
+  proved require 2 * (error_to_beat - 1) * (largest_code + 1) < extent.high - extent.low
+  proved require 2 * (error_to_beat - 1) < span_of(samples) and extent.includes(samples)
+  proved require is_rising(samples) and is_lower_bound(1, samples, extent, largest_code)
   claim never panics
   claim terminates
   claim result.lower_bound >= 1
-    and is_lower_bound(result.lower_bound, old samples, held, largest_code)
+    and is_lower_bound(result.lower_bound, old samples, extent, largest_code)
   claim if result.better is some(found) {
     found.worst_error < error_to_beat
-      and found.has_room(held, largest_code)
+      and found.has_room(extent, largest_code)
       and has_steps_near(found.as_rival(), old samples, largest_code)
   }
 
-  if not is_quicker_downward(samples, step: held.span() / (largest_code + 1)) {
-    return search.improve(samples, held, largest_code, error_to_beat, work)
+  if not is_quicker_downward(samples, step: extent.span() / (largest_code + 1)) {
+    return search.improve(samples, extent, largest_code, error_to_beat, work)
   }
 
   turn_over(edit samples)
-  turned = HeldRange { low: -held.high, high: -held.low }
-  proof bounds_turn_over(samples, turned, old samples, held, largest_code, 1)
+  turned = Extent { low: -extent.high, high: -extent.low }
+  proof bounds_turn_over(samples, turned, old samples, extent, largest_code, 1)
   outcome = search.improve(samples, turned, largest_code, error_to_beat, work)
-  proof bounds_turn_over(old samples, held, samples, turned, largest_code, outcome.lower_bound)
+  proof bounds_turn_over(old samples, extent, samples, turned, largest_code, outcome.lower_bound)
   found = outcome.better else return outcome
   proof steps_turn_over(found.as_rival(), samples, old samples, largest_code)
   Outcome { ..outcome, better: Solution { ..found, offset: -found.offset } }

@@ -1,7 +1,7 @@
 // How a reading becomes an integer and back, and how far off that leaves it. Every fit that a user
 // sees is measured here, whichever way it was found.
+import ./extent { End, Extent, reach, room_repeats }
 import ./numbers { Sample, sample_limit }
-import ./range { End, HeldRange, reach, room_repeats }
 
 pub type Width = Int where 1 <= it <= 32
 
@@ -42,9 +42,9 @@ pub spec fn holds_value(encoding: Encoding, value: Int) -> Bool {
     and 0 <= nearest_code_below(encoding, value) <= (1 << encoding.width) - 1
 }
 
-// Whether every value in the range gets a code that the width has, whichever way a tie is rounded.
-pub spec fn holds_range(encoding: Encoding, range: HeldRange) -> Bool {
-  every value in range.low..=range.high { holds_value(encoding, value) }
+// Whether every value in the extent gets a code that the width has, whichever way a tie is rounded.
+pub spec fn holds_extent(encoding: Encoding, extent: Extent) -> Bool {
+  every value in extent.low..=extent.high { holds_value(encoding, value) }
 }
 
 pub spec fn is_worst_error(encoding: Encoding, samples: [Sample], worst: Int) -> Bool {
@@ -52,37 +52,38 @@ pub spec fn is_worst_error(encoding: Encoding, samples: [Sample], worst: Int) ->
     and (any sample in samples { error_of(encoding, sample) == worst })
 }
 
-// Rounds to the nearest step, and up at a tie. Nothing is clamped, so the code may be out of range.
+// Rounds to the nearest step, and up at a tie. Nothing is clamped, so the code may not be one that
+// the width has.
 pub fn Encoding.encode(self, value: End) -> i128 {
   claim result == nearest_code(self, value)
 
   (value - @offset + @scale / 2).floor_div(@scale)
 }
 
-pub fn Encoding.holds(self, range: HeldRange) -> Bool {
+pub fn Encoding.holds(self, extent: Extent) -> Bool {
   claim never panics
-  claim result == holds_range(self, range)
+  claim result == holds_extent(self, extent)
 
-  @offset - reach(@scale) <= range.low and @encode(range.high) <= largest_code(@width)
+  @offset - reach(@scale) <= extent.low and @encode(extent.high) <= largest_code(@width)
 }
 
 // Moves the offset by whole steps, which changes no sample's error, to the highest place that holds
-// the range. Returns none if the range needs more codes than there are.
-pub fn Encoding.moved_to_hold(self, range: HeldRange) -> Encoding? {
+// the extent. Returns none if the extent needs more codes than there are.
+pub fn Encoding.moved_to_hold(self, extent: Extent) -> Encoding? {
   claim never panics
-  claim (result is not none) == range.has_room(@scale, @offset, (1 << @width) - 1)
+  claim (result is not none) == extent.has_room(@scale, @offset, (1 << @width) - 1)
   claim if result is some(moved) {
-    moved.width == @width and moved.scale == @scale and holds_range(moved, range)
+    moved.width == @width and moved.scale == @scale and holds_extent(moved, extent)
   }
 
   claim if result is some(moved) {
     every sample: Sample { error_of(moved, sample) == error_of(self, sample) }
   }
 
-  steps = (range.low + reach(@scale) - @offset).floor_div(@scale)
+  steps = (extent.low + reach(@scale) - @offset).floor_div(@scale)
   moved = Encoding { ..self, offset: @offset + steps * @scale }
-  proof room_repeats(range, @scale, @offset, (1 << @width) - 1, -steps)
-  if moved.holds(range) { moved } else { none }
+  proof room_repeats(extent, @scale, @offset, (1 << @width) - 1, -steps)
+  if moved.holds(extent) { moved } else { none }
 }
 
 // Returns the largest error of any sample, or none if one of them would need clamping.

@@ -13,19 +13,19 @@ test "an encoding that would need clamping is rejected" {
   expect tens.worst_error([0, each(-16, 25)]) is none
 }
 
-test "a range isn't held if an end is halfway to a code that the width doesn't have" {
-  expect tens.holds(HeldRange { low: -14, high: 24 })
-  expect not tens.holds(HeldRange { low: each(-16, -15), high: 24 })
-  expect not tens.holds(HeldRange { low: -14, high: each(25, 26) })
+test "an extent isn't held if an end is halfway to a code that the width doesn't have" {
+  expect tens.holds(Extent { low: -14, high: 24 })
+  expect not tens.holds(Extent { low: each(-16, -15), high: 24 })
+  expect not tens.holds(Extent { low: -14, high: each(25, 26) })
 
   elevens = Encoding { ..tens, scale: 11 }
-  expect elevens.holds(HeldRange { low: -15, high: 28 })
-  expect not elevens.holds(each(HeldRange { low: -16, high: 28 }, HeldRange { low: -15, high: 29 }))
+  expect elevens.holds(Extent { low: -15, high: 28 })
+  expect not elevens.holds(each(Extent { low: -16, high: 28 }, Extent { low: -15, high: 29 }))
 }
 
-test "an encoding is moved by whole steps, to the highest offset that holds a range" {
-  expect tens.moved_to_hold(HeldRange { low: -14, high: 0 }) == tens
-  expect tens.moved_to_hold(HeldRange { low: -15, high: 14 })?.offset == -20
-  expect tens.moved_to_hold(HeldRange { low: 26, high: 30 })?.offset == 30
-  expect tens.moved_to_hold(HeldRange { low: -15, high: 15 }) is none
+test "an encoding is moved by whole steps, to the highest offset that holds an extent" {
+  expect tens.moved_to_hold(Extent { low: -14, high: 0 }) == tens
+  expect tens.moved_to_hold(Extent { low: -15, high: 14 })?.offset == -20
+  expect tens.moved_to_hold(Extent { low: 26, high: 30 })?.offset == 30
+  expect tens.moved_to_hold(Extent { low: -15, high: 15 }) is none
 }

@@ -1,8 +1,9 @@
 // What's known about one telemetry field, apart from the samples themselves.
 import ./encoding { Width }
+import ./extent { Extent }
 import ./fit { Fit }
 import ./numbers { Sample }
-import ./range { HeldRange, Range }
+import ./range { Range }
 
 // A name suits a path and a packet definition, and a spreadsheet can't take it for a formula.
 pub type FieldName = Text where is_name(it)
@@ -61,13 +62,13 @@ fn Field.revised(self, revision: Str) -> Field {
   Field { ..self, revision, fits: Map.of(@fits.keys(), width => (width, Progress.waiting)) }
 }
 
-pub fn Field.held(self, width: Width) -> HeldRange { HeldRange(@low, @high, @range, width) }
+pub fn Field.extent(self, width: Width) -> Extent { Extent(@low, @high, @range, width) }
 
 pub fn Field.is_waiting(self, width: Width) -> Bool { @fits.get(width) is some(:waiting) }
 
 // Only a fit that an earlier release saved can lack the margin.
 pub fn Field.lacks_margin(self, width: Width) -> Bool {
-  @fits.get(width) is some(:done(fit)) and not fit.encoding.holds(@held(width))
+  @fits.get(width) is some(:done(fit)) and not fit.encoding.holds(@extent(width))
 }
 
 pub fn Field.has_unsafe_fit(self) -> Bool { @fits.any((width, _) => @lacks_margin(width)) }

@@ -3,15 +3,16 @@ part lemmas/fit
 
 import ./direction
 import ./encoding {
-  Encoding, Scale, Width, error_of, holds_all, holds_range, holds_value, is_worst_error,
+  Encoding, Scale, Width, error_of, holds_all, holds_extent, holds_value, is_worst_error,
   largest_code,
 }
+import ./extent { Extent, coarser_holds_too, held_has_room }
 import ./numbers { Sample, sample_limit }
-import ./range { HeldRange, Range, coarser_holds_too, held_has_room }
+import ./range { Range }
 import ./rival { Rival, is_lower_bound }
 import ./search
 
-// No encoding of the same width that holds all that it must has a worst error under `lower_bound`.
+// No encoding of the same width that holds the extent has a worst error under `lower_bound`.
 pub data Fit { encoding: Encoding, worst_error: i128, lower_bound: i128 }
   where 0 <= lower_bound <= worst_error
 
@@ -20,8 +21,8 @@ pub fn Fit.is_optimal(self) -> Bool { @lower_bound == @worst_error }
 // A search stops after this much work, which takes several seconds.
 const usual_work = 250_000_000
 
-// Returns the fit with the least worst error, of those that hold the samples, any range and the
-// margin. If `work` runs out, it's the best that was found.
+// Returns the fit with the least worst error, of those that hold the extent: the samples, any range
+// and the margin. If `work` runs out, it's the best that was found.
 pub fn best_fit(
   samples: [Sample],
   width: Width,
@@ -34,9 +35,9 @@ pub fn best_fit(
   claim never panics
   claim terminates
 
-  spec needed = HeldRange(samples.min() else 0, samples.max() else 0, range, width)
+  spec extent = Extent(samples.min() else 0, samples.max() else 0, range, width)
   claim result.encoding.width == width
-  claim holds_all(result.encoding, samples) and holds_range(result.encoding, needed)
+  claim holds_all(result.encoding, samples) and holds_extent(result.encoding, extent)
   claim if range is some(declared) {
     every value in declared.low..=declared.high { holds_value(result.encoding, value) }
   }
@@ -47,24 +48,24 @@ pub fn best_fit(
   claim 2 * result.worst_error < result.encoding.scale
 
   // A huge scale would meet all of those and tell the receiver nothing. So the error is also never
-  // more than if all that it must hold were cut into equal parts, give or take a unit.
-  claim 2 * (result.worst_error - 1) * (1 << width) < needed.high - needed.low
+  // more than if the extent were cut into equal parts, give or take a unit.
+  claim 2 * (result.worst_error - 1) * (1 << width) < extent.high - extent.low
 
   // A range says that other readings will come. So an exact fit spends about half of the codes or
-  // more on all that it must hold, unless half of its scale would need another place.
+  // more on the extent, unless half of its scale would need another place.
   claim if range is not none and result.worst_error == 0 and samples.min() != samples.max() {
     result.encoding.scale % 2 == 1
-      or result.encoding.scale * ((1 << width) - 1) <= 2 * (needed.high - needed.low)
+      or result.encoding.scale * ((1 << width) - 1) <= 2 * (extent.high - extent.low)
   }
 
-  // No scale and offset that holds the range gets under the lower bound, or beats a fit that's
+  // No scale and offset that holds the extent gets under the lower bound, or beats a fit that's
   // called optimal.
-  claim is_lower_bound(result.lower_bound, samples, needed, (1 << width) - 1)
+  claim is_lower_bound(result.lower_bound, samples, extent, (1 << width) - 1)
   claim if result.is_optimal() {
-    is_lower_bound(result.worst_error, samples, needed, (1 << width) - 1)
+    is_lower_bound(result.worst_error, samples, extent, (1 << width) - 1)
   }
 
-  // So if the width can hold the samples exactly, and the range too, the fit does.
+  // So if any encoding that holds the extent is exact, the fit is.
   claim result.worst_error == 0 or result.lower_bound >= 1
 
   low = samples.min() else panic("there are samples")
@@ -74,28 +75,28 @@ pub fn best_fit(
     return Fit { encoding: constant, worst_error: 0, lower_bound: 0 }
   }
 
-  held = HeldRange(low, high, range, width)
-  best = best_holding(samples, low, high, held, width, work)
+  extent = Extent(low, high, range, width)
+  best = best_holding(samples, low, high, extent, width, work)
   if range is none or low == high or best.worst_error > 0 { return best }
-  Fit { ..best, encoding: finest_half(best.encoding, held) }
+  Fit { ..best, encoding: finest_half(best.encoding, extent) }
 }
 
-// Halves the scale for as long as it can hold the range. That only adds steps between the others.
-fn finest_half(coarse: Encoding, held: HeldRange) -> Encoding {
-  proved require holds_range(coarse, held)
+// Halves the scale for as long as it can hold the extent. That only adds steps between the others.
+fn finest_half(coarse: Encoding, extent: Extent) -> Encoding {
+  proved require holds_extent(coarse, extent)
   claim never panics
   claim terminates
-  claim result.width == coarse.width and holds_range(result, held)
+  claim result.width == coarse.width and holds_extent(result, extent)
   claim every sample: Sample {
     if error_of(coarse, sample) == 0 { error_of(result, sample) == 0 }
   }
 
   claim result.scale % 2 == 1
-    or result.scale * ((1 << coarse.width) - 1) <= 2 * (held.high - held.low)
+    or result.scale * ((1 << coarse.width) - 1) <= 2 * (extent.high - extent.low)
 
   var fine = coarse
   while fine.scale % 2 == 0 {
-    invariant fine.width == coarse.width and holds_range(fine, held)
+    invariant fine.width == coarse.width and holds_extent(fine, extent)
     invariant every sample: Sample {
       if error_of(coarse, sample) == 0 { error_of(fine, sample) == 0 }
     }
@@ -109,7 +110,7 @@ fn finest_half(coarse: Encoding, held: HeldRange) -> Encoding {
       steps_are_kept(fine, half, sample)
     }
 
-    fine = half.moved_to_hold(held) else break
+    fine = half.moved_to_hold(extent) else break
   }
 
   fine
@@ -119,46 +120,46 @@ fn best_holding(
   samples: [Sample],
   low: Sample,
   high: Sample,
-  held: HeldRange,
+  extent: Extent,
   width: Width,
   work: Size,
 ) -> Fit {
   proved require samples.size <= search.max_samples and are_ends_of(low, high, samples)
-  proved require held.low <= low and high <= held.high
+  proved require extent.low <= low and high <= extent.high
   claim never panics
   claim terminates
-  claim result.encoding.width == width and holds_range(result.encoding, held)
+  claim result.encoding.width == width and holds_extent(result.encoding, extent)
   claim is_worst_error(result.encoding, samples, result.worst_error)
   claim 2 * result.worst_error < result.encoding.scale
-  claim 2 * (result.worst_error - 1) * (1 << width) < held.high - held.low
-  claim is_lower_bound(result.lower_bound, samples, held, (1 << width) - 1)
+  claim 2 * (result.worst_error - 1) * (1 << width) < extent.high - extent.low
+  claim is_lower_bound(result.lower_bound, samples, extent, (1 << width) - 1)
   claim result.worst_error == 0 or result.lower_bound >= 1
 
-  if exact_encoding(samples, low, high, held, width) is some(exact) {
+  if exact_encoding(samples, low, high, extent, width) is some(exact) {
     return Fit { encoding: exact, worst_error: 0, lower_bound: 0 }
   }
 
   // The search only has to beat the better of two plain encodings.
-  var plain = even_encoding(held, width)
-  var plain_error = plain.worst_error(samples) else panic("an even encoding holds its range")
+  var plain = even_encoding(extent, width)
+  var plain_error = plain.worst_error(samples) else panic("an even encoding holds its extent")
   if (high - low + 1) / 2 <= plain_error {
-    plain = one_code_encoding(low, high, held, width)
+    plain = one_code_encoding(low, high, extent, width)
     plain_error = plain.worst_error(samples) else panic("one code holds the samples")
   }
 
-  proof is_a_rival(plain, samples, held, plain_error)
+  proof is_a_rival(plain, samples, extent, plain_error)
   sorted = samples.sorted()
   proof order_is_ignored(samples, sorted, largest_code(width))
-  prove 2 * (plain_error - 1) * (1 << width) < held.high - held.low
-  outcome = direction.improve(sorted, held, largest_code(width), plain_error, work)
+  prove 2 * (plain_error - 1) * (1 << width) < extent.high - extent.low
+  outcome = direction.improve(sorted, extent, largest_code(width), plain_error, work)
   found = outcome.better
     else return Fit { encoding: plain, worst_error: plain_error, lower_bound: outcome.lower_bound }
 
   unmoved = Encoding { width, scale: found.scale, offset: found.offset }
-  proof rounding_finds_the_codes(unmoved, samples, held, found.worst_error)
-  better = unmoved.moved_to_hold(held) else panic("the search's fit has room for the range")
+  proof rounding_finds_the_codes(unmoved, samples, extent, found.worst_error)
+  better = unmoved.moved_to_hold(extent) else panic("the search's fit has room for the extent")
   worst_error = better.worst_error(samples) else panic("the search's fit needs no clamping")
-  proof is_a_rival(better, samples, held, worst_error)
+  proof is_a_rival(better, samples, extent, worst_error)
   Fit { encoding: better, worst_error, lower_bound: outcome.lower_bound }
 }
 
@@ -168,19 +169,19 @@ fn exact_encoding(
   samples: [Sample],
   low: Sample,
   high: Sample,
-  held: HeldRange,
+  extent: Extent,
   width: Width,
 ) -> Encoding? {
-  proved require are_ends_of(low, high, samples) and held.low <= low and high <= held.high
+  proved require are_ends_of(low, high, samples) and extent.low <= low and high <= extent.high
   claim never panics
   claim terminates
   claim if result is some(exact) {
-    exact.width == width and holds_range(exact, held) and is_worst_error(exact, samples, 0)
+    exact.width == width and holds_extent(exact, extent) and is_worst_error(exact, samples, 0)
   } else {
-    low < high and is_lower_bound(1, samples, held, (1 << width) - 1)
+    low < high and is_lower_bound(1, samples, extent, (1 << width) - 1)
   }
 
-  if low == high { return one_code_encoding(low, high, held, width) }
+  if low == high { return one_code_encoding(low, high, extent, width) }
 
   var scale = high - low
   for at, sample in samples {
@@ -194,8 +195,8 @@ fn exact_encoding(
   }
 
   coarsest = Encoding { width, scale, offset: low }
-  exact = coarsest.moved_to_hold(held) else {
-    proof no_grid_has_room(samples, low, high, held, scale, largest_code(width))
+  exact = coarsest.moved_to_hold(extent) else {
+    proof no_grid_has_room(samples, low, high, extent, scale, largest_code(width))
     return none
   }
 
@@ -232,57 +233,57 @@ fn greatest_common_divisor(first: i128, second: i128) -> i128 {
   a
 }
 
-// Cuts the range into equal parts, one for each code, with a step in the middle of each. The scale
+// Cuts the extent into equal parts, one for each code, with a step in the middle of each. The scale
 // is odd, so that no sample is exactly halfway between two steps.
-fn even_encoding(held: HeldRange, width: Width) -> Encoding {
-  claim result.width == width and result.scale % 2 == 1 and holds_range(result, held)
-  claim (result.scale - 2) * (1 << width) <= held.high - held.low
+fn even_encoding(extent: Extent, width: Width) -> Encoding {
+  claim result.width == width and result.scale % 2 == 1 and holds_extent(result, extent)
+  claim (result.scale - 2) * (1 << width) <= extent.high - extent.low
 
-  part = held.span() / (1 << width) + 1
+  part = extent.span() / (1 << width) + 1
   half = part / 2
-  Encoding { width, scale: 2 * half + 1, offset: held.low + half }
+  Encoding { width, scale: 2 * half + 1, offset: extent.low + half }
 }
 
 // Gives one code to all from `low` to `high`, with a step in the middle of them, and the finest
-// scale that then holds the range. A coarser scale never needs more codes, so a binary search finds
-// it.
-fn one_code_encoding(low: Sample, high: Sample, held: HeldRange, width: Width) -> Encoding {
-  proved require held.low <= low <= high <= held.high
+// scale that then holds the extent. A coarser scale never needs more codes, so a binary search
+// finds it.
+fn one_code_encoding(low: Sample, high: Sample, extent: Extent, width: Width) -> Encoding {
+  proved require extent.low <= low <= high <= extent.high
   claim never panics
   claim terminates
-  claim result.width == width and holds_range(result, held)
+  claim result.width == width and holds_extent(result, extent)
   claim 2 * ((high - low + 1) / 2) < result.scale
   claim every sample in low..=high { error_of(result, sample) <= (high - low + 1) / 2 }
 
   error = (high - low + 1) / 2
-  var scale = 2 * error + 1, limit = held.span() + 2
-  spec below = if 2 * (low + (high - low) / 2 - held.low) < limit { 0 } else { 1 }
-  proof held_has_room(held, limit, low + (high - low) / 2, largest_code(width), below)
+  var scale = 2 * error + 1, limit = extent.span() + 2
+  spec below = if 2 * (low + (high - low) / 2 - extent.low) < limit { 0 } else { 1 }
+  proof held_has_room(extent, limit, low + (high - low) / 2, largest_code(width), below)
   while scale < limit {
-    invariant held.has_room(limit, low + (high - low) / 2, largest_code(width))
-      or held.has_room(limit, high - (high - low) / 2, largest_code(width))
+    invariant extent.has_room(limit, low + (high - low) / 2, largest_code(width))
+      or extent.has_room(limit, high - (high - low) / 2, largest_code(width))
 
     middle = scale + (limit - scale) / 2
-    if centered(low, high, held, width, middle) is none {
+    if centered(low, high, extent, width, middle) is none {
       scale = middle + 1
     } else {
       limit = middle
     }
   }
 
-  centered(low, high, held, width, scale) else panic("two codes can span the whole range")
+  centered(low, high, extent, width, scale) else panic("two codes can span the whole extent")
 }
 
-// Returns the highest offset that holds the range with a step in the middle of `low` and `high`.
+// Returns the highest offset that holds the extent with a step in the middle of `low` and `high`.
 // They have two middles if they're an odd number of units apart.
-fn centered(low: Sample, high: Sample, held: HeldRange, width: Width, scale: Scale) -> Encoding? {
+fn centered(low: Sample, high: Sample, extent: Extent, width: Width, scale: Scale) -> Encoding? {
   proved require low <= high
   claim never panics
   claim (result is not none)
-    == (held.has_room(scale, low + (high - low) / 2, largest_code(width))
-      or held.has_room(scale, high - (high - low) / 2, largest_code(width)))
+    == (extent.has_room(scale, low + (high - low) / 2, largest_code(width))
+      or extent.has_room(scale, high - (high - low) / 2, largest_code(width)))
   claim if result is some(found) {
-    found.width == width and found.scale == scale and holds_range(found, held)
+    found.width == width and found.scale == scale and holds_extent(found, extent)
   }
 
   claim if result is some(found) {
@@ -290,7 +291,7 @@ fn centered(low: Sample, high: Sample, held: HeldRange, width: Width, scale: Sca
   }
 
   half = (high - low) / 2
-  lower = Encoding { width, scale, offset: low + half }.moved_to_hold(held)
-  upper = Encoding { width, scale, offset: high - half }.moved_to_hold(held) else return lower
+  lower = Encoding { width, scale, offset: low + half }.moved_to_hold(extent)
+  upper = Encoding { width, scale, offset: high - half }.moved_to_hold(extent) else return lower
   if lower is some(other) and other.offset > upper.offset { other } else { upper }
 }

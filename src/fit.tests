@@ -404,7 +404,7 @@ fn expect_best_in_range(samples: [Int], low: Int, high: Int, width: Width, cut_s
 
   hurried = best_fit(history, width, Range { low, high }, work: cut_short_at)
   expect hurried.lower_bound <= chosen.error <= hurried.worst_error
-  expect hurried.encoding.holds(HeldRange { low: ends[0], high: ends[1] })
+  expect hurried.encoding.holds(Extent { low: ends[0], high: ends[1] })
 }
 
 test "no scale and offset that holds the range beats the fit, for every small history" {
@@ -484,7 +484,7 @@ test "the most extreme ranges are held at every width" {
     for (low, high) in [(-most, most), (-most, 1 - most), (most - 1, most)] {
       fit = best_fit(samples, width, Range { low, high }, work: 20_000)
       expect fit.encoding.holds(
-        HeldRange(samples.min() else never, samples.max() else never, Range { low, high }, width)
+        Extent(samples.min() else never, samples.max() else never, Range { low, high }, width)
       )
       expect fit.encoding.worst_error(samples) == fit.worst_error
     }
@@ -520,7 +520,7 @@ test "a dropout doesn't hide a converter's step from a field that has a range" {
 
   [low, high] = samples_of("-9999 3.3") else never
   margin = margin_of(low, high, 28)
-  expect fit.encoding.holds(HeldRange { low: low - margin, high: high + margin })
+  expect fit.encoding.holds(Extent { low: low - margin, high: high + margin })
 }
 
 // The readings only use some of the hidden encoding's codes, and the range and its margin take all
@@ -553,7 +553,7 @@ test "a hidden encoding is matched when the range leaves it no room at all" {
         work: 2_000_000,
       )
       expect fit.is_optimal() and fit.worst_error <= noise
-      expect fit.encoding.holds(HeldRange { low, high })
+      expect fit.encoding.holds(Extent { low, high })
     }
   }
 }

@@ -3,12 +3,12 @@
 // A sample that's given a code would be exact at the offset `sample - code * scale`. The *spread*
 // of a placement is the distance between the highest and lowest of those offsets, and its worst
 // error is half of that, with the offset in the middle. A limit on the spread is a limit on each
-// pair of samples, and each pair cuts the range of scales from one side.
+// pair of samples, and each pair rules out the scales on one side of some point.
 part lemmas/placement
 
 import ./envelope { Envelope, Line }
+import ./extent { Extent, held_has_room }
 import ./numbers { Sample, sample_limit }
-import ./range { HeldRange, held_has_room }
 import ./rival { Rival }
 
 // Neighboring samples that get the same code. Only the two ends matter.
@@ -149,7 +149,7 @@ pub fn Placement.place(edit self, run: Run, code: Int, end: Sample, largest_code
   (high, low) = (Line { value: run.high, code }, Line { value: -run.low, code: -code })
 
   // Most runs lie between the envelopes, and then rule nothing out. A new line has the greatest
-  // code, so it only has to be compared at the end of the range where it's highest.
+  // code, so it only has to be compared at the one scale where it's highest against them.
   proof is_modest(self, @min_scale)
   proof is_modest(self, @max_scale)
   is_new_high = not @highs.hides(high, @min_scale)
@@ -329,41 +329,41 @@ pub spec fn Solution.as_rival(self) -> Rival {
   Rival { scale: @scale, offset: @offset, error: @worst_error }
 }
 
-// Whether it's an encoding, and one that holds the range once its offset is moved by whole steps.
-pub spec fn Solution.has_room(self, range: HeldRange, largest_code: Int) -> Bool {
+// Whether it's an encoding, and one that holds the extent once its offset is moved by whole steps.
+pub spec fn Solution.has_room(self, extent: Extent, largest_code: Int) -> Bool {
   1 <= @scale <= 4 * sample_limit
     and -4 * sample_limit <= @offset <= 4 * sample_limit
-    and range.has_room(@scale, @offset, largest_code)
+    and extent.has_room(@scale, @offset, largest_code)
 }
 
 // Whether it also keeps every sample within its error.
-pub spec fn Solution.is_for(self, samples: [Sample], range: HeldRange, largest_code: Int) -> Bool {
-  @has_room(range, largest_code) and @as_rival().covers(samples, largest_code)
+pub spec fn Solution.is_for(self, samples: [Sample], extent: Extent, largest_code: Int) -> Bool {
+  @has_room(extent, largest_code) and @as_rival().covers(samples, largest_code)
 }
 
-// Whether it allows the rival, and the codes that it hasn't used are enough for that to hold a
-// range.
+// Whether it allows the rival, and the codes that it hasn't used are enough for that to hold an
+// extent.
 pub spec fn Placement.allows_holding(
   self,
   rival: Rival,
-  range: HeldRange,
+  extent: Extent,
   largest_code: Int,
 ) -> Bool {
   @allows(rival)
-    and any below in 0..=largest_code - @last_code { rival.holds(range, largest_code, below) }
+    and any below in 0..=largest_code - @last_code { rival.holds(extent, largest_code, below) }
 }
 
-// Returns the offset with the least error at this scale, of those that leave room for the range. If
-// none does, a finer scale has none either.
-fn Placement.solve_at(self, scale: i128, range: HeldRange, largest_code: Int) -> Solution? {
+// Returns the offset with the least error at this scale, of those that leave room for the extent.
+// If none does, a finer scale has none either.
+fn Placement.solve_at(self, scale: i128, extent: Extent, largest_code: Int) -> Solution? {
   proved require @is_valid() and @has_scale(scale) and 1 <= largest_code < 1 << 32
   claim never panics
   claim if result is some(found) {
-    found.scale == scale and @allows(found.as_rival()) and found.has_room(range, largest_code)
+    found.scale == scale and @allows(found.as_rival()) and found.has_room(extent, largest_code)
   }
 
   claim every rival: Rival {
-    if @allows_holding(rival, range, largest_code) and rival.scale <= scale {
+    if @allows_holding(rival, extent, largest_code) and rival.scale <= scale {
       result is some(found)
         and (found.worst_error <= rival.error or 2 * found.worst_error <= @spread_at(scale) + 1)
     }
@@ -372,72 +372,72 @@ fn Placement.solve_at(self, scale: i128, range: HeldRange, largest_code: Int) ->
   (highest, lowest) = (@highs.at(scale), -@lows.at(scale))
   prove every rival: Rival {
     every below in 0..=largest_code - @last_code {
-      if @allows(rival) and rival.holds(range, largest_code, below) and rival.scale <= scale {
+      if @allows(rival) and rival.holds(extent, largest_code, below) and rival.scale <= scale {
         any step: i128 {
-          range.has_room(scale, step, largest_code)
+          extent.has_room(scale, step, largest_code)
             and max(highest - step, step - lowest) <= max(rival.error, (highest - lowest + 1) / 2)
         }
       }
     }
   } by {
     spec error = max(rival.error, (highest - lowest + 1) / 2)
-    spec step = min(lowest + error, range.low + (scale - 1) / 2 + below * scale)
-    coarser_has_room(self, rival, range, largest_code, below, scale, error, step)
+    spec step = min(lowest + error, extent.low + (scale - 1) / 2 + below * scale)
+    coarser_has_room(self, rival, extent, largest_code, below, scale, error, step)
   }
 
-  (under, over) = try range.steps_around(scale, ceil_div(highest + lowest, 2), largest_code)
+  (under, over) = try extent.steps_around(scale, ceil_div(highest + lowest, 2), largest_code)
   offset = if highest - under < over - lowest { under } else { over }
   worst_error = max(highest - offset, offset - lowest)
   if 2 * worst_error > @max_spread { return none }
   Solution { scale, offset, worst_error }
 }
 
-// Whether the runs that have been placed leave room for the range.
-pub fn Placement.has_room(self, range: HeldRange, largest_code: Int) -> Bool {
+// Whether the runs that have been placed leave room for the extent.
+pub fn Placement.has_room(self, extent: Extent, largest_code: Int) -> Bool {
   proved require @is_valid() and 1 <= largest_code < 1 << 32
   claim never panics
   claim every rival: Rival {
-    if @allows_holding(rival, range, largest_code) { result }
+    if @allows_holding(rival, extent, largest_code) { result }
   }
 
-  range.has_room_anywhere(@max_scale, largest_code)
-    or @solve_at(@max_scale, range, largest_code) is not none
+  extent.has_room_anywhere(@max_scale, largest_code)
+    or @solve_at(@max_scale, extent, largest_code) is not none
 }
 
 // Returns the scale and offset with the least error for these codes, of those that leave room for
-// the range. The spread is convex in the scale, and what the range adds to the error only falls as
-// the scale grows. So a binary search finds where the error stops falling.
-pub fn Placement.solve(self, range: HeldRange, largest_code: Int) -> Solution? {
+// the extent. The spread is convex in the scale, and what the extent adds to the error only falls
+// as the scale grows. So a binary search finds where the error stops falling.
+pub fn Placement.solve(self, extent: Extent, largest_code: Int) -> Solution? {
   proved require @is_valid() and 1 <= largest_code < 1 << 32
   claim never panics
   claim terminates
   claim if result is some(found) {
     @allows(found.as_rival())
       and 0 <= 2 * found.worst_error <= @max_spread
-      and found.has_room(range, largest_code)
+      and found.has_room(extent, largest_code)
   }
 
   claim every rival: Rival {
-    if @allows_holding(rival, range, largest_code) {
+    if @allows_holding(rival, extent, largest_code) {
       result is some(found) and found.worst_error <= rival.error
     }
   }
 
-  var scale = @min_scale, best = try @solve_at(@max_scale, range, largest_code)
+  var scale = @min_scale, best = try @solve_at(@max_scale, extent, largest_code)
   while scale < best.scale {
     invariant @min_scale <= scale <= best.scale
-    invariant @allows(best.as_rival()) and best.has_room(range, largest_code)
+    invariant @allows(best.as_rival()) and best.has_room(extent, largest_code)
 
     // The finer scales that have been ruled out have no less error than the spread here allows.
     invariant every rival: Rival {
-      if @allows_holding(rival, range, largest_code) and rival.scale < scale {
+      if @allows_holding(rival, extent, largest_code) and rival.scale < scale {
         @spread_at(scale) <= 2 * rival.error
       }
     }
 
     // `best` beats the coarser ones, and the rest too unless its own spread is what limits it.
     invariant every rival: Rival {
-      if @allows_holding(rival, range, largest_code) {
+      if @allows_holding(rival, extent, largest_code) {
         best.worst_error <= rival.error
           or (rival.scale <= best.scale and 2 * best.worst_error <= @spread_at(best.scale) + 1)
       }
@@ -447,7 +447,7 @@ pub fn Placement.solve(self, range: HeldRange, largest_code: Int) -> Solution? {
     proof spread_is_convex(self, middle)
     next_spread = @spread(middle + 1)
     if next_spread >= @spread(middle)
-        and @solve_at(middle, range, largest_code) is some(finer)
+        and @solve_at(middle, extent, largest_code) is some(finer)
         and 2 * finer.worst_error <= next_spread + 1 {
       best = finer
     } else {

@@ -8,7 +8,7 @@ test "a sample's codes are those that some scale allows" {
   expect placement.place(point(100), 4, end: 151, largest_code: 15)
   expect placement.codes_for(point(151), 15) == (6, 6)
   expect placement.place(point(151), 6, end: 151, largest_code: 15)
-  expect placement.solve(HeldRange { low: 0, high: 151 }, 15)
+  expect placement.solve(Extent { low: 0, high: 151 }, 15)
     == Solution { scale: 25, offset: 1, worst_error: 1 }
   expect not placement.tighten(0)
 }
@@ -34,19 +34,19 @@ test "a placement solves to the least error that any scale gives its codes" (noi
     least_spread = min(least_spread, (offsets.max() else 0) - (offsets.min() else 0))
   }
 
-  range = HeldRange { low: 0, high: 100 * samples.size }
-  expect placement.solve(range, 1 << 20)?.worst_error == least_spread.ceil_div(2)
+  extent = Extent { low: 0, high: 100 * samples.size }
+  expect placement.solve(extent, 1 << 20)?.worst_error == least_spread.ceil_div(2)
 }
 
-test "a placement gives up some error to hold a range, if its spread allows" {
+test "a placement gives up some error to hold an extent, if its spread allows" {
   var placement = Placement(point(0), max_spread: 60, min_scale: 1, max_scale: 200)
   for code in 1..=2 {
     expect placement.place(point(100 * code), code, end: 200, largest_code: 3)
   }
 
-  expect placement.solve(HeldRange { low: -149, high: 249 }, 3)
+  expect placement.solve(Extent { low: -149, high: 249 }, 3)
     == Solution { scale: 100, offset: 0, worst_error: 0 }
-  expect placement.solve(HeldRange { low: 0, high: 400 }, 3)
+  expect placement.solve(Extent { low: 0, high: 400 }, 3)
     == Solution { scale: 120, offset: -19, worst_error: 21 }
-  expect placement.solve(HeldRange { low: 0, high: 500 }, 3) is none
+  expect placement.solve(Extent { low: 0, high: 500 }, 3) is none
 }

@@ -1,6 +1,6 @@
 // For proofs only: any scale and offset at all, which the search's answer is compared with.
+import ./extent { Extent }
 import ./numbers { Sample }
-import ./range { HeldRange }
 
 // A scale and offset of any size, and an error that they may or may not keep within.
 pub spec data Rival { scale: Int, offset: Int, error: Int }
@@ -17,22 +17,22 @@ pub spec fn Rival.covers(self, samples: [Sample], largest_code: Int) -> Bool {
   }
 }
 
-// Whether the range is less than half a step from the codes, if `below` of them are under the
+// Whether the extent is less than half a step from the codes, if `below` of them are under the
 // offset.
-pub spec fn Rival.holds(self, range: HeldRange, largest_code: Int, below: Int) -> Bool {
-  2 * (@offset - below * @scale - range.low) < @scale
-    and 2 * (range.high - @offset - (largest_code - below) * @scale) < @scale
+pub spec fn Rival.holds(self, extent: Extent, largest_code: Int, below: Int) -> Bool {
+  2 * (@offset - below * @scale - extent.low) < @scale
+    and 2 * (extent.high - @offset - (largest_code - below) * @scale) < @scale
 }
 
-// Whether no scale and offset that holds the range has a worst error under `bound`.
+// Whether no scale and offset that holds the extent has a worst error under `bound`.
 pub spec fn is_lower_bound(
   bound: Int,
   samples: [Sample],
-  held: HeldRange,
+  extent: Extent,
   largest_code: Int,
 ) -> Bool {
   every rival: Rival {
-    if rival.covers(samples, largest_code) and rival.holds(held, largest_code, 0) {
+    if rival.covers(samples, largest_code) and rival.holds(extent, largest_code, 0) {
       bound <= rival.error
     }
   }

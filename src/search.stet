@@ -1,11 +1,11 @@
 // The search for an encoding with less error than a given one. It tries every way of giving codes
 // to the samples, from the lowest sample up, and drops a way as soon as no scale suits it. Codes
-// are counted from the lowest sample's, and those that are left over have to hold a range.
+// are counted from the lowest sample's, and those that are left over have to hold the extent.
 part lemmas/search
 
+import ./extent { Extent, steps_for }
 import ./numbers { Sample, sample_limit }
 import ./placement { Placement, Run, Solution, ceil_div }
-import ./range { HeldRange, steps_for }
 import ./rival { Rival, is_lower_bound }
 
 // `better` is the best encoding that was found, if any was. None has an error under `lower_bound`.
@@ -24,36 +24,36 @@ const least_work_left = -6 * max_samples * max_samples
 // `samples` is sorted, and no encoding of it is exact. `work` counts the lines of the placements
 // that are looked at, so the same input always gives the same outcome.
 //
-// `held` is all that an encoding must hold, including the samples. `error_to_beat` can't be more
-// than an even encoding of that would have. Any smaller error is then under half of its scale, so
-// the codes that the search gives are the ones that rounding will. Nor can it be more than with one
-// code for all of the samples.
+// `error_to_beat` can't be more than an even encoding of the extent would have. Any smaller error
+// is then under half of its scale, so the codes that the search gives are the ones that rounding
+// will. Nor can it be more than with one code for all of the samples.
 pub fn improve(
   samples: [Sample],
-  held: HeldRange,
+  extent: Extent,
   largest_code: Int,
   error_to_beat: i128,
   work: Size,
 ) -> Outcome {
   require 2 <= samples.size <= max_samples and 1 <= largest_code < 1 << 32
   require 1 <= error_to_beat <= sample_limit
-  proved require 2 * (error_to_beat - 1) * (largest_code + 1) < held.high - held.low
-  proved require 2 * (error_to_beat - 1) < span_of(samples) and held.includes(samples)
-  proved require is_rising(samples) and is_lower_bound(1, samples, held, largest_code)
+  proved require 2 * (error_to_beat - 1) * (largest_code + 1) < extent.high - extent.low
+  proved require 2 * (error_to_beat - 1) < span_of(samples) and extent.includes(samples)
+  proved require is_rising(samples) and is_lower_bound(1, samples, extent, largest_code)
   claim never panics
   claim terminates
-  claim result.lower_bound >= 1 and is_lower_bound(result.lower_bound, samples, held, largest_code)
+  claim result.lower_bound >= 1
+    and is_lower_bound(result.lower_bound, samples, extent, largest_code)
   claim if result.better is some(found) {
-    found.worst_error < error_to_beat and found.is_for(samples, held, largest_code)
+    found.worst_error < error_to_beat and found.is_for(samples, extent, largest_code)
   }
 
   var search = Search {
     samples,
-    held,
+    extent,
     largest_code,
     error: error_to_beat,
     work_left: work - work / 8,
-    needs_spare_codes: reaches_well_past(held, samples, largest_code),
+    needs_spare_codes: reaches_well_past(extent, samples, largest_code),
   }
 
   for round in 1..=early_rounds {
@@ -69,11 +69,11 @@ pub fn improve(
 
 // Whether there's more to hold than the samples and their margin, which is under a quarter of a
 // step.
-fn reaches_well_past(held: HeldRange, samples: [Sample], largest_code: Int) -> Bool {
+fn reaches_well_past(extent: Extent, samples: [Sample], largest_code: Int) -> Bool {
   proved require samples.size >= 1 and 1 <= largest_code < 1 << 32
 
-  beyond = max(samples[0] - held.low, held.high - samples[samples.size - 1])
-  beyond > held.span() / (4 * (largest_code + 1))
+  beyond = max(samples[0] - extent.low, extent.high - samples[samples.size - 1])
+  beyond > extent.span() / (4 * (largest_code + 1))
 }
 
 pub spec fn is_rising(samples: [Sample]) -> Bool {
@@ -87,7 +87,7 @@ pub spec fn span_of(samples: [Sample]) -> Int { (samples.last() else 0) - (sampl
 // `error` is that of the best encoding so far.
 type Search {
   samples: [Sample],
-  held: HeldRange,
+  extent: Extent,
   largest_code: Int,
   error: i128,
   work_left: Int,
@@ -97,11 +97,11 @@ type Search {
 }
   claim 2 <= @samples.size <= max_samples and is_rising(@samples) and 1 <= @largest_code < 1 << 32
   claim 1 <= @lower_bound <= @error <= sample_limit and @work_left >= least_work_left
-  claim 2 * (@error - 1) * (@largest_code + 1) < @held.high - @held.low
-  claim 2 * (@error - 1) < span_of(@samples) and @held.includes(@samples)
-  claim is_lower_bound(@lower_bound, @samples, @held, @largest_code)
+  claim 2 * (@error - 1) * (@largest_code + 1) < @extent.high - @extent.low
+  claim 2 * (@error - 1) < span_of(@samples) and @extent.includes(@samples)
+  claim is_lower_bound(@lower_bound, @samples, @extent, @largest_code)
   claim if @better is some(found) {
-    found.worst_error == @error and found.is_for(@samples, @held, @largest_code)
+    found.worst_error == @error and found.is_for(@samples, @extent, @largest_code)
   }
 
 // Which scales to try first.
@@ -155,9 +155,9 @@ fn Search.look_for(edit self, goal: i128, order: Order) -> Ending {
   max_spread = 2 * min(goal, @error - 1)
   span = @samples[@samples.size - 1] - @samples[0]
   for_samples = ceil_div(span - max_spread, @largest_code)
-  for_range = @held.span() / (@largest_code + 1) + 1
-  proof scales_to_try(self, max_spread, for_samples, for_range)
-  min_scale = max(for_samples, for_range)
+  for_extent = @extent.span() / (@largest_code + 1) + 1
+  proof scales_to_try(self, max_spread, for_samples, for_extent)
+  min_scale = max(for_samples, for_extent)
   runs = @join_neighbors(min_scale - max_spread)
   if runs.all(run => run.high - run.low <= max_spread) {
     start = Placement(runs[0], max_spread, min_scale, max_scale: span + max_spread)
@@ -165,12 +165,12 @@ fn Search.look_for(edit self, goal: i128, order: Order) -> Ending {
     prove every rival: Rival {
       if @lower_bound != @error
           and rival.covers(@samples, @largest_code)
-          and rival.holds(@held, @largest_code, 0)
+          and rival.holds(@extent, @largest_code, 0)
           and 2 * rival.error <= max_spread {
         @error <= rival.error
       }
     } by {
-      first_code_may_be_zero(runs, @held, @largest_code, rival, @error)
+      first_code_may_be_zero(runs, @extent, @largest_code, rival, @error)
     }
   }
 
@@ -222,7 +222,7 @@ fn Search.explore(edit self, runs: [Run], take start: Placement, order: Order) -
   // It misses nothing.
   claim if result is :finished and @lower_bound != @error {
     every rival: Rival {
-      if start.allows(rival) and is_wanted(rival, runs, @held, @largest_code) {
+      if start.allows(rival) and is_wanted(rival, runs, @extent, @largest_code) {
         @error <= rival.error
       }
     }
@@ -234,7 +234,7 @@ fn Search.explore(edit self, runs: [Run], take start: Placement, order: Order) -
     invariant forks.are_open(runs, @largest_code)
     invariant every rival: Rival {
       if (old start).allows(rival)
-          and is_wanted(rival, runs, @held, @largest_code)
+          and is_wanted(rival, runs, @extent, @largest_code)
           and rival.error < @error {
         forks.lead_to(rival, runs)
       }
@@ -258,7 +258,7 @@ inline fn Search.follow(edit self, take fork: Fork, edit forks: Forks, runs: [Ru
   claim @comes_after(old self) and @lower_bound == old @lower_bound and @work_left < old @work_left
   claim forks.are_open(runs, @largest_code)
   claim every rival: Rival {
-    if is_wanted(rival, runs, @held, @largest_code)
+    if is_wanted(rival, runs, @extent, @largest_code)
         and rival.error < @error
         and ((old fork).leads_to(rival, runs) or (old forks).lead_to(rival, runs)) {
       forks.lead_to(rival, runs)
@@ -297,7 +297,7 @@ inline fn Search.place_next(
   claim @comes_after(old self) and @lower_bound == old @lower_bound
   claim forks.are_open(runs, @largest_code)
   claim every rival: Rival {
-    if is_wanted(rival, runs, @held, @largest_code)
+    if is_wanted(rival, runs, @extent, @largest_code)
         and rival.error < @error
         and (((old next).allows(rival) and runs[(old next).runs_placed].suits(rival, code))
           or (old forks).lead_to(rival, runs)) {
@@ -310,8 +310,8 @@ inline fn Search.place_next(
   }
 
   prove is_placing(next, runs, @largest_code)
-  proof codes_are_left(next, runs, @held, @largest_code)
-  if @looks_for_room(next.runs_placed) and not next.has_room(@held, @largest_code) { return }
+  proof codes_are_left(next, runs, @extent, @largest_code)
+  if @looks_for_room(next.runs_placed) and not next.has_room(@extent, @largest_code) { return }
   if next.runs_placed < runs.size { forks.push(@fork_at(next, runs)) } else { @keep(next) }
 }
 
@@ -337,8 +337,8 @@ fn Search.fork_at(self, take placement: Placement, runs: [Run]) -> Fork {
   Fork { placement, least, greatest }
 }
 
-// A whole placement that can hold the range is an improvement, as its spread was limited to make it
-// one.
+// A whole placement that can hold the extent is an improvement, as its spread was limited to make
+// it one.
 fn Search.keep(edit self, whole: Placement) {
   proved require whole.is_valid() and whole.runs_placed <= max_samples and @can_pay_to_solve()
   proved require whole.max_spread <= 2 * (@error - 1)
@@ -352,11 +352,11 @@ fn Search.keep(edit self, whole: Placement) {
   claim terminates
   claim @comes_after(old self) and @lower_bound == old @lower_bound
   claim every rival: Rival {
-    if whole.allows_holding(rival, @held, @largest_code) { @error <= rival.error }
+    if whole.allows_holding(rival, @extent, @largest_code) { @error <= rival.error }
   }
 
-  solution = whole.solve(@held, @largest_code) else return
-  proof bound_applies(@lower_bound, @samples, @held, @largest_code, solution.as_rival())
+  solution = whole.solve(@extent, @largest_code) else return
+  proof bound_applies(@lower_bound, @samples, @extent, @largest_code, solution.as_rival())
   @work_left -= 100 * whole.size()
   @error = solution.worst_error
   @better = solution

@@ -1,10 +1,10 @@
 // Rounds a fit's scale and offset for people to read. What's left is another fit, which may
 // overflow and has an error of its own.
-import ./encoding { Encoding, Width, holds_range, holds_value, is_worst_error }
+import ./encoding { Encoding, Width, holds_extent, holds_value, is_worst_error }
+import ./extent { Extent }
 import ./field { Field }
 import ./fit { Fit }
 import ./numbers { Sample, round_to_digits }
-import ./range { HeldRange }
 import ./rival { is_lower_bound }
 import ./search
 
@@ -28,7 +28,7 @@ spec fn is_safe(encoding: Encoding, field: Field, samples: [Sample]) -> Bool {
     } else {
       true
     })
-    and holds_range(encoding, field.held(encoding.width))
+    and holds_extent(encoding, field.extent(encoding.width))
 }
 
 // Whether all that a row of the sheet says of this fit is true.
@@ -37,7 +37,7 @@ spec fn is_true(fit: Fit, field: Field, samples: [Sample]) -> Bool {
   is_safe(fit.encoding, field, samples)
     and is_worst_error(fit.encoding, samples, fit.worst_error)
     and 2 * fit.worst_error <= fit.encoding.scale
-    and is_lower_bound(fit.lower_bound, samples, field.held(fit.encoding.width), largest_code)
+    and is_lower_bound(fit.lower_bound, samples, field.extent(fit.encoding.width), largest_code)
 }
 
 // Returns one of a field's fits with `digits` significant digits, or as few more as it takes not to
@@ -50,7 +50,7 @@ pub fn shorten(full: Fit, digits: Digits, field: Field, samples: [Sample]) -> Fi
   }
 
   // It only departs from the digits that were asked for if they would overflow.
-  claim if holds_range(rounded(full.encoding, digits), field.held(full.encoding.width)) {
+  claim if holds_extent(rounded(full.encoding, digits), field.extent(full.encoding.width)) {
     result.encoding == rounded(full.encoding, digits)
   }
 
@@ -60,22 +60,22 @@ pub fn shorten(full: Fit, digits: Digits, field: Field, samples: [Sample]) -> Fi
     result == full
   }
 
-  short = shortest_holding(full.encoding, digits, field.held(full.encoding.width))
+  short = shortest_holding(full.encoding, digits, field.extent(full.encoding.width))
   if short == full.encoding { return full }
   worst_error = short.worst_error(samples) else panic("no sample is outside its field's ends")
   Fit { encoding: short, worst_error, lower_bound: full.lower_bound }
 }
 
-fn shortest_holding(full: Encoding, digits: Digits, held: HeldRange) -> Encoding {
+fn shortest_holding(full: Encoding, digits: Digits, extent: Extent) -> Encoding {
   claim result.width == full.width
-  claim result == full or holds_range(result, held)
-  claim if holds_range(rounded(full, digits), held) { result == rounded(full, digits) }
+  claim result == full or holds_extent(result, extent)
+  claim if holds_extent(rounded(full, digits), extent) { result == rounded(full, digits) }
 
   for kept in digits..all_digits {
-    invariant kept == digits or not holds_range(rounded(full, digits), held)
+    invariant kept == digits or not holds_extent(rounded(full, digits), extent)
 
     short = rounded(full, kept)
-    if short.holds(held) { return short }
+    if short.holds(extent) { return short }
   }
 
   full

@@ -245,7 +245,7 @@ pub State is saved_state.Stored {
       field = row?.read(private_rows.read_as(team_id)) else return true
       field.fits.all((width, progress) => match progress {
         :waiting => true
-        :done(fit) => fit.encoding.holds(field.held(width))
+        :done(fit) => fit.encoding.holds(field.extent(width))
       })
     })
 

@@ -146,11 +146,11 @@ fn saving_range(low: Sample, high: Sample) -> Text? {
   })
 }
 
-const holds_range = "a fit holds its field's range and margin"
+const holds_extent = "a fit holds its field's range and margin"
 
 test "a fit holds its field's range" {
-  expect saving_range(each(-1, 0), 2) == holds_range
-  expect saving_range(-1, 1) == holds_range
+  expect saving_range(each(-1, 0), 2) == holds_extent
+  expect saving_range(-1, 1) == holds_extent
 }
 
 test "a change of range withdraws its fits, even those that hold it" {
@@ -182,7 +182,7 @@ test "a fit's worst error is that of the farthest sample, whichever batch it's i
 test "a fit holds the margin, though its field has no range" {
   (scale, half) = (2_000_001, 1_000_000)
   expect saving_fit([3 - half, 3 * half], scale, worst_error: half - 1) is none
-  expect saving_fit([2 - half, 3 * half], scale, worst_error: half - 1) == holds_range
+  expect saving_fit([2 - half, 3 * half], scale, worst_error: half - 1) == holds_extent
 }
 
 test "a fit can't leave a sample halfway between two steps" {

@@ -22,19 +22,19 @@ proof fn steps_turn_over(rival: Rival, samples: [Sample], opposite: [Sample], la
 // An encoding of a history, turned over, is one of its opposite with the same error.
 proof fn bounds_turn_over(
   samples: [Sample],
-  held: HeldRange,
+  extent: Extent,
   opposite: [Sample],
-  turned: HeldRange,
+  turned: Extent,
   largest_code: Int,
   bound: Int,
 ) {
   require every sample in opposite { samples.has(-sample) }
-  require turned.low == -held.high and turned.high == -held.low
+  require turned.low == -extent.high and turned.high == -extent.low
   require is_lower_bound(bound, opposite, turned, largest_code)
-  claim is_lower_bound(bound, samples, held, largest_code)
+  claim is_lower_bound(bound, samples, extent, largest_code)
 
   prove every rival: Rival {
-    if rival.covers(samples, largest_code) and rival.holds(held, largest_code, 0) {
+    if rival.covers(samples, largest_code) and rival.holds(extent, largest_code, 0) {
       bound <= rival.error
     }
   } by {

@@ -18,23 +18,23 @@ proof fn no_grid_has_room(
   samples: [Sample],
   low: Sample,
   high: Sample,
-  held: HeldRange,
+  extent: Extent,
   coarsest: Int,
   largest_code: Int,
 ) {
   require samples.has(low) and samples.has(high) and low < high
-  require coarsest >= 1 and not held.has_room(coarsest, low, largest_code) and largest_code >= 1
+  require coarsest >= 1 and not extent.has_room(coarsest, low, largest_code) and largest_code >= 1
   require every step in 1..=2 * sample_limit {
     if is_grid_of(step, low, samples) { divides(step, coarsest) }
   }
 
-  claim is_lower_bound(1, samples, held, largest_code)
+  claim is_lower_bound(1, samples, extent, largest_code)
 
   prove every rival: Rival {
     every first in 0..=largest_code {
       every last in 0..=largest_code {
         if rival.covers(samples, largest_code)
-            and rival.holds(held, largest_code, 0)
+            and rival.holds(extent, largest_code, 0)
             and rival.is_near(low, first)
             and rival.is_near(high, last) {
           rival.error >= 1
@@ -44,7 +44,7 @@ proof fn no_grid_has_room(
   } by {
     if rival.error == 0 {
       prove is_grid_of(rival.scale, low, samples)
-      coarser_holds_too(held, rival.scale, coarsest, low, largest_code, first)
+      coarser_holds_too(extent, rival.scale, coarsest, low, largest_code, first)
     }
   }
 }
@@ -68,10 +68,10 @@ spec fn rival_of(chosen: Encoding, error: Int) -> Rival {
 }
 
 // An encoding that has been measured is one of the rivals, so a lower bound applies to it.
-proof fn is_a_rival(chosen: Encoding, samples: [Sample], held: HeldRange, worst: Int) {
+proof fn is_a_rival(chosen: Encoding, samples: [Sample], extent: Extent, worst: Int) {
   require holds_all(chosen, samples) and is_worst_error(chosen, samples, worst)
-  require holds_range(chosen, held)
-  claim rival_of(chosen, worst).holds(held, (1 << chosen.width) - 1, 0)
+  require holds_extent(chosen, extent)
+  claim rival_of(chosen, worst).holds(extent, (1 << chosen.width) - 1, 0)
   claim rival_of(chosen, worst).covers(samples, (1 << chosen.width) - 1)
 
   prove every sample in samples {
@@ -86,19 +86,14 @@ proof fn order_is_ignored(samples: [Sample], sorted: [Sample], largest_code: Int
   }
 }
 
-// An error that beats cutting the range into equal parts is under half a step. So the codes that
+// An error that beats cutting the extent into equal parts is under half a step. So the codes that
 // keep within it are the ones that rounding gives.
-proof fn rounding_finds_the_codes(
-  chosen: Encoding,
-  samples: [Sample],
-  held: HeldRange,
-  error: Int,
-) {
+proof fn rounding_finds_the_codes(chosen: Encoding, samples: [Sample], extent: Extent, error: Int) {
   spec largest = (1 << chosen.width) - 1
 
   require direction.has_steps_near(rival_of(chosen, error), samples, largest)
-  require held.has_room(chosen.scale, chosen.offset, largest)
-  require 2 * error * (1 << chosen.width) < held.high - held.low
+  require extent.has_room(chosen.scale, chosen.offset, largest)
+  require 2 * error * (1 << chosen.width) < extent.high - extent.low
 
   claim 2 * error < chosen.scale
   claim every sample in samples { error_of(chosen, sample) <= error }

@@ -22,12 +22,12 @@ proof fn code_is_in_reach(placement: Placement, run: Run, rival: Rival, code: In
   envelope.moves_by_at_most(placement.highs, code, rival.scale, placement.min_scale)
 }
 
-// Whatever error a rival holds the range with, a coarser scale holds it with no more, unless that
+// Whatever error a rival holds the extent with, a coarser scale holds it with no more, unless that
 // scale's own spread is too great. `step` is the offset that does.
 proof fn coarser_has_room(
   placement: Placement,
   rival: Rival,
-  range: HeldRange,
+  extent: Extent,
   largest_code: Int,
   below: Int,
   scale: Int,
@@ -36,15 +36,15 @@ proof fn coarser_has_room(
 ) {
   require placement.has_modest_lines() and placement.allows(rival)
   require 0 <= below <= largest_code - placement.last_code
-    and rival.holds(range, largest_code, below)
+    and rival.holds(extent, largest_code, below)
   require rival.scale <= scale and rival.error <= error and placement.spread_at(scale) <= 2 * error
   require step
-    == min(error - placement.lows.height(scale), range.low + (scale - 1) / 2 + below * scale)
-  claim placement.highs.height(scale) - error <= step and range.has_room(scale, step, largest_code)
+    == min(error - placement.lows.height(scale), extent.low + (scale - 1) / 2 + below * scale)
+  claim placement.highs.height(scale) - error <= step and extent.has_room(scale, step, largest_code)
 
   envelope.moves_by_at_most(placement.highs, -below, rival.scale, scale)
   envelope.moves_by_at_most(placement.lows, below - largest_code, rival.scale, scale)
-  held_has_room(range, scale, step, largest_code, below)
+  held_has_room(extent, scale, step, largest_code, below)
 }
 
 // If the spread falls from `scale` to the next, it was no less at any smaller scale. If it doesn't,

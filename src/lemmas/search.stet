@@ -4,7 +4,7 @@ part of search
 // Whether it's the same search, with no more work left, and either no news or a better encoding.
 spec fn Search.comes_after(self, before: Search) -> Bool {
   @samples == before.samples
-    and @held == before.held
+    and @extent == before.extent
     and @largest_code == before.largest_code
     and @work_left <= before.work_left
     and (if @error == before.error {
@@ -35,11 +35,11 @@ spec fn suits_all(runs: [Run], rival: Rival, largest_code: Int) -> Bool {
   }
 }
 
-// Whether the rival has a code for each run, and holds the range once it's moved down by whole
+// Whether the rival has a code for each run, and holds the extent once it's moved down by whole
 // steps.
-spec fn is_wanted(rival: Rival, runs: [Run], held: HeldRange, largest_code: Int) -> Bool {
+spec fn is_wanted(rival: Rival, runs: [Run], extent: Extent, largest_code: Int) -> Bool {
   suits_all(runs, rival, largest_code)
-    and any below in 0..=largest_code { rival.holds(held, largest_code, below) }
+    and any below in 0..=largest_code { rival.holds(extent, largest_code, below) }
 }
 
 // Whether whatever the placement allows is right for the runs that it has placed.
@@ -77,43 +77,43 @@ spec fn Forks.lead_to(self, rival: Rival, runs: [Run]) -> Bool {
   any fork in @stack { fork.leads_to(rival, runs) }
 }
 
-// A smaller scale wouldn't reach from the lowest sample to the highest, or across the range, and a
+// A smaller scale wouldn't reach from the lowest sample to the highest, or across the extent, and a
 // larger one would step over the samples.
-proof fn scales_to_try(search: Search, max_spread: Int, for_samples: Int, for_range: Int) {
+proof fn scales_to_try(search: Search, max_spread: Int, for_samples: Int, for_extent: Int) {
   spec span = span_of(search.samples)
-  spec min_scale = max(for_samples, for_range)
+  spec min_scale = max(for_samples, for_extent)
 
   require 0 <= max_spread <= 2 * (search.error - 1)
   require (for_samples - 1) * search.largest_code
     < span - max_spread
     <= for_samples * search.largest_code
-  require for_range == (search.held.high - search.held.low) / (search.largest_code + 1) + 1
+  require for_extent == (search.extent.high - search.extent.low) / (search.largest_code + 1) + 1
 
   claim max_spread < min_scale and for_samples <= span - max_spread
   claim every rival: Rival {
     if rival.covers(search.samples, search.largest_code)
-        and rival.holds(search.held, search.largest_code, 0)
+        and rival.holds(search.extent, search.largest_code, 0)
         and 2 * rival.error <= max_spread {
       min_scale <= rival.scale <= span + max_spread
     }
   }
 }
 
-// A rival with room for the range holds it once it's moved down, and so a lower bound applies to
+// A rival with room for the extent holds it once it's moved down, and so a lower bound applies to
 // it.
 proof fn bound_applies(
   bound: Int,
   samples: [Sample],
-  held: HeldRange,
+  extent: Extent,
   largest_code: Int,
   rival: Rival,
 ) {
-  require is_lower_bound(bound, samples, held, largest_code) and held.includes(samples)
+  require is_lower_bound(bound, samples, extent, largest_code) and extent.includes(samples)
   require rival.covers(samples, largest_code) and 2 * rival.error < rival.scale
-  require held.has_room(rival.scale, rival.offset, largest_code)
+  require extent.has_room(rival.scale, rival.offset, largest_code)
   claim bound <= rival.error
 
-  spec below = steps_for(rival.offset - held.low, rival.scale)
+  spec below = steps_for(rival.offset - extent.low, rival.scale)
   spec moved = Rival { ..rival, offset: rival.offset - below * rival.scale }
   prove every sample in samples {
     every code in 0..=largest_code {
@@ -126,13 +126,13 @@ proof fn bound_applies(
   }
 }
 
-// A rival that holds the range has codes left for it, whatever has been placed.
-proof fn codes_are_left(placement: Placement, runs: [Run], held: HeldRange, largest_code: Int) {
+// A rival that holds the extent has codes left for it, whatever has been placed.
+proof fn codes_are_left(placement: Placement, runs: [Run], extent: Extent, largest_code: Int) {
   require is_placing(placement, runs, largest_code)
-  require runs[placement.runs_placed - 1].low <= held.high
+  require runs[placement.runs_placed - 1].low <= extent.high
   claim every rival: Rival {
-    if placement.allows(rival) and is_wanted(rival, runs, held, largest_code) {
-      placement.allows_holding(rival, held, largest_code)
+    if placement.allows(rival) and is_wanted(rival, runs, extent, largest_code) {
+      placement.allows_holding(rival, extent, largest_code)
     }
   }
 }
@@ -140,21 +140,21 @@ proof fn codes_are_left(placement: Placement, runs: [Run], held: HeldRange, larg
 // Moving a rival's offset up to its first code changes none of its errors.
 proof fn first_code_may_be_zero(
   runs: [Run],
-  held: HeldRange,
+  extent: Extent,
   largest_code: Int,
   rival: Rival,
   bound: Int,
 ) {
   require runs.size >= 1 and every run in runs { runs[0].low <= run.high }
   require suits_all(runs, rival, largest_code)
-    and rival.holds(held, largest_code, 0)
+    and rival.holds(extent, largest_code, 0)
     and 2 * rival.error < rival.scale
     and rival.scale >= 1
   require every moved: Rival {
     if moved.scale == rival.scale
         and moved.error == rival.error
         and runs[0].suits(moved, 0)
-        and is_wanted(moved, runs, held, largest_code) {
+        and is_wanted(moved, runs, extent, largest_code) {
       bound <= moved.error
     }
   }

@@ -1,38 +1,0 @@
-// Whether some offset that's a whole number of steps from `step` leaves both ends short of a tie.
-fn has_room_by_trial(range: HeldRange, scale: Int, step: Int, largest_code: Int) -> Bool {
-  List.filled_by(201, at => step + (at - 100) * scale).any(offset => {
-    2 * (offset - range.low) < scale and 2 * (range.high - offset - largest_code * scale) < scale
-  })
-}
-
-test "the steps around a place are the nearest that leave room for the range" {
-  (range, largest_code) = (HeldRange { low: -3, high: Sample(each(-2..30)) }, each(1, 3, 7))
-  for scale in 1..20 {
-    roomy = List
-      .filled_by(61, at => at - 30)
-      .filter(step => has_room_by_trial(range, scale, step, largest_code))
-    for step in -10..=10 {
-      (under, over) = range.steps_around(scale, step, largest_code) else {
-        expect roomy.is_empty()
-        continue
-      }
-
-      expect roomy.last_where(it => it <= step) == Int(under)
-      expect roomy.first_where(it => it >= step) == Int(over)
-    }
-  }
-}
-
-test "the margin is a millionth of the magnitude, or a quarter of an equal part if that's less" {
-  one = numbers.one
-  margin = one * 9 / 1_000_000
-  expect HeldRange(5 * one, 5 * one, Range { low: one, high: 9 * one }, 2)
-    == HeldRange { low: one - margin, high: 9 * one + margin }
-  expect HeldRange(-9 * one, one, Range { low: 0, high: 1 }, 2)
-    == HeldRange { low: -9 * one - margin, high: one + margin }
-
-  far = one * 10.pow(14)
-  expect HeldRange(far, far + 3 * one, none, 2).low == far - one * 1_875 / 10_000
-  expect HeldRange(0, 1_999_999, none, 2).low == -1
-  expect HeldRange(far, far, none, 2) == HeldRange { low: far, high: far }
-}
