@@ -28,7 +28,7 @@ pub fn improve(
     and is_lower_bound(result.lower_bound, old samples, extent, largest_code)
   claim if result.better is some(found) {
     found.worst_error < error_to_beat
-      and found.has_room(extent, largest_code)
+      and found.can_move_to_hold(extent, largest_code)
       and has_steps_near(found.as_rival(), old samples, largest_code)
   }
 

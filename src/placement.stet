@@ -330,7 +330,7 @@ pub spec fn Solution.as_rival(self) -> Rival {
 }
 
 // Whether it's an encoding, and one that holds the extent once its offset is moved by whole steps.
-pub spec fn Solution.has_room(self, extent: Extent, largest_code: Int) -> Bool {
+pub spec fn Solution.can_move_to_hold(self, extent: Extent, largest_code: Int) -> Bool {
   1 <= @scale <= 4 * sample_limit
     and -4 * sample_limit <= @offset <= 4 * sample_limit
     and extent.has_room(@scale, @offset, largest_code)
@@ -338,7 +338,7 @@ pub spec fn Solution.has_room(self, extent: Extent, largest_code: Int) -> Bool {
 
 // Whether it also keeps every sample within its error.
 pub spec fn Solution.is_for(self, samples: [Sample], extent: Extent, largest_code: Int) -> Bool {
-  @has_room(extent, largest_code) and @as_rival().covers(samples, largest_code)
+  @can_move_to_hold(extent, largest_code) and @as_rival().covers(samples, largest_code)
 }
 
 // Whether it allows the rival, and the codes that it hasn't used are enough for that to hold an
@@ -359,7 +359,9 @@ fn Placement.solve_at(self, scale: i128, extent: Extent, largest_code: Int) -> S
   proved require @is_valid() and @has_scale(scale) and 1 <= largest_code < 1 << 32
   claim never panics
   claim if result is some(found) {
-    found.scale == scale and @allows(found.as_rival()) and found.has_room(extent, largest_code)
+    found.scale == scale
+      and @allows(found.as_rival())
+      and found.can_move_to_hold(extent, largest_code)
   }
 
   claim every rival: Rival {
@@ -392,8 +394,8 @@ fn Placement.solve_at(self, scale: i128, extent: Extent, largest_code: Int) -> S
   Solution { scale, offset, worst_error }
 }
 
-// Whether the runs that have been placed leave room for the extent.
-pub fn Placement.has_room(self, extent: Extent, largest_code: Int) -> Bool {
+// Returns false if no way of placing the rest of the runs could hold the extent.
+pub fn Placement.may_hold(self, extent: Extent, largest_code: Int) -> Bool {
   proved require @is_valid() and 1 <= largest_code < 1 << 32
   claim never panics
   claim every rival: Rival {
@@ -414,7 +416,7 @@ pub fn Placement.solve(self, extent: Extent, largest_code: Int) -> Solution? {
   claim if result is some(found) {
     @allows(found.as_rival())
       and 0 <= 2 * found.worst_error <= @max_spread
-      and found.has_room(extent, largest_code)
+      and found.can_move_to_hold(extent, largest_code)
   }
 
   claim every rival: Rival {
@@ -426,7 +428,7 @@ pub fn Placement.solve(self, extent: Extent, largest_code: Int) -> Solution? {
   var scale = @min_scale, best = try @solve_at(@max_scale, extent, largest_code)
   while scale < best.scale {
     invariant @min_scale <= scale <= best.scale
-    invariant @allows(best.as_rival()) and best.has_room(extent, largest_code)
+    invariant @allows(best.as_rival()) and best.can_move_to_hold(extent, largest_code)
 
     // The finer scales that have been ruled out have no less error than the spread here allows.
     invariant every rival: Rival {

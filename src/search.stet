@@ -311,7 +311,7 @@ inline fn Search.place_next(
 
   prove is_placing(next, runs, @largest_code)
   proof codes_are_left(next, runs, @extent, @largest_code)
-  if @looks_for_room(next.runs_placed) and not next.has_room(@extent, @largest_code) { return }
+  if @looks_for_room(next.runs_placed) and not next.may_hold(@extent, @largest_code) { return }
   if next.runs_placed < runs.size { forks.push(@fork_at(next, runs)) } else { @keep(next) }
 }
 
