@@ -152,7 +152,7 @@ Those are about the samples and the range that the search is given. They don't s
 - Rounding a number to N significant digits gives the nearest such number, or the even one in a tie.
 - If the rounded scale and offset hold all of those, they're the ones that you get. That both are rounded to the N that you asked for is only tested.
 
-**Proved of every route and job,** and also checked at every write (src/state.stet):
+**Proved of every route and job,** and also checked at every write (src/state_rules.stet):
 - Only a team's members change its data, except that the server can finish a waiting fit or withdraw one that lacks the margin, and someone can join by using up an invitation.
 - A change to a field's samples or its range withdraws its fits. That they're then searched for again is only tested.
 
