@@ -123,11 +123,16 @@ fn put_fit(edit state: State, width: Width = 1) {
   change_volts(edit state, field => field.fits[width] = :done(fit.best_fit([0, 1], 1)))
 }
 
-test "a fit holds its field's lowest and highest samples, at its own width" {
-  rule = "a fit holds its field's lowest and highest samples"
+test "a fit is saved under its own width" {
+  expect broken_rule("ann", [0, 1], state => put_fit(edit state, width: 2))
+    == "a fit is saved under its own width"
+}
+
+const holds_extent = "a fit holds its field's range and margin"
+
+test "a fit holds its field's lowest and highest samples" {
   expect broken_rule("ann", [0, 1], state => put_fit(edit state)) is none
-  expect broken_rule("ann", [0, 2], state => put_fit(edit state)) == rule
-  expect broken_rule("ann", [0, 1], state => put_fit(edit state, width: 2)) == rule
+  expect broken_rule("ann", [0, each(-1, 2)], state => put_fit(edit state)) == holds_extent
 }
 
 test "a change to a history withdraws its fits" {
@@ -144,8 +149,6 @@ fn saving_range(low: Sample, high: Sample) -> Text? {
     put_fit(edit state)
   })
 }
-
-const holds_extent = "a fit holds its field's range and margin"
 
 test "a fit holds its field's range" {
   expect saving_range(each(-1, 0), 2) == holds_extent

@@ -25,10 +25,7 @@ pub State is saved_state.Stored {
     )
     proved require kept_own_rows
 
-    tx.guard_rule(
-      "a fit holds its field's lowest and highest samples",
-      fits_hold_ends(before, after),
-    )
+    tx.guard_rule("a fit is saved under its own width", widths_match(before, after))
     tx.guard_rule("a fit holds its field's range and margin", fits_hold_extents(before, after))
 
     kept_fits_follow_range =
@@ -167,13 +164,11 @@ fn only_withdraws_unsafe_fits(before: Field, after: Field) -> Bool {
     })
 }
 
-// Rounding keeps samples in order, so a fit that holds these two holds all that are between.
-fn fits_hold_ends(before: State, after: State) -> Bool {
-  all_saved_fits(before, after, (field, width, fit) => {
-    fit.encoding.width == width and fit.encoding.worst_error([field.low, field.high]) is not none
-  })
+fn widths_match(before: State, after: State) -> Bool {
+  all_saved_fits(before, after, (_, width, fit) => fit.encoding.width == width)
 }
 
+// The extent includes the field's lowest and highest samples, and so all that are between.
 fn fits_hold_extents(before: State, after: State) -> Bool {
   all_saved_fits(before, after, (field, width, fit) => fit.encoding.holds(field.extent(width)))
 }
