@@ -6,7 +6,7 @@ import server/private_rows { Private, Reader }
 import server/saved_state { Tx }
 import server/store
 import ./encoding { Encoding, Width }
-import ./field { Field }
+import ./field { Field, Progress }
 import ./fit { Fit }
 import ./numbers { Sample, sample_limit }
 

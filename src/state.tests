@@ -1,7 +1,6 @@
 // These tests break each rule in `State.rules` on purpose. The routes never do, so nothing else
 // would notice if a rule were weakened or removed.
 import ./encoding { Scale }
-import ./field { Progress }
 import ./range { Range }
 
 fn put_team(edit state: State, id: Str, members: [Text]) {

@@ -148,19 +148,26 @@ fn State.may_save<T>(self, team_id: Str, user_id: Str, row: Private<T>?) -> Bool
     and (if row is some(stored) { stored.owner == team_id } else { true })
 }
 
-fn only_finishes_fits(before: Field, after: Field) -> Bool {
-  after == Field { ..before, fits: after.fits }
-    and after.fits.size == before.fits.size
-    and after.fits.all(
-      (width, progress) => before.is_waiting(width) or before.fits.get(width) == progress
-    )
+fn only_finishes_fits(earlier: Field, field: Field) -> Bool {
+  only_changes_fits(earlier, field, (width, _) => earlier.is_waiting(width))
 }
 
-fn only_withdraws_unsafe_fits(before: Field, after: Field) -> Bool {
-  after == Field { ..before, fits: after.fits }
-    and after.fits.size == before.fits.size
-    and after.fits.all((width, progress) => {
-      before.fits.get(width) == progress or (progress is :waiting and before.lacks_margin(width))
+fn only_withdraws_unsafe_fits(earlier: Field, field: Field) -> Bool {
+  only_changes_fits(earlier, field, (width, progress) => {
+    progress is :waiting and earlier.lacks_margin(width)
+  })
+}
+
+// Whether a field is as it was, apart from the progress of fits for which `may_become` is true.
+inline fn only_changes_fits(
+  earlier: Field,
+  field: Field,
+  may_become: fn(Width, Progress) -> Bool,
+) -> Bool {
+  field == Field { ..earlier, fits: field.fits }
+    and field.fits.size == earlier.fits.size
+    and field.fits.all((width, progress) => {
+      earlier.fits.get(width) == progress or may_become(width, progress)
     })
 }
 
