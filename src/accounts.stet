@@ -2,6 +2,7 @@
 import server/account
 import server/http { Anyone, NoLimit, Request, Response, SignedIn }
 import server/members
+import server/saved_state { Tx }
 import server/verbs { Verbs }
 import ./state { database, State }
 
@@ -16,7 +17,13 @@ pub fn add_routes(edit router: http.Router<Text>) {
   })
 
   // This forgets a removed account's stored replies, and finishes what an earlier release began.
-  members.on_removed(edit router, database, State.remove_member)
+  members.on_removed(edit router, database, finish_leaving)
+}
+
+// The library makes this change for the account that was removed.
+fn finish_leaving(edit state: State, edit tx: Tx, account_id: Str) {
+  if tx.user_id != account_id { panic("a cleanup is made for the removed account") }
+  state.leave_all_teams(tx)
 }
 
 // server/members limits the rate of these two itself.
@@ -38,7 +45,7 @@ fn leave(caller: SignedIn<Text>, request: Request) -> Response {
   password = account.password_if_sent(request)
   members.confirm_caller(request, caller, password, database, grace: 600s)
   database.write(request, caller, (state, tx) => {
-    state.remove_member(edit tx, caller.id)
+    state.leave_all_teams(tx)
     members.remove_account(edit tx, caller.id, members.as_self(), database)
     http.empty(204)
   })

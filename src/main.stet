@@ -27,8 +27,8 @@ claim never uses private_rows.read_as except [
   access.writer_for,
   state.State.admit,
   state.State.is_member,
+  state.State.leave_all_teams,
   state.State.rules,
-  state.State.remove_member,
 ]
 
 fn add_routes(edit router: http.Router<Text>) {

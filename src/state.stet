@@ -108,9 +108,8 @@ pub fn State.remove_field(edit self, team_id: Str, name: Str) {
   _ = @batches.remove_range(:under((team_id, name)))
 }
 
-// Takes a removed account out of its teams, and deletes any team that has nobody else. Call it in a
-// change that's made for that member.
-pub fn State.remove_member(edit self, edit tx: Tx, _member_id: Str) {
+// Takes the user that a change is made for out of their teams. A team with nobody else is deleted.
+pub fn State.leave_all_teams(edit self, tx: Tx) {
   for (team_id, stored) in @teams.all_with_key(it => it.member, tx.user_id).to_list() {
     team = stored.read(private_rows.read_as(team_id)) else panic("a team owns its own row")
     if not team.members.has(tx.user_id) { panic("the index lists a team by its members") }

@@ -262,12 +262,12 @@ test "a team's fields and samples are limited" {
 }
 
 test "a removed account leaves its teams, and a team with nobody else is deleted" {
-  var state = State {}, tx = saved_state.fake_tx("ann", Moment.epoch())
+  var state = State {}
   put_team(edit state, "red", ["ann"])
   put_team(edit state, "blue", ["ann", "bo"])
   for team_id in ["red", "blue"] { put_field(edit state, team_id, "volts", [0]) }
 
-  state.remove_member(edit tx, "ann")
+  state.leave_all_teams(saved_state.fake_tx("ann", Moment.epoch()))
   expect state.fields.all().keys() == [("blue", "volts")] and state.batches.size() == 1
   expect state.teams.all().keys() == ["blue"]
   expect state.is_member("blue", "bo") and not state.is_member("blue", "ann")
