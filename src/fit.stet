@@ -70,109 +70,31 @@ pub fn best_fit(
 
   low = samples.min() else panic("there are samples")
   high = samples.max() else panic("there are samples")
-  if low == high and range is none {
-    constant = Encoding { width, scale: numbers.one, offset: low }
-    return Fit { encoding: constant, worst_error: 0, lower_bound: 0 }
-  }
-
   extent = Extent(low, high, range, width)
-  best = best_holding(samples, low, high, extent, width, work)
-  if range is none or low == high or best.worst_error > 0 { return best }
-  Fit { ..best, encoding: finest_half(best.encoding, extent) }
+  exact = exact_encoding(samples, low, high, extent, width, has_range: range is not none)
+    else return best_inexact_fit(samples, low, high, extent, width, work)
+
+  Fit { encoding: exact, worst_error: 0, lower_bound: 0 }
 }
 
-// Halves the scale for as long as it can hold the extent. That only adds steps between the others.
-fn finest_half(coarse: Encoding, extent: Extent) -> Encoding {
-  proved require holds_extent(coarse, extent)
-  claim never panics
-  claim terminates
-  claim result.width == coarse.width and holds_extent(result, extent)
-  claim every sample: Sample {
-    if error_of(coarse, sample) == 0 { error_of(result, sample) == 0 }
-  }
-
-  claim result.scale % 2 == 1
-    or result.scale * ((1 << coarse.width) - 1) <= 2 * (extent.high - extent.low)
-
-  var fine = coarse
-  while fine.scale % 2 == 0 {
-    invariant fine.width == coarse.width and holds_extent(fine, extent)
-    invariant every sample: Sample {
-      if error_of(coarse, sample) == 0 { error_of(fine, sample) == 0 }
-    }
-
-    decreases fine.scale
-
-    half = Encoding { ..fine, scale: fine.scale / 2 }
-    prove every sample: Sample {
-      if error_of(fine, sample) == 0 { error_of(half, sample) == 0 }
-    } by {
-      steps_are_kept(fine, half, sample)
-    }
-
-    fine = half.moved_to_hold(extent) else break
-  }
-
-  fine
-}
-
-fn best_holding(
-  samples: [Sample],
-  low: Sample,
-  high: Sample,
-  extent: Extent,
-  width: Width,
-  work: Size,
-) -> Fit {
-  proved require samples.size <= search.max_samples and are_ends_of(low, high, samples)
-  proved require extent.low <= low and high <= extent.high
-  claim never panics
-  claim terminates
-  claim result.encoding.width == width and holds_extent(result.encoding, extent)
-  claim is_worst_error(result.encoding, samples, result.worst_error)
-  claim 2 * result.worst_error < result.encoding.scale
-  claim 2 * (result.worst_error - 1) * (1 << width) < extent.high - extent.low
-  claim is_lower_bound(result.lower_bound, samples, extent, (1 << width) - 1)
-  claim result.worst_error == 0 or result.lower_bound >= 1
-
-  if exact_encoding(samples, low, high, extent, width) is some(exact) {
-    return Fit { encoding: exact, worst_error: 0, lower_bound: 0 }
-  }
-
-  // The search only has to beat the better of two plain encodings.
-  var plain = even_encoding(extent, width)
-  var plain_error = plain.worst_error(samples) else panic("an even encoding holds its extent")
-  if (high - low + 1) / 2 <= plain_error {
-    plain = one_code_encoding(low, high, extent, width)
-    plain_error = plain.worst_error(samples) else panic("one code holds the samples")
-  }
-
-  proof is_a_rival(plain, samples, extent, plain_error)
-  sorted = samples.sorted()
-  proof order_is_ignored(samples, sorted, largest_code(width))
-  prove 2 * (plain_error - 1) * (1 << width) < extent.high - extent.low
-  outcome = direction.improve(sorted, extent, largest_code(width), plain_error, work)
-  found = outcome.better
-    else return Fit { encoding: plain, worst_error: plain_error, lower_bound: outcome.lower_bound }
-
-  unmoved = Encoding { width, scale: found.scale, offset: found.offset }
-  proof rounding_finds_the_codes(unmoved, samples, extent, found.worst_error)
-  better = unmoved.moved_to_hold(extent) else panic("the search's fit has room for the extent")
-  worst_error = better.worst_error(samples) else panic("the search's fit needs no clamping")
-  proof is_a_rival(better, samples, extent, worst_error)
-  Fit { encoding: better, worst_error, lower_bound: outcome.lower_bound }
-}
-
-// Returns the coarsest encoding that has no error, if the width has room for one. Equal samples
-// have no coarsest, and get the finest.
+// Returns an encoding with no error, if any holds the extent. There are usually many, and these are
+// the rules for choosing one:
+//
+//                  With no range            With a range
+//   Equal samples  a scale of 1             the finest scale
+//   Any others     the coarsest scale       the coarsest, halved for as long as it can be
+//
+// At that scale, it has the highest offset that holds the extent.
 fn exact_encoding(
   samples: [Sample],
   low: Sample,
   high: Sample,
   extent: Extent,
   width: Width,
+  has_range: Bool,
 ) -> Encoding? {
   proved require are_ends_of(low, high, samples) and extent.low <= low and high <= extent.high
+  proved require has_range or low < high or extent.low == extent.high
   claim never panics
   claim terminates
   claim if result is some(exact) {
@@ -181,7 +103,35 @@ fn exact_encoding(
     low < high and is_lower_bound(1, samples, extent, (1 << width) - 1)
   }
 
-  if low == high { return one_code_encoding(low, high, extent, width) }
+  claim if result is some(exact) and has_range and low < high {
+    exact.scale % 2 == 1 or exact.scale * ((1 << width) - 1) <= 2 * (extent.high - extent.low)
+  }
+
+  if low == high {
+    if has_range { return one_code_encoding(low, high, extent, width) }
+    return Encoding { width, scale: numbers.one, offset: low }
+  }
+
+  coarsest = try coarsest_exact(samples, low, high, extent, width)
+  if has_range { finest_half(coarsest, extent) } else { coarsest }
+}
+
+// Returns the coarsest encoding that has no error, if it can hold the extent. If not, none can.
+fn coarsest_exact(
+  samples: [Sample],
+  low: Sample,
+  high: Sample,
+  extent: Extent,
+  width: Width,
+) -> Encoding? {
+  proved require are_ends_of(low, high, samples) and low < high
+  claim never panics
+  claim terminates
+  claim if result is some(exact) {
+    exact.width == width and holds_extent(exact, extent) and is_worst_error(exact, samples, 0)
+  } else {
+    is_lower_bound(1, samples, extent, (1 << width) - 1)
+  }
 
   var scale = high - low
   for at, sample in samples {
@@ -231,6 +181,87 @@ fn greatest_common_divisor(first: i128, second: i128) -> i128 {
   }
 
   a
+}
+
+// Halves the scale for as long as it can hold the extent. That only adds steps between the others.
+fn finest_half(coarse: Encoding, extent: Extent) -> Encoding {
+  proved require holds_extent(coarse, extent)
+  claim never panics
+  claim terminates
+  claim result.width == coarse.width and holds_extent(result, extent)
+  claim every sample: Sample {
+    if error_of(coarse, sample) == 0 { error_of(result, sample) == 0 }
+  }
+
+  claim result.scale % 2 == 1
+    or result.scale * ((1 << coarse.width) - 1) <= 2 * (extent.high - extent.low)
+
+  var fine = coarse
+  while fine.scale % 2 == 0 {
+    invariant fine.width == coarse.width and holds_extent(fine, extent)
+    invariant every sample: Sample {
+      if error_of(coarse, sample) == 0 { error_of(fine, sample) == 0 }
+    }
+
+    decreases fine.scale
+
+    half = Encoding { ..fine, scale: fine.scale / 2 }
+    prove every sample: Sample {
+      if error_of(fine, sample) == 0 { error_of(half, sample) == 0 }
+    } by {
+      steps_are_kept(fine, half, sample)
+    }
+
+    fine = half.moved_to_hold(extent) else break
+  }
+
+  fine
+}
+
+// Searches for the least error, when no fit is exact. A tie goes to one code for all of the
+// samples, then to equal parts, and then to whatever the search finds first.
+fn best_inexact_fit(
+  samples: [Sample],
+  low: Sample,
+  high: Sample,
+  extent: Extent,
+  width: Width,
+  work: Size,
+) -> Fit {
+  proved require samples.size <= search.max_samples and are_ends_of(low, high, samples)
+  proved require extent.low <= low < high <= extent.high
+  proved require is_lower_bound(1, samples, extent, (1 << width) - 1)
+  claim never panics
+  claim terminates
+  claim result.encoding.width == width and holds_extent(result.encoding, extent)
+  claim is_worst_error(result.encoding, samples, result.worst_error)
+  claim 2 * result.worst_error < result.encoding.scale
+  claim 2 * (result.worst_error - 1) * (1 << width) < extent.high - extent.low
+  claim is_lower_bound(result.lower_bound, samples, extent, (1 << width) - 1)
+  claim result.lower_bound >= 1
+
+  // The search only has to beat the better of two plain encodings.
+  var plain = even_encoding(extent, width)
+  var plain_error = plain.worst_error(samples) else panic("an even encoding holds its extent")
+  if (high - low + 1) / 2 <= plain_error {
+    plain = one_code_encoding(low, high, extent, width)
+    plain_error = plain.worst_error(samples) else panic("one code holds the samples")
+  }
+
+  proof is_a_rival(plain, samples, extent, plain_error)
+  sorted = samples.sorted()
+  proof order_is_ignored(samples, sorted, largest_code(width))
+  prove 2 * (plain_error - 1) * (1 << width) < extent.high - extent.low
+  outcome = direction.improve(sorted, extent, largest_code(width), plain_error, work)
+  found = outcome.better
+    else return Fit { encoding: plain, worst_error: plain_error, lower_bound: outcome.lower_bound }
+
+  unmoved = Encoding { width, scale: found.scale, offset: found.offset }
+  proof rounding_finds_the_codes(unmoved, samples, extent, found.worst_error)
+  better = unmoved.moved_to_hold(extent) else panic("the search's fit has room for the extent")
+  worst_error = better.worst_error(samples) else panic("the search's fit needs no clamping")
+  proof is_a_rival(better, samples, extent, worst_error)
+  Fit { encoding: better, worst_error, lower_bound: outcome.lower_bound }
 }
 
 // Cuts the extent into equal parts, one for each code, with a step in the middle of each. The scale
