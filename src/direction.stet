@@ -46,8 +46,10 @@ pub fn improve(
   Outcome { ..outcome, better: Solution { ..found, offset: -found.offset } }
 }
 
-// Most histories cost about the same from either end, and those are searched upward. A thousand
-// more codes to try make no difference.
+// Most histories cost about the same from either end, and those are searched upward, as the other
+// end may break a tie another way. `Effort` is only a rough guess, so going down has to look
+// clearly quicker: by a factor of 4, which a stray reading far exceeds, and by a thousand codes, as
+// fewer take no time to try.
 fn is_quicker_downward(samples: [Sample], step: i128) -> Bool {
   proved require samples.size >= 1
 

@@ -18,7 +18,8 @@ pub data Fit { encoding: Encoding, worst_error: i128, lower_bound: i128 }
 
 pub fn Fit.is_optimal(self) -> Bool { @lower_bound == @worst_error }
 
-// A search stops after this much work, which takes several seconds.
+// A search stops after this much work. That takes 3 to 40 seconds, depending on the history, or up
+// to half as long again with a range.
 const usual_work = 250_000_000
 
 // Returns the fit with the least worst error, of those that hold the extent: the samples, any range

@@ -53,7 +53,7 @@ pub fn improve(
     largest_code,
     error: error_to_beat,
     work_left: work - work / 8,
-    needs_spare_codes: reaches_well_past(extent, samples, largest_code),
+    room_check_interval: room_check_interval(extent, samples, largest_code),
   }
 
   for round in 1..=early_rounds {
@@ -67,14 +67,21 @@ pub fn improve(
   Outcome { better: search.better, lower_bound: search.lower_bound }
 }
 
-// Whether there's more to hold than the samples and their margin, which is under a quarter of a
-// step.
-fn reaches_well_past(extent: Extent, samples: [Sample], largest_code: Int) -> Bool {
+// How many runs to place between checks that there's still room for the extent. A check costs about
+// as much as placing a run, and only serves to drop a hopeless placement early.
+//
+// If a range reaches well past the samples, most placements are hopeless, so every run is checked.
+// The margin alone is under a quarter of a step, and seldom rules one out. Checking every run then
+// makes a search up to twice as slow, while one in 16 costs only a few percent. Another number
+// would do, but would change the fit of a search that runs out of work.
+fn room_check_interval(extent: Extent, samples: [Sample], largest_code: Int) -> RunCount {
   proved require samples.size >= 1 and 1 <= largest_code < 1 << 32
 
   beyond = max(samples[0] - extent.low, extent.high - samples[samples.size - 1])
-  beyond > extent.span() / (4 * (largest_code + 1))
+  if beyond > extent.span() / (4 * (largest_code + 1)) { 1 } else { 16 }
 }
+
+type RunCount = Int where it >= 1
 
 pub spec fn is_rising(samples: [Sample]) -> Bool {
   every j in 0..samples.size {
@@ -91,7 +98,7 @@ type Search {
   largest_code: Int,
   error: i128,
   work_left: Int,
-  needs_spare_codes: Bool,
+  room_check_interval: RunCount,
   better: Solution? = none,
   lower_bound: i128 = 1,
 }
@@ -311,14 +318,11 @@ inline fn Search.place_next(
 
   prove is_placing(next, runs, @largest_code)
   proof codes_are_left(next, runs, @extent, @largest_code)
-  if @looks_for_room(next.runs_placed) and not next.may_hold(@extent, @largest_code) { return }
-  if next.runs_placed < runs.size { forks.push(@fork_at(next, runs)) } else { @keep(next) }
-}
+  if next.runs_placed % @room_check_interval == 0 and not next.may_hold(@extent, @largest_code) {
+    return
+  }
 
-// Placing a sample makes sure of its code, and seldom leaves no room for the margin. So it only
-// pays to look for room at every run if there's more to hold.
-fn Search.looks_for_room(self, runs_placed: Size) -> Bool {
-  @needs_spare_codes or runs_placed % 16 == 0
+  if next.runs_placed < runs.size { forks.push(@fork_at(next, runs)) } else { @keep(next) }
 }
 
 fn Search.fork_at(self, take placement: Placement, runs: [Run]) -> Fork {
