@@ -12,7 +12,7 @@ import ./fits { FitView }
 import ./history_file
 import ./numbers { Sample }
 import ./range { Range }
-import ./searches
+import ./search_jobs
 import ./state { batch_size, database, State, max_samples_per_field }
 
 // This has room for a whole field of the longest samples, or of floats printed to every digit.
@@ -110,7 +110,10 @@ fn upload(
     updated = Field.with_samples(earlier, parsed.samples, tx.new_id())
     append_samples(edit state, viewer, name, earlier?.sample_count else 0, parsed.samples)
     state.fields.put((team, name), Private(team, updated))
-    if earlier is some(field) { searches.search_again(edit tx, team, name, field, updated) }
+    if earlier is some(field) {
+      search_jobs.search_again(edit tx, team, name, field, updated)
+    }
+
     Created(Uploaded { field: Flat(view(name, updated)), rounded: parsed.rounded }).respond()
   })
 }
@@ -137,7 +140,7 @@ fn set_range(
     earlier = error.found(access.writer_for(state, tx, team).field(state, name))
     updated = earlier.with_range(read_range(ends), tx.new_id())
     state.fields.put((team, name), Private(team, updated))
-    searches.search_again(edit tx, team, name, earlier, updated)
+    search_jobs.search_again(edit tx, team, name, earlier, updated)
     http.json_of(200, view(name, updated))
   })
 }
@@ -148,7 +151,7 @@ fn remove_range(caller: SignedIn<Text>, request: Request, team: Str, name: Str) 
     _ = error.found(earlier.range)
     updated = earlier.with_range(none, tx.new_id())
     state.fields.put((team, name), Private(team, updated))
-    searches.search_again(edit tx, team, name, earlier, updated)
+    search_jobs.search_again(edit tx, team, name, earlier, updated)
     http.empty(204)
   })
 }

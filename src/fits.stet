@@ -11,7 +11,7 @@ import ./encoding { Width }
 import ./field { Field, Progress }
 import ./numbers { Sample }
 import ./range { Range }
-import ./searches { Wanted }
+import ./search_jobs { Wanted }
 import ./shortening { Digits }
 import ./state { database, State }
 
@@ -57,10 +57,10 @@ fn ask(caller: SignedIn<Text>, request: Request, team: Str, name: Str, new: NewF
   database.write(request, caller, (state, tx) => {
     var field = error.found(access.writer_for(state, tx, team).field(state, name))
     if not field.fits.has(new.width) {
-      searches.refuse_if_backlogged(tx, team)
+      search_jobs.refuse_if_backlogged(tx, team)
       field.fits[new.width] = :waiting
       state.fields.put((team, name), Private(team, field))
-      searches.add(edit tx, Wanted { team_id: team, field_name: name, width: new.width })
+      search_jobs.add(edit tx, Wanted { team_id: team, field_name: name, width: new.width })
     }
 
     status: u16 = if field.is_waiting(new.width) { 202 } else { 200 }

@@ -15,7 +15,7 @@ import ./accounts
 import ./fields
 import ./fits
 import ./privacy
-import ./searches
+import ./search_jobs
 import ./state { database }
 import ./teams
 import ./turns
@@ -36,7 +36,7 @@ fn add_routes(edit router: http.Router<Text>) {
   teams.add_routes(edit router)
   fields.add_routes(edit router)
   fits.add_routes(edit router)
-  searches.start(edit router)
+  search_jobs.start(edit router)
   router.health("/healthz", () => true)
 }
 
@@ -55,9 +55,9 @@ fn main() {
   // Check the settings first, since opening the data may upgrade it, and that can't be undone.
   http_config.validate(host)
   with saved_state.Store = database.open(),
-      searches.Workers = searches.new_queue(),
+      search_jobs.Workers = search_jobs.new_queue(),
       turns.Lines = turns.TeamLines() {
-    searches.replace_unsafe_fits()
+    search_jobs.replace_unsafe_fits()
 
     // Up to four cores serve requests. They share what's provided above, and each has its own
     // copy of anything that's created inside this call.

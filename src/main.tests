@@ -397,7 +397,7 @@ test "a fit is for the final history, however colleagues' requests overlap" with
     volts = "{team}/fields/volts"
     _ = upload(ann, volts, "1 2 3")
 
-    // A search takes no simulated time, so searches.tests has the upload that comes during one.
+    // A search takes no simulated time, so search_jobs.tests has an upload during one.
     set_disk_fault(:slow(10ms))
     (delay, replaces_field) = (4ms * each(0..6), each(false, true))
     _ = tasks.all(
