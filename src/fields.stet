@@ -109,11 +109,7 @@ fn upload(
     earlier = viewer.field(state, name)
     updated = Field.with_samples(earlier, parsed.samples, tx.new_id())
     append_samples(edit state, viewer, name, earlier?.sample_count else 0, parsed.samples)
-    state.fields.put((team, name), Private(team, updated))
-    if earlier is some(field) {
-      search_jobs.search_again(edit tx, team, name, field, updated)
-    }
-
+    search_jobs.save_field(edit state, edit tx, viewer, name, updated)
     Created(Uploaded { field: Flat(view(name, updated)), rounded: parsed.rounded }).respond()
   })
 }
@@ -137,21 +133,21 @@ fn set_range(
   ends: RangeText,
 ) -> Response {
   database.write(request, caller, (state, tx) => {
-    earlier = error.found(access.writer_for(state, tx, team).field(state, name))
+    viewer = access.writer_for(state, tx, team)
+    earlier = error.found(viewer.field(state, name))
     updated = earlier.with_range(read_range(ends), tx.new_id())
-    state.fields.put((team, name), Private(team, updated))
-    search_jobs.search_again(edit tx, team, name, earlier, updated)
+    search_jobs.save_field(edit state, edit tx, viewer, name, updated)
     http.json_of(200, view(name, updated))
   })
 }
 
 fn remove_range(caller: SignedIn<Text>, request: Request, team: Str, name: Str) -> Response {
   database.write(request, caller, (state, tx) => {
-    earlier = error.found(access.writer_for(state, tx, team).field(state, name))
+    viewer = access.writer_for(state, tx, team)
+    earlier = error.found(viewer.field(state, name))
     _ = error.found(earlier.range)
     updated = earlier.with_range(none, tx.new_id())
-    state.fields.put((team, name), Private(team, updated))
-    search_jobs.search_again(edit tx, team, name, earlier, updated)
+    search_jobs.save_field(edit state, edit tx, viewer, name, updated)
     http.empty(204)
   })
 }

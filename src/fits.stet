@@ -3,7 +3,6 @@ import csv
 import error
 import json { Json }
 import server/http { Request, Response, SignedIn }
-import server/private_rows { Private }
 import server/sheets
 import server/verbs { Verbs }
 import ./access
@@ -11,7 +10,7 @@ import ./encoding { Width }
 import ./field { Field, Progress }
 import ./numbers { Sample }
 import ./range { Range }
-import ./search_jobs { Wanted }
+import ./search_jobs
 import ./shortening { Digits }
 import ./state { database, State }
 
@@ -55,12 +54,12 @@ data NewFit is Json { width: Width }
 // Asking again for the same width starts no new search.
 fn ask(caller: SignedIn<Text>, request: Request, team: Str, name: Str, new: NewFit) -> Response {
   database.write(request, caller, (state, tx) => {
-    var field = error.found(access.writer_for(state, tx, team).field(state, name))
+    viewer = access.writer_for(state, tx, team)
+    var field = error.found(viewer.field(state, name))
     if not field.fits.has(new.width) {
       search_jobs.refuse_if_backlogged(tx, team)
       field.fits[new.width] = :waiting
-      state.fields.put((team, name), Private(team, field))
-      search_jobs.add(edit tx, Wanted { team_id: team, field_name: name, width: new.width })
+      search_jobs.save_field(edit state, edit tx, viewer, name, field)
     }
 
     status: u16 = if field.is_waiting(new.width) { 202 } else { 200 }
@@ -91,9 +90,10 @@ fn delete(
   width: Width,
 ) -> Response {
   database.write(request, caller, (state, tx) => {
-    var field = error.found(access.writer_for(state, tx, team).field(state, name))
+    viewer = access.writer_for(state, tx, team)
+    var field = error.found(viewer.field(state, name))
     _ = error.found(field.fits.swap_remove(width))
-    state.fields.put((team, name), Private(team, field))
+    search_jobs.save_field(edit state, edit tx, viewer, name, field)
     http.empty(204)
   })
 }

@@ -13,7 +13,7 @@ import server/rules
 import server/saved_state { Tx }
 import server/store
 import server/work_queue
-import ./access
+import ./access { Viewer }
 import ./encoding { Width }
 import ./fit { Fit }
 import ./state { database, State }
@@ -55,7 +55,7 @@ fn run_workers(worker_count: Int, work: concurrent fn(Wanted) -> Answer? fails e
 }
 
 fn run_jobs(worker_count: Int) {
-  Searches {}.run(database, :exact, wait_for_worker, save, jobs.Options {
+  Searches {}.run(database, :exact, wait_for_worker, save_answer, jobs.Options {
     give_up: :not_ever,
     max_concurrent: max_in_line,
     max_concurrent_per_owner: worker_count,
@@ -63,18 +63,24 @@ fn run_jobs(worker_count: Int) {
   })
 }
 
-// Call this in the change that makes a fit begin to wait.
-pub fn add(edit tx: Tx, wanted: Wanted) { Searches {}.add(edit tx, wanted.team_id, wanted) }
+// Every field is saved here, so that no fit is left waiting without a search.
+pub fn save_field(edit state: State, edit tx: Tx, viewer: Viewer, name: Str, field: Field) {
+  team_id = viewer.team_id()
+  add_searches(edit tx, team_id, name, viewer.field(state, name), field)
+  state.fields.put((team_id, name), Private(team_id, field))
+}
 
-// Starts a search for each fit that a change has withdrawn. A fit that was already waiting has a
-// job, which will see the change.
-pub fn search_again(edit tx: Tx, team: Str, name: Str, earlier: Field, updated: Field) {
-  for width, progress in updated.fits {
-    if progress is :waiting and not earlier.is_waiting(width) {
-      add(edit tx, Wanted { team_id: team, field_name: name, width })
+// Starts a search for each fit that has begun to wait. One that was already waiting has a job,
+// which will see the change.
+fn add_searches(edit tx: Tx, team_id: Str, name: Str, earlier: Field?, field: Field) {
+  for width, progress in field.fits {
+    if progress is :waiting and earlier?.is_waiting(width) != true {
+      add(edit tx, Wanted { team_id, field_name: name, width })
     }
   }
 }
+
+fn add(edit tx: Tx, wanted: Wanted) { Searches {}.add(edit tx, wanted.team_id, wanted) }
 
 // Withdraws the fits that an earlier release saved without the margin, and searches for them again.
 // Call this before serving, so that none is ever shown.
@@ -83,10 +89,9 @@ pub fn replace_unsafe_fits() {
     if not stored_field(database.state(), team_id, name).has_unsafe_fit() { continue }
     database.change(rules.no_caller(), (state, tx) => {
       tx.allow_when_full()
-      earlier = stored_field(state, team_id, name)
-      updated = earlier.without_unsafe_fits()
-      state.fields.put((team_id, name), Private(team_id, updated))
-      search_again(edit tx, team_id, name, earlier, updated)
+      viewer = access.searcher_for(team_id)
+      field = viewer.field(state, name) else panic("a key has a row")
+      save_field(edit state, edit tx, viewer, name, field.without_unsafe_fits())
     })
   }
 }
@@ -123,12 +128,13 @@ fn search(wanted: Wanted) -> Answer? {
   Answer { revision, fit: found }
 }
 
-fn save(edit state: State, edit tx: Tx, wanted: Wanted, answer: Answer?) {
+fn save_answer(edit state: State, edit tx: Tx, wanted: Wanted, answer: Answer?) {
   Answer { revision, fit: found } = answer else return
-  var field = access.searcher_for(wanted.team_id).field(state, wanted.field_name) else return
+  viewer = access.searcher_for(wanted.team_id)
+  var field = viewer.field(state, wanted.field_name) else return
   field.record(revision, found)
 
   // If the samples or the range changed during the search, its answer is of no use.
   if field.is_waiting(wanted.width) { return add(edit tx, wanted) }
-  state.fields.put((wanted.team_id, wanted.field_name), Private(wanted.team_id, field))
+  save_field(edit state, edit tx, viewer, wanted.field_name, field)
 }

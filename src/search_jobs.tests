@@ -6,6 +6,21 @@ import ./range { Range }
 
 const wanted = Wanted { team_id: "red", field_name: "volts", width: 8 }
 
+test "saving a field starts a search for just the fits that have begun to wait" {
+  var state = State {}, tx = saved_state.fake_tx("ann", Moment.epoch())
+  var field = Field.with_samples(none, [1, 2], "old")
+  field.fits[2] = :done(fit.best_fit([1, 2], 2))
+  field.fits[8] = :waiting
+
+  // The fit at 8 bits waits from the first save, and the one at 2 from the last.
+  uploaded = Field.with_samples(field, [3], "new")
+  for (saved, job_count) in [(field, 1), (field, 1), (uploaded, 2)] {
+    save_field(edit state, edit tx, access.searcher_for("red"), "volts", saved)
+    expect access.searcher_for("red").field(state, "volts") == saved
+    expect Searches {}.count_for(tx, "red") == job_count
+  }
+}
+
 // Saves an answer for `revision`, when the field is at the revision "new" and waits for a fit.
 // Returns whether the fit is still waiting, and how many jobs were added.
 fn after_saving(revision: Str) -> (Bool, Int) {
@@ -14,7 +29,7 @@ fn after_saving(revision: Str) -> (Bool, Int) {
   field.fits[8] = :waiting
   state.fields.put(("red", "volts"), Private("red", field))
 
-  save(edit state, edit tx, wanted, Answer { revision, fit: fit.best_fit([1, 2], 8) })
+  save_answer(edit state, edit tx, wanted, Answer { revision, fit: fit.best_fit([1, 2], 8) })
   saved = access.searcher_for("red").field(state, "volts") else panic("the field is gone")
   (saved.is_waiting(8), Searches {}.count_for(tx, "red"))
 }
@@ -33,14 +48,14 @@ test "if the range changed during a search, its answer is dropped, even if the r
   if each(false, true) { field = field.with_range(none, "newest") }
   state.fields.put(("red", "volts"), Private("red", field))
 
-  save(edit state, edit tx, wanted, Answer { revision: "old", fit: fit.best_fit([1, 2], 8) })
+  save_answer(edit state, edit tx, wanted, Answer { revision: "old", fit: fit.best_fit([1, 2], 8) })
   expect access.searcher_for("red").field(state, "volts") == field
   expect Searches {}.count_for(tx, "red") == 1
 }
 
 test "an answer doesn't bring back a field that was deleted during its search" {
   var state = State {}, tx = saved_state.fake_tx("", Moment.epoch())
-  save(edit state, edit tx, wanted, Answer { revision: "old", fit: fit.best_fit([1, 2], 8) })
+  save_answer(edit state, edit tx, wanted, Answer { revision: "old", fit: fit.best_fit([1, 2], 8) })
   expect state.fields.size() == 0 and Searches {}.count_for(tx, "red") == 0
 }
 
