@@ -6,5 +6,5 @@ limits src/main.stet
   may read $BACKUP_SENT
   // `including` lets an operator link a subfolder to another disk, which they name in MORE_DATA.
   may edit ($DATA or data) including $MORE_DATA
-  only src/search_jobs may use src/access.searcher_for
+  only src/search_jobs, src/upgrade may use src/access.searcher_for
   nobody may use saved_state.Tx.skip_proof

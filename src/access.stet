@@ -28,7 +28,8 @@ pub fn writer_for(state: State, tx: Tx, team_id: Str) -> Viewer {
   Viewer { reader: private_rows.read_as(team_id) }
 }
 
-// A search has no caller, and works for the team itself. package.stet keeps this from the routes.
+// A search or an upgrade has no caller, and works for the team itself. package.stet keeps this from
+// the routes.
 pub fn searcher_for(team_id: Str) -> Viewer { Viewer { reader: private_rows.read_as(team_id) } }
 
 pub fn Viewer.team_id(self) -> Str { @reader.owner }

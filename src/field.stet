@@ -66,28 +66,6 @@ pub fn Field.extent(self, width: Width) -> Extent { Extent(@low, @high, @range, 
 
 pub fn Field.is_waiting(self, width: Width) -> Bool { @fits.get(width) is some(:waiting) }
 
-// Only a fit that an earlier release saved can lack the margin.
-pub fn Field.lacks_margin(self, width: Width) -> Bool {
-  @fits.get(width) is some(:done(fit)) and not fit.encoding.holds(@extent(width))
-}
-
-pub fn Field.has_unsafe_fit(self) -> Bool { @fits.any((width, _) => @lacks_margin(width)) }
-
-// Returns the field with each fit that lacks the margin waiting again.
-pub fn Field.without_unsafe_fits(self) -> Field {
-  claim identical(result, Field { ..self, fits: result.fits }) and result.fits.size == @fits.size
-  claim every width, progress in result.fits {
-    if @lacks_margin(width) { progress is :waiting } else { @fits.get(width) == progress }
-  }
-
-  Field {
-    ..self,
-    fits: Map.of(@fits.keys(), width => {
-      (width, if @lacks_margin(width) { Progress.waiting } else { @fits[width] })
-    }),
-  }
-}
-
 // Keeps a fit that was found for `revision`, if the field is still at it and the fit is wanted.
 pub fn Field.record(edit self, revision: Str, found: Fit) {
   claim if revision == old @revision and (old self).is_waiting(found.encoding.width) {

@@ -19,6 +19,7 @@ import ./search_jobs
 import ./state { database }
 import ./teams
 import ./turns
+import ./upgrade
 
 // Only these functions can open a team's rows.
 claim never uses private_rows.read_as except [
@@ -57,7 +58,7 @@ fn main() {
   with saved_state.Store = database.open(),
       search_jobs.Workers = search_jobs.new_queue(),
       turns.Lines = turns.TeamLines() {
-    search_jobs.replace_unsafe_fits()
+    upgrade.replace_fits_lacking_margin()
 
     // Up to four cores serve requests. They share what's provided above, and each has its own
     // copy of anything that's created inside this call.

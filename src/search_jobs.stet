@@ -9,7 +9,6 @@ import tasks
 import server/http
 import server/jobs
 import server/private_rows { Private }
-import server/rules
 import server/saved_state { Tx }
 import server/store
 import server/work_queue
@@ -81,24 +80,6 @@ fn add_searches(edit tx: Tx, team_id: Str, name: Str, earlier: Field?, field: Fi
 }
 
 fn add(edit tx: Tx, wanted: Wanted) { Searches {}.add(edit tx, wanted.team_id, wanted) }
-
-// Withdraws the fits that an earlier release saved without the margin, and searches for them again.
-// Call this before serving, so that none is ever shown.
-pub fn replace_unsafe_fits() {
-  for (team_id, name) in database.state().fields.all().keys() {
-    if not stored_field(database.state(), team_id, name).has_unsafe_fit() { continue }
-    database.change(rules.no_caller(), (state, tx) => {
-      tx.allow_when_full()
-      viewer = access.searcher_for(team_id)
-      field = viewer.field(state, name) else panic("a key has a row")
-      save_field(edit state, edit tx, viewer, name, field.without_unsafe_fits())
-    })
-  }
-}
-
-fn stored_field(state: State, team_id: Str, name: Str) -> Field {
-  access.searcher_for(team_id).field(state, name) else panic("a key has a row")
-}
 
 // A deleted fit leaves its job behind until its turn, so a team can have more jobs than fits.
 pub fn refuse_if_backlogged(tx: Tx, team_id: Str) {

@@ -21,7 +21,7 @@ spec fn has_ends_of(field: Field, samples: [Sample]) -> Bool {
 
 // Whether no sample and no value in the range or the margin overflows, whichever way a tie is
 // rounded.
-spec fn is_safe(encoding: Encoding, field: Field, samples: [Sample]) -> Bool {
+spec fn never_overflows(encoding: Encoding, field: Field, samples: [Sample]) -> Bool {
   (every sample in samples { holds_value(encoding, sample) })
     and (if field.range is some(range) {
       every value in range.low..=range.high { holds_value(encoding, value) }
@@ -34,7 +34,7 @@ spec fn is_safe(encoding: Encoding, field: Field, samples: [Sample]) -> Bool {
 // Whether all that a row of the sheet says of this fit is true.
 spec fn is_true(fit: Fit, field: Field, samples: [Sample]) -> Bool {
   largest_code = (1 << fit.encoding.width) - 1
-  is_safe(fit.encoding, field, samples)
+  never_overflows(fit.encoding, field, samples)
     and is_worst_error(fit.encoding, samples, fit.worst_error)
     and 2 * fit.worst_error <= fit.encoding.scale
     and is_lower_bound(fit.lower_bound, samples, field.extent(fit.encoding.width), largest_code)
@@ -56,7 +56,7 @@ pub fn shorten(full: Fit, digits: Digits, field: Field, samples: [Sample]) -> Fi
 
   claim if rounded(full.encoding, digits) == full.encoding
       and has_ends_of(field, samples)
-      and is_safe(full.encoding, field, samples) {
+      and never_overflows(full.encoding, field, samples) {
     result == full
   }
 

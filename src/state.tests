@@ -2,6 +2,7 @@
 // would notice if a rule were weakened or removed.
 import ./encoding { Scale }
 import ./range { Range }
+import ./upgrade
 
 fn put_team(edit state: State, id: Str, members: [Text]) {
   state.teams.put(id, Private(id, Team { name: id, creator: members[0], members }))
@@ -93,7 +94,7 @@ test "a search can only finish a fit that's waiting" {
   expect breaks(own_fields, "", state => state.fields.remove(("red", "volts")))
 }
 
-test "a search can only withdraw a fit that lacks the margin" {
+test "an upgrade can only withdraw a fit that lacks the margin" {
   samples: List<Sample> = [0, numbers.one]
   tight = Fit {
     encoding: Encoding { width: 1, scale: numbers.one, offset: 1 - numbers.one / 2 },
@@ -105,16 +106,16 @@ test "a search can only withdraw a fit that lacks the margin" {
   before.fits[1] = :done(tight)
   before.fits[2] = :done(fit.best_fit(samples, 2))
 
-  after = before.without_unsafe_fits()
-  expect after.is_waiting(1) and only_withdraws_unsafe_fits(before, after)
-  expect not only_withdraws_unsafe_fits(before, Field { ..after, high: 1 })
-  expect not only_withdraws_unsafe_fits(before, Field { ..after, fits: Map() })
+  after = upgrade.withdraw_fits_lacking_margin(before)
+  expect after.is_waiting(1) and only_withdraws_fits_lacking_margin(before, after)
+  expect not only_withdraws_fits_lacking_margin(before, Field { ..after, high: 1 })
+  expect not only_withdraws_fits_lacking_margin(before, Field { ..after, fits: Map() })
   var changed = copy after
   changed.fits[1] = :done(fit.best_fit(samples, 1))
-  expect not only_withdraws_unsafe_fits(before, changed)
+  expect not only_withdraws_fits_lacking_margin(before, changed)
   changed = after
   changed.fits[2] = :waiting
-  expect not only_withdraws_unsafe_fits(before, changed)
+  expect not only_withdraws_fits_lacking_margin(before, changed)
 }
 
 // Gives "volts" a one-bit fit for the samples 0 and 1.

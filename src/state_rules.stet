@@ -124,7 +124,8 @@ fn is_joining(before: Team, after: Team, user_id: Text) -> Bool {
     and after.invitations.all(invitation => before.invitations.has(invitation))
 }
 
-// The server's own changes have no user. They may only finish fits, or only withdraw unsafe ones.
+// The server's own changes have no user. A search may only finish fits, and upgrade.stet may only
+// withdraw those that lack the margin.
 inline fn may_change_fields(before: State, after: State, user_id: Str) -> Bool {
   after.fields.all_changes(before.fields, ((team_id, _), old_row, new_row) => {
     reader = private_rows.read_as(team_id)
@@ -132,7 +133,8 @@ inline fn may_change_fields(before: State, after: State, user_id: Str) -> Bool {
       or (user_id == ""
         and old_row?.read(reader) is some(earlier)
         and new_row?.read(reader) is some(field)
-        and (only_finishes_fits(earlier, field) or only_withdraws_unsafe_fits(earlier, field)))
+        and (only_finishes_fits(earlier, field)
+          or only_withdraws_fits_lacking_margin(earlier, field)))
   })
 }
 
@@ -152,9 +154,11 @@ fn only_finishes_fits(earlier: Field, field: Field) -> Bool {
   only_changes_fits(earlier, field, (width, _) => earlier.is_waiting(width))
 }
 
-fn only_withdraws_unsafe_fits(earlier: Field, field: Field) -> Bool {
+pub fn only_withdraws_fits_lacking_margin(earlier: Field, field: Field) -> Bool {
   only_changes_fits(earlier, field, (width, progress) => {
-    progress is :waiting and earlier.lacks_margin(width)
+    progress is :waiting
+      and earlier.fits.get(width) is some(:done(fit))
+      and not fit.encoding.holds(earlier.extent(width))
   })
 }
 
