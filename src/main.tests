@@ -1,6 +1,5 @@
 // These tests run the real server on a simulated network, disk and clock.
 import fnv
-import json
 import multipart
 import random
 import tasks
@@ -8,27 +7,16 @@ import server/access_test { Customer }
 import server/request_search
 import server/two_worlds
 import server/scenarios {
-  Reply, TestClient, anonymous, as_user, becomes_true, day, kill, move_clock, power_loss,
-  set_disk_fault, start, stored_rows, wait,
+  Reply, TestClient, anonymous, day, kill, move_clock, power_loss, set_disk_fault, start,
+  stored_rows, wait,
 }
 import ./firmware
+import ./scenes/steps {
+  add_fitted, add_member, ask, fitted, invite, log_in, make_team, own_seat, rows, send_form,
+  set_range, sign_up, upload,
+}
 
 fn with_server(scenario: fn()) { scenarios.run(main, scenario) }
-
-fn sign_up(name: Str) -> TestClient {
-  as_user(name).with_login(anonymous().post("/join", "name={name}&password={name}+password", :form))
-}
-
-fn log_in(name: Str) -> TestClient {
-  as_user(name)
-    .with_login(anonymous().post("/login", "name={name}&password={name}+password", :form))
-}
-
-// Returns the new team's path.
-fn make_team(client: TestClient) -> Text {
-  reply = client.post("/teams", json.object().put("name", "{client.name} lab").finish())
-  "/teams/{reply.text_at("id")}"
-}
 
 test "an account can make ten teams, and a crash doesn't lose them" with scenarios {
   with_server(() => {
@@ -39,17 +27,6 @@ test "an account can make ten teams, and a crash doesn't lose them" with scenari
     start([])
     expect ann.post("/teams", `{"name":"one more"}`).status() == 409
   })
-}
-
-// Returns the body with which someone can join.
-fn invite(client: TestClient, team: Str) -> Text { client.post("{team}/invitations", "").body }
-
-// Returns the new member's path.
-fn add_member(client: TestClient, team: Str, newcomer: TestClient) -> Text {
-  expect newcomer.post("{team}/members", invite(client, team)).status() == 201
-  members = client.get("{team}/members")
-  newest = members.int_at("members.size") - 1
-  "{team}/members/{members.text_at("members.{newest}.id")}"
 }
 
 test "a colleague can use a team from when they join until they're removed" with scenarios {
@@ -118,17 +95,6 @@ test "when both members leave at once, one has to stay" with scenarios {
 
     expect statuses.sorted() == [204, 409]
   })
-}
-
-// Sends samples, which are given with spaces between them, as a form file.
-fn upload(client: TestClient, field: Str, samples: Str) -> Reply {
-  send_form(client, field, [:file("samples", "log.txt", "text/plain", samples.replace(" ", "\n"))])
-}
-
-fn send_form(client: TestClient, field: Str, parts: [multipart.Part]) -> Reply {
-  form = multipart.encode(parts) catch _ { panic("the form can't be encoded") }
-  client.with_header("content-type", form.content_type)
-    .call_with_bytes("POST", "{field}/samples", form.body)
 }
 
 test "uploads add up to a history, and a bad one adds nothing" with scenarios {
@@ -284,17 +250,6 @@ test "an idempotency key stops a repeat for 24 hours, even across a crash, and t
   })
 }
 
-fn ask(client: TestClient, field: Str, width: Int) -> Reply {
-  client.post("{field}/fits", json.object().put("width", width).finish())
-}
-
-// Waits for a fit, and returns its scale, offset and worst error.
-fn fitted(client: TestClient, field: Str, width: Int) -> Text {
-  expect becomes_true(15m, () => client.get("{field}/fits/{width}").text_at("status") == "done")
-  reply = client.get("{field}/fits/{width}")
-  ["scale", "offset", "worst_error"].map(name => reply.text_at(name)).join(" ")
-}
-
 test "a fit is found in the background, and kept until it's deleted" with scenarios {
   with_server(() => {
     ann = sign_up("ann")
@@ -327,8 +282,7 @@ test "an upload withdraws a fit, and the next one holds the new samples too" wit
   with_server(() => {
     ann = sign_up("ann")
     volts = "{make_team(ann)}/fields/volts"
-    _ = upload(ann, volts, "1 2 3")
-    _ = ask(ann, volts, 8)
+    add_fitted(ann, volts, "1 2 3", width: 8)
     expect fitted(ann, volts, 8) == "1 1 0"
     expect upload(ann, volts, "-0.5").text_at("fits.0.status") == "waiting"
     expect fitted(ann, volts, 8) == "0.5 -0.5 0"
@@ -414,18 +368,13 @@ test "a fit is for the final history, however colleagues' requests overlap" with
   })
 }
 
-fn set_range(client: TestClient, field: Str, low: Str, high: Str) -> Reply {
-  client.put("{field}/range", json.object().put("min", low).put("max", high).finish())
-}
-
 test "setting, changing or removing a range withdraws the fits, and repeating it doesn't"
     with scenarios {
   with_server(() => {
     ann = sign_up("ann")
     team = make_team(ann)
     temp = "{team}/fields/temp"
-    _ = upload(ann, temp, "20 20.5 21 22")
-    _ = ask(ann, temp, 9)
+    add_fitted(ann, temp, "20 20.5 21 22", width: 9)
     expect fitted(ann, temp, 9) == "0.5 20 0"
 
     set = set_range(ann, temp, "-4e1", "125.0")
@@ -433,7 +382,7 @@ test "setting, changing or removing a range withdraws the fits, and repeating it
     expect set.body
       == `{"name":"temp","samples":4,"min":"20","max":"22","range":{"min":"-40","max":"125"},"fits":[{"width":9,"status":"waiting"}]}`
     expect fitted(ann, temp, 9) == "0.5 -40 0"
-    expect ann.get("{team}/fits.csv").body.lines()[1] == "temp,9,done,0.5,-40,0,true,0,-40,125"
+    expect rows(ann, team) == ["temp,9,done,0.5,-40,0,true,0,-40,125"]
     expect ann.get("{team}/fields").json_at("fields.0.range") == `{"min":"-40","max":"125"}`
 
     again = set_range(ann, temp, "-40", "125")
@@ -447,7 +396,7 @@ test "setting, changing or removing a range withdraws the fits, and repeating it
     expect ann.delete("{temp}/range").status() == 204
     expect fitted(ann, temp, 9) == "0.5 20 0"
     expect not ann.get(temp).contains("range")
-    expect ann.get("{team}/fits.csv").body.lines()[1] == "temp,9,done,0.5,20,0,true,0,,"
+    expect rows(ann, team) == ["temp,9,done,0.5,20,0,true,0,,"]
     expect ann.delete("{temp}/range").status() == 404
   })
 }
@@ -456,9 +405,7 @@ test "a range outlasts uploads and restarts, and is deleted with its field" with
   with_server(() => {
     ann = sign_up("ann")
     volts = "{make_team(ann)}/fields/volts"
-    _ = upload(ann, volts, "0 0.2 9.9 10.1 19.8 20 29.7 29.9")
-    _ = set_range(ann, volts, "0", "36")
-    _ = ask(ann, volts, 2)
+    add_fitted(ann, volts, "0 0.2 9.9 10.1 19.8 20 29.7 29.9", width: 2, range: "0 36")
     expect fitted(ann, volts, 2) == "10.525018 -0.837526999999999999999 1.037527000000000000001"
 
     outside = upload(ann, volts, "50")
@@ -477,7 +424,7 @@ test "an exact fit is halved for as long as its field has a range" with scenario
   with_server(() => {
     ann = sign_up("ann")
     depth = "{make_team(ann)}/fields/depth"
-    add_fitted(ann, depth, "-7 -3 -1", "-10", "0", width: 6)
+    add_fitted(ann, depth, "-7 -3 -1", width: 6, range: "-10 0")
     expect fitted(ann, depth, 6) == "0.25 -10 0"
     _ = upload(ann, depth, "30")
     expect fitted(ann, depth, 6) == "1 -10 0"
@@ -490,7 +437,7 @@ test "equal samples get the finest scale that holds their range, or 1 with none"
   with_server(() => {
     ann = sign_up("ann")
     level = "{make_team(ann)}/fields/level"
-    add_fitted(ann, level, "5 5", "0", "10", width: 1)
+    add_fitted(ann, level, "5 5", width: 1, range: "0 10")
     expect fitted(ann, level, 1) == "10.000020000000000000001 5 0"
     expect ann.delete("{level}/range").status() == 204
     expect fitted(ann, level, 1) == "1 5 0"
@@ -513,7 +460,7 @@ test "a change of range searches again for each fit, except one that was deleted
       == `[{"width":2,"status":"waiting"},{"width":8,"status":"waiting"}]`
     for width in [2, 8] { _ = fitted(ann, v, width) }
 
-    expect rows(ann, team, "") == ["v,2,done,1,0,0,true,0,0,3", "v,8,done,0.015625,0,0,true,0,0,3"]
+    expect rows(ann, team) == ["v,2,done,1,0,0,true,0,0,3", "v,8,done,0.015625,0,0,true,0,0,3"]
     expect ann.get("{v}/fits/4").status() == 404
   })
 }
@@ -523,9 +470,7 @@ test "a range that's refused changes nothing" with scenarios {
     (ann, bo) = (sign_up("ann"), sign_up("bo"))
     team = make_team(ann)
     volts = "{team}/fields/volts"
-    _ = upload(ann, volts, "5")
-    _ = set_range(ann, volts, "0", "10")
-    _ = ask(ann, volts, 2)
+    add_fitted(ann, volts, "5", width: 2, range: "0 10")
     expect fitted(ann, volts, 2) == "3.333340000000000000001 1.666659999999999999999 0"
     before = ann.get(volts).body
 
@@ -562,8 +507,7 @@ test "whatever fails, a fit is for the range that its field ends up with" with s
     team = make_team(ann)
     _ = add_member(ann, team, bo)
     volts = "{team}/fields/volts"
-    _ = upload(ann, volts, "1 2 3")
-    _ = ask(ann, volts, 8)
+    add_fitted(ann, volts, "1 2 3", width: 8)
     expect fitted(ann, volts, 8) == "1 1 0"
 
     replies = simulate(() => {
@@ -608,27 +552,9 @@ test "the sheet has each of the team's fits, with every digit" with scenarios {
       "volts,12,done,0.1,0,0,true,0,,",
     ]
 
-    expect ann.get("{team}/fits.csv?width=12").body.lines()[1..]
-      == ["volts,12,done,0.1,0,0,true,0,,"]
+    expect rows(ann, team, "?width=12") == ["volts,12,done,0.1,0,0,true,0,,"]
     expect ann.get("{team}/fits.csv?width=33").status() == 400
   })
-}
-
-// Makes a field with a range, and waits for its fit.
-fn add_fitted(client: TestClient, field: Str, samples: Str, low: Str, high: Str, width: Int) {
-  expect upload(client, field, samples).status() == 201
-  expect set_range(client, field, low, high).status() == 200
-  _ = ask(client, field, width)
-  _ = fitted(client, field, width)
-}
-
-// Returns the sheet's lines, without its header.
-fn rows(client: TestClient, team: Str, query: Str) -> List<Text> {
-  sheet = client.get("{team}/fits.csv{query}")
-  expect sheet.status() == 200
-  lines = sheet.body.lines()
-  expect lines[0] == client.get("{team}/fits.csv").body.lines()[0]
-  lines[1..].map(line => "{line}")
 }
 
 test "digits shortens the sheet, and changes nothing that's stored" with scenarios {
@@ -636,8 +562,8 @@ test "digits shortens the sheet, and changes nothing that's stored" with scenari
     ann = sign_up("ann")
     team = make_team(ann)
     level = "{team}/fields/level"
-    add_fitted(ann, level, "4.9 5.1", "1", "9", width: 2)
-    add_fitted(ann, "{team}/fields/temp", "20 20.5 21 22", "-40", "125", width: 9)
+    add_fitted(ann, level, "4.9 5.1", width: 2, range: "1 9")
+    add_fitted(ann, "{team}/fields/temp", "20 20.5 21 22", width: 9, range: "-40 125")
     stored = stored_rows()
 
     temp_row = "temp,9,done,0.5,-40,0,true,0,-40,125"
@@ -649,7 +575,7 @@ test "digits shortens the sheet, and changes nothing that's stored" with scenari
     expect stored_rows() == stored
     expect ann.get("{level}/fits/2").text_at("status") == "done"
     expect fitted(ann, level, 2) == "2.666672666666666666667 2.333327333333333333333 0.1"
-    expect rows(ann, team, "")
+    expect rows(ann, team)
       == ["level,2,done,2.666672666666666666667,2.333327333333333333333,0.1,true,0.1,1,9", temp_row]
   })
 }
@@ -659,11 +585,11 @@ test "digits rounds only scales and offsets, and writes them as plain decimals" 
     ann = sign_up("ann")
     team = make_team(ann)
     (low, high) = ("1.475008600000000000001", "8.6")
-    add_fitted(ann, "{team}/fields/a", "5000", "1000", "9000", width: 2)
-    add_fitted(ann, "{team}/fields/b", "-0.005", "-0.009", "-0.001", width: 2)
-    add_fitted(ann, "{team}/fields/c", "5", "2.0001", "7.9999", width: 2)
-    add_fitted(ann, "{team}/fields/d", "4.9 5.1", low, high, width: 2)
-    add_fitted(ann, "{team}/fields/e", "0 1.2345", "0", "1", width: 2)
+    add_fitted(ann, "{team}/fields/a", "5000", width: 2, range: "1000 9000")
+    add_fitted(ann, "{team}/fields/b", "-0.005", width: 2, range: "-0.009 -0.001")
+    add_fitted(ann, "{team}/fields/c", "5", width: 2, range: "2.0001 7.9999")
+    add_fitted(ann, "{team}/fields/d", "4.9 5.1", width: 2, range: "{low} {high}")
+    add_fitted(ann, "{team}/fields/e", "0 1.2345", width: 2, range: "0 1")
     expect fitted(ann, "{team}/fields/c", 2) == "1.999938666600000000001 3.000061333399999999999 0"
     expect fitted(ann, "{team}/fields/d", 2) == "2.35 2.65 0.1"
 
@@ -682,15 +608,13 @@ test "a shortened row holds its samples and its range, and tells its own error" 
   with_server(() => {
     ann = sign_up("ann")
     team = make_team(ann)
-    add_fitted(ann, "{team}/fields/level", "5", "1.6", "8.4", width: 2)
+    add_fitted(ann, "{team}/fields/level", "5", width: 2, range: "1.6 8.4")
 
     // The sample that's furthest off is in the second batch, and isn't the lowest or the highest.
     ticks = "{team}/fields/ticks"
-    _ = upload(ann, ticks, "0 ".repeat(state.batch_size) + "3.1 4.65")
-    _ = ask(ann, ticks, 2)
+    add_fitted(ann, ticks, "0 ".repeat(state.batch_size) + "3.1 4.65", width: 2)
     expect fitted(ann, ticks, 2) == "1.55 0 0"
-    _ = upload(ann, "{team}/fields/year", "1234")
-    _ = ask(ann, "{team}/fields/year", 2)
+    add_fitted(ann, "{team}/fields/year", "1234", width: 2)
     expect fitted(ann, "{team}/fields/year", 2) == "1 1234 0"
 
     expect rows(ann, team, "?digits=1&width=2") == [
@@ -705,7 +629,7 @@ test "a halved scale is only exact with all of its digits" with scenarios {
   with_server(() => {
     ann = sign_up("ann")
     team = make_team(ann)
-    add_fitted(ann, "{team}/fields/percent", "0 100", "0", "100", width: 16)
+    add_fitted(ann, "{team}/fields/percent", "0 100", width: 16, range: "0 100")
     expect rows(ann, team, "?digits=3") == ["percent,16,done,0.00305,0,0.00035,false,0,0,100"]
     expect rows(ann, team, "?digits=11") == ["percent,16,done,0.0030517578125,0,0,true,0,0,100"]
   })
@@ -715,7 +639,7 @@ test "a shortened row keeps the digits that its margin needs" with scenarios {
   with_server(() => {
     ann = sign_up("ann")
     team = make_team(ann)
-    add_fitted(ann, "{team}/fields/temp", "20 21 22.5", "-40", "125", width: 2)
+    add_fitted(ann, "{team}/fields/temp", "20 21 22.5", width: 2, range: "-40 125")
     expect rows(ann, team, "?digits=4") == ["temp,2,done,41.5001,-20.2501,1.25,true,1.25,-40,125"]
   })
 }
@@ -740,8 +664,7 @@ test "a shortened row is for one history, while a colleague uploads" with scenar
     team = make_team(ann)
     _ = add_member(ann, team, bo)
     volts = "{team}/fields/volts"
-    _ = upload(ann, volts, "0 1.1")
-    _ = ask(ann, volts, 2)
+    add_fitted(ann, volts, "0 1.1", width: 2)
     expect fitted(ann, volts, 2) == "1.1 0 0"
 
     set_disk_fault(:slow(10ms))
@@ -787,7 +710,7 @@ test "a range's ends don't overflow in floats" with scenarios {
   with_server(() => {
     ann = sign_up("ann")
     level = "{make_team(ann)}/fields/level"
-    add_fitted(ann, level, "4.9 5.1", "1", "9", width: 2)
+    add_fitted(ann, level, "4.9 5.1", width: 2, range: "1 9")
     fit = ann.get("{level}/fits/2")
     expect codes_in_floats(fit, "1").all(code => code == 0.0)
     expect codes_in_floats(fit, "9").all(code => code == 2.0)
@@ -799,9 +722,7 @@ test "samples don't overflow in floats, when there's one more than there are cod
     ann = sign_up("ann")
     count = "{make_team(ann)}/fields/count"
     samples = List.filled_by(257, at => "{at}")
-    _ = upload(ann, count, samples.join(" "))
-    _ = ask(ann, count, 8)
-    _ = fitted(ann, count, 8)
+    add_fitted(ann, count, samples.join(" "), width: 8)
     fit = ann.get("{count}/fits/8")
     expect fit.text_at("worst_error") == "0.5" and fit.text_at("optimal") == "true"
     for sample in samples {
@@ -817,10 +738,6 @@ test "an old session needs the password to delete the account" with scenarios {
     expect ann.delete("/me").status() == 403
     expect ann.call("DELETE", "/me", `{"password":"ann password"}`).status() == 204
   })
-}
-
-fn own_seat(client: TestClient, team: Str) -> Text {
-  "{team}/members/{client.get("{team}/members").text_at("members.0.id")}"
 }
 
 test "a deleted account isn't left as a team's other member" with scenarios {
@@ -930,10 +847,8 @@ fn set_up_customer(name: Str) -> Customer {
   volts = "{team}/fields/{name}_volts"
 
   // The test knows a leak by a value that only one team has.
-  expect upload(owner, volts, "0 {fnv.hash_32(name)}.0123456789").status() == 201
-  expect set_range(owner, volts, "-{fnv.hash_32(name)}.9876543210", "1").status() == 200
-  _ = ask(owner, volts, 2)
-  _ = fitted(owner, volts, 2)
+  secret = fnv.hash_32(name)
+  add_fitted(owner, volts, "0 {secret}.0123456789", width: 2, range: "-{secret}.9876543210 1")
   Customer {
     people: [owner, colleague],
     leavers: [
