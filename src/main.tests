@@ -1,254 +1,18 @@
 // These tests run the real server on a simulated network, disk and clock.
 import fnv
-import multipart
-import random
 import tasks
 import server/access_test { Customer }
 import server/request_search
-import server/two_worlds
 import server/scenarios {
-  Reply, TestClient, anonymous, day, kill, move_clock, power_loss, set_disk_fault, start,
-  stored_rows, wait,
+  Reply, anonymous, kill, power_loss, set_disk_fault, start, stored_rows, wait,
 }
+import server/two_worlds
 import ./firmware
 import ./scenes/steps {
-  add_fitted, add_member, ask, fitted, invite, log_in, make_team, own_seat, rows, send_form,
-  set_range, sign_up, upload,
+  add_fitted, add_member, ask, fitted, log_in, make_team, rows, set_range, sign_up, upload,
 }
 
-fn with_server(scenario: fn()) { scenarios.run(main, scenario) }
-
-test "an account can make ten teams, and a crash doesn't lose them" with scenarios {
-  with_server(() => {
-    ann = sign_up("ann")
-    for _ in 0..10 { _ = make_team(ann) }
-
-    kill()
-    start([])
-    expect ann.post("/teams", `{"name":"one more"}`).status() == 409
-  })
-}
-
-test "a colleague can use a team from when they join until they're removed" with scenarios {
-  with_server(() => {
-    (ann, bo) = (sign_up("ann"), sign_up("bo"))
-    team = make_team(ann)
-    expect bo.get("{team}/members").status() == 404
-
-    spare = invite(ann, team)
-    seat = add_member(ann, team, bo)
-    expect bo.post("{team}/members", spare).status() == 409
-    expect bo.get("/teams").text_at("teams.0.name") == "ann lab"
-    expect bo.get("{team}/members").text_at("members.1.name") == "bo"
-
-    expect ann.delete(seat).status() == 204
-    expect bo.post("{team}/members", spare).status() == 404
-    expect bo.get("/teams").int_at("teams.size") == 0
-    expect bo.delete(team).status() == 404
-    expect ann.delete(team).status() == 204
-    expect ann.get("/teams").int_at("teams.size") == 0
-  })
-}
-
-test "an invitation works once, and for a week" with scenarios {
-  with_server(() => {
-    (ann, bo, cy) = (sign_up("ann"), sign_up("bo"), sign_up("cy"))
-    team = make_team(ann)
-    (first, second) = (invite(ann, team), invite(ann, team))
-    expect bo.post("{team}/members", `{"code":"a guess"}`).status() == 404
-
-    move_clock(day * 7 - 1m)
-    expect bo.post("{team}/members", first).status() == 201
-    expect cy.post("{team}/members", first).status() == 404
-    move_clock(2m)
-    expect cy.post("{team}/members", second).status() == 404
-  })
-}
-
-test "an open invitation holds one of a team's 200 places, until someone leaves" with scenarios {
-  set_time_limit(120s)
-  with_server(() => {
-    (ann, bob, cyd) = (sign_up("ann"), sign_up("bob"), sign_up("cyd"))
-    team = make_team(ann)
-    invitations = List.filled_by(199, _ => ann.post("{team}/invitations", ""))
-    expect invitations.all(reply => reply.status() == 201)
-    expect ann.post("{team}/invitations", "").status() == 409
-
-    expect bob.post("{team}/members", invitations[0].body).status() == 201
-    expect ann.post("{team}/invitations", "").status() == 409
-
-    expect bob.delete("/me").status() == 204
-    expect ann.post("{team}/invitations", "").status() == 201
-    expect cyd.post("{team}/members", invitations[1].body).status() == 404
-  })
-}
-
-test "when both members leave at once, one has to stay" with scenarios {
-  with_server(() => {
-    people = [sign_up("ann"), sign_up("bo")]
-    team = make_team(people[0])
-    _ = add_member(people[0], team, people[1])
-    members = people[0].get("{team}/members")
-    statuses = simulate(only: [], () => tasks.map_index(2, i => {
-      people[i].delete("{team}/members/{members.text_at("members.{i}.id")}").status()
-    }))
-
-    expect statuses.sorted() == [204, 409]
-  })
-}
-
-test "uploads add up to a history, and a bad one adds nothing" with scenarios {
-  with_server(() => {
-    ann = sign_up("ann")
-    team = make_team(ann)
-    volts = "{team}/fields/volts"
-    expect upload(ann, volts, "3.3 3.1").status() == 201
-    expect upload(ann, volts, "9 oops").text_at("message") == "line 2 isn't a number"
-    expect upload(ann, "{team}/fields/=cmd", "1").status() == 400
-    expect ann.post("{volts}/samples", `{}`).status() == 415
-    expect upload(ann, volts, "2.95").status() == 201
-
-    power_loss()
-    start([])
-    expect ann.get(volts).body == `{"name":"volts","samples":3,"min":"2.95","max":"3.3","fits":[]}`
-    expect ann.get("{team}/fields").int_at("fields.size") == 1
-
-    expect ann.delete(volts).status() == 204
-    expect ann.get(volts).status() == 404
-    expect stored_rows("batches").is_empty()
-  })
-}
-
-test "an upload's reply counts the readings that were rounded, and shows the samples"
-    with scenarios {
-  set_time_limit(120s)
-  with_server(() => {
-    ann = sign_up("ann")
-    team = make_team(ann)
-    (one_unit, two_units) = ("0.000000000000000000001", "0.000000000000000000002")
-    largest = "999999999999999.999999999999999999999"
-
-    // Each file, with its `samples`, `rounded`, `min` and `max`.
-    cases: List<(Text, Text)> = [
-      ("1 0.5 6.123233995736766e-17 -0.5 -1", "5 1 -1 1"),
-      (
-        "6.123233995736766e-17 1.234567890123456789e-04",
-        "2 2 0.000000000000000061232 0.000123456789012345679",
-      ),
-      ("5e-22", "1 1 0 0"),
-      ("5.0000000001e-22", "1 1 {one_unit} {one_unit}"),
-      ("1.5e-21", "1 1 {two_units} {two_units}"),
-      ("2.5e-21", "1 1 {two_units} {two_units}"),
-      ("-1.5e-21", "1 1 -{two_units} -{two_units}"),
-      ("-5e-324 1e-99999999999999999999", "2 2 0 0"),
-      ("3.30000000000000000000000000 1e-21", "2 0 {one_unit} 3.3"),
-      ("1 {largest}4", "2 1 1 {largest}"),
-    ]
-
-    for at, (readings, expected) in cases {
-      reply = upload(ann, "{team}/fields/f{at}", readings)
-      expect reply.status() == 201
-      shown = ["samples", "rounded", "min", "max"].map(name => reply.text_at(name))
-      expect shown.join(" ") == expected
-    }
-  })
-}
-
-test "a reading that rounds up to 16 digits refuses its whole file" with scenarios {
-  with_server(() => {
-    ann = sign_up("ann")
-    volts = "{make_team(ann)}/fields/volts"
-    reply = upload(ann, volts, "1 999999999999999.9999999999999999999995")
-    expect reply.status() == 400 and reply.text_at("error") == "bad_sample"
-    expect reply.text_at("message") == "line 2 has more than 15 digits before the point"
-    expect ann.get(volts).status() == 404 and stored_rows("batches").is_empty()
-  })
-}
-
-test "samples that are sent as text beside a file aren't dropped in silence" with scenarios {
-  with_server(() => {
-    ann = sign_up("ann")
-    volts = "{make_team(ann)}/fields/volts"
-    file: multipart.Part = :file("samples", "log.txt", "text/plain", "1")
-    expect send_form(ann, volts, [file, :field("samples", "2\n3")]).status() == 400
-    expect ann.get(volts).status() == 404
-  })
-}
-
-test "whatever parts a form has, all of its samples are kept or none" with scenarios {
-  set_time_limit(120s)
-  with_server(() => {
-    ann = sign_up("ann")
-    team = make_team(ann)
-
-    // Each kind of part, and how many samples its sender would expect it to add.
-    kinds: List<(multipart.Part, Int)> = [
-      (:file("samples", "log.txt", "text/plain", "1"), 1),
-      (:file("more", "more.txt", "text/plain", "2"), 1),
-      (:field("samples", "3"), 1),
-      (:field("submit", "Upload"), 0),
-    ]
-
-    for i, first in kinds {
-      for j, second in kinds {
-        field = "{team}/fields/f{i}_{j}"
-        reply = send_form(ann, field, [first.0, second.0])
-        if reply.status() == 201 {
-          expect ann.get(field).int_at("samples") == first.1 + second.1
-        } else {
-          expect reply.status() == 400 and ann.get(field).status() == 404
-        }
-      }
-    }
-
-    // A browser's button doesn't get in the way.
-    expect send_form(ann, "{team}/fields/volts", [kinds[0].0, kinds[3].0]).status() == 201
-  })
-}
-
-// This runs many times, each with a different crash or disk fault, and another order of events.
-test "whatever fails, an upload is kept whole or not at all, and a retry doesn't repeat it"
-    with scenarios {
-  with_server(() => {
-    ann = sign_up("ann")
-    volts = "{make_team(ann)}/fields/volts"
-    expect upload(ann, volts, "0 0 0").status() == 201
-    clients = ["a", "b"].map(key => ann.with_header("idempotency-key", key))
-    replies = simulate(() => tasks.map(clients, client => upload(client, volts, "1 2 3")))
-
-    saved = ann.get(volts).int_at("samples")
-    expect saved % 3 == 0 and saved >= 3 + 3 * replies.count(reply => reply.end is :status(201))
-
-    // The reply to a form isn't kept, so a repeat of one that was saved is told just that.
-    repeats = clients.map(client => upload(client, volts, "1 2 3")).filter(it => it.status() != 201)
-    expect repeats.size == saved / 3 - 1
-    expect repeats.all(reply => reply.text_at("error") == "already_done")
-    expect ann.get(volts).int_at("samples") == 9
-  })
-}
-
-test "an idempotency key stops a repeat for 24 hours, even across a crash, and then is forgotten"
-    with scenarios {
-  with_server(() => {
-    ann = sign_up("ann")
-    volts = "{make_team(ann)}/fields/volts"
-    keyed = ann.with_header("idempotency-key", "a")
-    expect upload(keyed, volts, "1 2 3").status() == 201
-
-    // A repeat doesn't make the key last any longer.
-    for pause in [23h, 59m] {
-      move_clock(pause)
-      repeat = upload(keyed, volts, "1 2 3")
-      expect repeat.status() == 409 and repeat.text_at("error") == "already_done"
-      expect ann.get(volts).int_at("samples") == 3
-      power_loss()
-      start([])
-    }
-
-    move_clock(2m)
-    expect upload(keyed, volts, "1 2 3").int_at("samples") == 6
-  })
-}
+pub fn with_server(scenario: fn()) { scenarios.run(main, scenario) }
 
 test "a fit is found in the background, and kept until it's deleted" with scenarios {
   with_server(() => {
@@ -727,113 +491,6 @@ test "samples don't overflow in floats, when there's one more than there are cod
     expect fit.text_at("worst_error") == "0.5" and fit.text_at("optimal") == "true"
     for sample in samples {
       expect codes_in_floats(fit, sample).all(code => 0.0 <= code <= 255.0)
-    }
-  })
-}
-
-test "an old session needs the password to delete the account" with scenarios {
-  with_server(() => {
-    ann = sign_up("ann")
-    wait(day)
-    expect ann.delete("/me").status() == 403
-    expect ann.call("DELETE", "/me", `{"password":"ann password"}`).status() == 204
-  })
-}
-
-test "a deleted account isn't left as a team's other member" with scenarios {
-  with_server(() => {
-    (ann, bob) = (sign_up("ann"), sign_up("bob"))
-    team = make_team(ann)
-    seat = own_seat(ann, team)
-    _ = add_member(ann, team, bob)
-    _ = upload(ann, "{team}/fields/volts", "1 2 3")
-
-    wait(3ms * each(0..5))  // The library cleans up after an account in its own time.
-    expect bob.delete("/me").status() == 204
-    expect ann.delete(seat).status() == 409
-    wait(1s)
-    expect ann.get("{team}/fields/volts").int_at("samples") == 3
-  })
-}
-
-test "a deleted account's invitation doesn't work" with scenarios {
-  with_server(() => {
-    (cyd, dee) = (sign_up("cyd"), sign_up("dee"))
-    team = make_team(cyd)
-    _ = upload(cyd, "{team}/fields/volts", "1 2 3")
-    code = invite(cyd, team)
-
-    expect cyd.delete("/me").status() == 204
-    expect dee.post("{team}/members", code).status() == 404
-    expect dee.get("{team}/fields").status() == 404
-  })
-}
-
-// The model is written from NOTES.md. In it, each call has had its whole effect once it's answered.
-test "calls on a team with no pause between them are answered as a model says" with scenarios {
-  set_time_limit(120s)
-  var rng = random.new(each(0..30))
-  with_server(() => {
-    people = ["ann", "bob", "cyd", "dee"].map(name => sign_up(name))
-    ids = people.map(it => it.get("{make_team(it)}/members").text_at("members.0.id"))
-    team = make_team(people[0])
-    var accounts: List<Int> = [0, 1, 2, 3], members: List<Int> = [0]
-    var code = invite(people[0], team), is_open = true
-
-    for _ in 0..25 {
-      who = rng.choice(accounts) else break
-      (client, is_member) = (people[who], members.has(who))
-      match rng.below(6) {
-        0 | 1 if is_member => (code, is_open) = (invite(client, team), true)
-        0 | 1 | 2 => {
-          status = if is_member { 409 } else if is_open { 201 } else { 404 }
-          expect client.post("{team}/members", code).status() == status
-          if status == 201 { (members, is_open) = (members + [who], false) }
-        }
-        3 => {
-          other = rng.below(4)
-          status = if not is_member or not members.has(other) {
-            404
-          } else if members.size == 1 {
-            409
-          } else {
-            204
-          }
-
-          expect client.delete("{team}/members/{ids[other]}").status() == status
-          if status == 204 {
-            (members, is_open) = (members.filter(it => it != other), false)
-          }
-        }
-        4 => expect client.get("{team}/fields").status() == if is_member { 200 } else { 404 }
-        else => {
-          wait(1ms * rng.below(10))
-          expect client.delete("/me").status() == 204
-          accounts.retain(it => it != who)
-          if is_member {
-            (members, is_open) = (members.filter(it => it != who), false)
-          }
-        }
-      }
-    }
-  })
-}
-
-test "whatever fails, an account and its place in a team go together" with scenarios {
-  with_server(() => {
-    (ann, bob) = (sign_up("ann"), sign_up("bob"))
-    team = make_team(ann)
-    seat = own_seat(ann, team)
-    _ = add_member(ann, team, bob)
-    (deleted, left) = simulate(() => tasks.all(() => bob.delete("/me"), () => ann.delete(seat)))
-
-    is_deleted = bob.get("/teams").status() == 401
-    expect is_deleted or deleted.end is not :status(204)
-    if ann.get("{team}/members").status() == 200 {
-      expect left.end is not :status(204)
-      expect ann.delete(seat).status() == if is_deleted { 409 } else { 204 }
-    } else {
-      expect left.end is not :status(409) and stored_rows("teams").is_empty() == is_deleted
     }
   })
 }
