@@ -1,13 +1,5 @@
 import random
-
-fn samples_of(text: Str) -> List<Sample> {
-  text.words().map(word => numbers.read_sample(word).sample catch _ { panic("bad sample") })
-}
-
-fn range_of(ends: Str) -> Range? {
-  [low, high] = samples_of(ends) else return none
-  Range { low, high }
-}
+import ./written { range_of, samples_of }
 
 // Fits samples that are written as a user would, and returns the scale, offset and worst error.
 fn fit_of(history: Str, width: Width, range: Str = "") -> Text {
@@ -16,7 +8,7 @@ fn fit_of(history: Str, width: Width, range: Str = "") -> Text {
   [fit.encoding.scale, fit.encoding.offset, fit.worst_error].map(n => numbers.text_of(n)).join(" ")
 }
 
-test "samples on a grid are encoded exactly, by the coarsest scale that can" {
+test "with no range, samples on a grid are encoded exactly, by the coarsest scale that can" {
   expect fit_of("3.3 3.05 3.15 3.3", each(3, 32)) == "0.05 3.05 0"
   expect fit_of("-40 125", 1) == "165 -40 0"
 }
@@ -26,7 +18,9 @@ test "a grid that takes every code leaves room for the margin" {
   expect fit_of(List.filled_by(4, at => "10000000000000{at}").join(" "), 2) == "1 100000000000000 0"
 }
 
-test "a constant field has a scale of one" { expect fit_of("-7.5 -7.5", each(1, 32)) == "1 -7.5 0" }
+test "with no range, a constant field has a scale of one" {
+  expect fit_of("-7.5 -7.5", each(1, 32)) == "1 -7.5 0"
+}
 
 test "the most extreme samples fit at every width" {
   most = numbers.sample_limit - 1
@@ -101,7 +95,7 @@ test "no scale and offset beats the fit, for random histories" {
   }
 }
 
-test "clusters are fitted much better than their range would be" {
+test "clusters are fitted much better than equal parts would fit them" {
   expect fit_of("0 0.2 9.9 10.1 19.8 20 29.7 29.9", 2) == "9.9 0.1 0.1"
 }
 
@@ -218,21 +212,42 @@ test "no choice of codes beats the fit, for three readings at 8 bits" {
   }
 }
 
-// The readings are made from a scale and offset that the search isn't told, and then disturbed.
+// A scale and offset that the search isn't told. Readings are made from them, and then disturbed by
+// up to `noise`.
+data Hidden { scale: i128, offset: i128, noise: i128 }
+
+// `halvings` is the fewest and the most times that the scale is halved to give the noise.
+fn draw_hidden(edit rng: random.Rng, width: Int, halvings: (Int, Int)) -> Hidden {
+  scale = (numbers.one + draw(edit rng, 400 * numbers.one)) >> width
+  offset = draw(edit rng, 100 * numbers.one) - 50 * numbers.one
+  (least, most) = halvings
+  Hidden { scale, offset, noise: scale >> (least + rng.below(most - least + 1)) }
+}
+
+// Draws `count` readings, from among `codes` codes that begin at `first`.
+fn Hidden.readings(
+  self,
+  edit rng: random.Rng,
+  count: Size,
+  codes: Int,
+  first: Int = 0,
+) -> List<Sample> {
+  List.filled_by(count, _ => {
+    step = @offset + (first + rng.below(codes)) * @scale
+    Sample(step + draw(edit rng, 2 * @noise + 1) - @noise)
+  })
+}
+
 test "a hidden encoding never beats the lower bound, at 8 to 24 bits" {
   set_time_limit(120s)
   var rng = random.new(6), settled = 0
   for width in 8..=24 {
     for _ in 0..6 {
-      scale = (numbers.one + draw(edit rng, 400 * numbers.one)) >> width
-      offset = draw(edit rng, 100 * numbers.one) - 50 * numbers.one
-      noise = scale >> (2 + rng.below(30))
-      samples: List<Sample> = List.filled_by(5 + rng.below(60), _ => {
-        Sample(offset + rng.below(1 << width) * scale + draw(edit rng, 2 * noise + 1) - noise)
-      })
-
+      hidden = draw_hidden(edit rng, width, halvings: (2, 31))
+      count = 5 + rng.below(60)
+      samples = hidden.readings(edit rng, count, codes: 1 << width)
       fit = best_fit(samples, width, work: 100_000)
-      expect fit.lower_bound <= noise
+      expect fit.lower_bound <= hidden.noise
 
       // The same history upside down has the same least error, but is searched from its other end.
       mirrored = best_fit(samples.map(sample => Sample(-sample)), width, work: 100_000)
@@ -253,17 +268,12 @@ test "a hidden encoding is matched with work that's in proportion to the history
   for _ in 0..16 {
     (count, spare_bits) = (3_000 + rng.below(3_000), rng.below(3))
     bits = 11 + rng.below(7)
-    scale = (numbers.one + draw(edit rng, 400 * numbers.one)) >> bits
-    offset = draw(edit rng, 100 * numbers.one) - 50 * numbers.one
 
     // With much more noise than this, equal parts would be as good as the hidden encoding.
-    noise = scale >> (spare_bits + 3 + rng.below(45))
-    samples: List<Sample> = List.filled_by(count, _ => {
-      Sample(offset + rng.below(1 << bits) * scale + draw(edit rng, 2 * noise + 1) - noise)
-    })
-
+    hidden = draw_hidden(edit rng, bits, halvings: (spare_bits + 3, spare_bits + 47))
+    samples = hidden.readings(edit rng, count, codes: 1 << bits)
     fit = best_fit(samples, Width(bits + spare_bits), work: 100 * count)
-    expect fit.worst_error <= noise and fit.is_optimal()
+    expect fit.worst_error <= hidden.noise and fit.is_optimal()
   }
 }
 
@@ -275,12 +285,10 @@ test "a stray reading hides no hidden encoding, whichever side it's on" {
   side = each(1, -1)
   for _ in 0..40 {
     (width, count) = (20 + rng.below(13), 200 + rng.below(1_000))
-    scale = (numbers.one + draw(edit rng, 400 * numbers.one)) >> width
-    (offset, noise) =
-      (draw(edit rng, 100 * numbers.one) - 50 * numbers.one, scale >> (10 + rng.below(20)))
-    log: List<Sample> = List.filled_by(count, _ => {
-      Sample(offset + side * (rng.below(2_000) * scale + draw(edit rng, 2 * noise + 1) - noise))
-    })
+    hidden = draw_hidden(edit rng, width, halvings: (10, 29))
+    Hidden { scale, offset, noise } = hidden
+    log: List<Sample> = hidden.readings(edit rng, count, codes: 2_000)
+      .map(it => Sample(offset + side * (it - offset)))
 
     (steps, miss) = ((1 << (width - 1)) >> rng.below(6), rng.below(2) * draw(edit rng, scale))
     stray = List.filled(1 + rng.below(20), Sample(offset + side * (steps * scale + miss)))
@@ -365,8 +373,8 @@ fn with_margin(values: [Int], width: Int) -> [Int; 2] {
   [low - margin, high + margin]
 }
 
-// Every scale and offset that holds the ends with the least error, found by trying them all. It's
-// written from the ticket, and shares nothing with the code.
+// Every scale and offset that holds the ends with the least error, found by trying them all. It
+// follows README.md and NOTES.md, and shares nothing with the code.
 fn best_by_trial(samples: [Int], ends: [Int], width: Int) -> List<Trial> {
   (low, high) = (ends[0], ends[1])
   var best = List<Trial>()
@@ -531,15 +539,11 @@ test "a hidden encoding is matched when the range leaves it no room at all" {
   for width in 4..=20 {
     for _ in 0..3 {
       (codes, count) = (1 << width, 100 + rng.below(1_000))
-      scale = (numbers.one + draw(edit rng, 400 * numbers.one)) >> width
-      offset = draw(edit rng, 100 * numbers.one) - 50 * numbers.one
-      (noise, first) = (scale >> (3 + rng.below(40)), rng.below(codes / 2))
-      samples: List<Sample> = List.filled_by(count, _ => {
-        Sample(
-          offset + (first + rng.below(codes / 2)) * scale + draw(edit rng, 2 * noise + 1) - noise
-        )
-      })
+      hidden = draw_hidden(edit rng, width, halvings: (3, 42))
+      first = rng.below(codes / 2)
+      samples = hidden.readings(edit rng, count, codes / 2, first)
 
+      Hidden { scale, offset, noise } = hidden
       (low, high) = (offset - (scale - 1) / 2, offset + (codes - 1) * scale + (scale - 1) / 2)
 
       // The margin depends on the range that it leaves, so close in on it.

@@ -1,10 +1,7 @@
 import random
 import ./firmware
 import ./range { Range }
-
-fn samples_of(text: Str) -> List<Sample> {
-  text.words().map(word => numbers.read_sample(word).sample catch _ { panic("bad sample") })
-}
+import ./written { range_of, samples_of }
 
 fn field_of(samples: [Sample], range: Range?) -> Field {
   Field { ..Field.with_samples(none, samples, ""), range }
@@ -13,7 +10,7 @@ fn field_of(samples: [Sample], range: Range?) -> Field {
 // Returns the scale, offset, worst error and lower bound of a history's best fit, once shortened.
 fn shortened(history: Str, width: Width, digits: Digits, ends: Str = "") -> Text {
   samples = samples_of(history)
-  range = if samples_of(ends) is [low, high] { some(Range { low, high }) } else { none }
+  range = range_of(ends)
   short = shorten(fit.best_fit(samples, width, range), digits, field_of(samples, range), samples)
   [short.encoding.scale, short.encoding.offset, short.worst_error, short.lower_bound]
     .map(units => numbers.text_of(units))
@@ -57,7 +54,7 @@ test "a fit keeps over 17 digits if it needs them" {
     == "0.000000000000000000001 {sample} 0 0"
 }
 
-// The rest is a slow model for small numbers. It's written from the ticket and NOTES.md, and shares
+// The rest is a slow model for small numbers. It follows README.md and NOTES.md, and shares
 // nothing with the code.
 fn round_by_text(number: Int, digits: Int) -> Int {
   text = "{number.abs()}"
